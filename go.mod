@@ -1,0 +1,3 @@
+module bookcredit
+
+go 1.22

@@ -1,0 +1,44 @@
+// What shops buy and send back, and what a copy costs.
+import time { Date }
+
+pub type Money = Decimal(2)
+pub type Percent = Decimal(2)
+
+// These ranges keep the value of any one line within a Money.
+pub type Copies = Int where 1 <= it <= 1_000_000, "must be from 1 to 1,000,000"
+pub type Price = Money where 0 <= it <= 1_000_000_000, "must be from 0 to 1,000,000,000"
+pub type Discount = Percent where 0 <= it <= 100, "must be a percentage from 0 to 100"
+
+// Whether the copies may be sent back. `until` is the last day of the return period.
+pub type Terms = returnable(until: Date) | final_sale | free
+
+// One line of an invoice.
+pub data Purchase {
+  invoice: Text,
+  date: Date,
+  shop: Text,
+  title: Text,
+  copies: Copies,
+  list_price: Price,
+  discount: Discount,
+  terms: Terms,
+}
+
+// Copies of one title that a shop sent back.
+pub data Return { reference: Text, date: Date, shop: Text, title: Text, copies: Copies }
+
+// The price of one copy after its discount. Rounding down keeps a credit within what the shop
+// paid, whether its invoice rounded each copy or the whole line.
+pub fn net_price(list_price: Price, discount: Discount) -> Price {
+  // It's the exact price, less any part of a cent.
+  claim 0 <= list_price.units * (10_000 - discount.units) - result.units * 10_000 < 10_000
+
+  Money.units(list_price.units * (10_000 - discount.units) / 10_000)
+}
+
+expect net_price(20.00, 42.5) == 11.50
+expect net_price(9.99, 50) == 4.99
+expect net_price(9.99, 100) == 0
+
+// A copy that cost nothing is free, whatever its terms say.
+pub fn Purchase.is_free(self) -> Bool { @terms is :free or net_price(@list_price, @discount) == 0 }
