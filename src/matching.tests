@@ -1,0 +1,52 @@
+import ./samples { bought, day, sent_back }
+
+// For each return, its credits as (invoice, copies), and the number refused.
+fn outcome(purchases: [Purchase], returns: [Return]) -> List<Text> {
+  history = History(purchases, returns)
+  history.settle().map(settlement => {
+    credits = settlement.credits.map(credit => {
+      "{credit.copies} of {history.purchases[credit.purchase].invoice} at {credit.price_each}, "
+    })
+
+    "{credits.join("")}{settlement.refused} refused"
+  })
+}
+
+test "the oldest invoice goes first, at its own price" {
+  expect outcome([bought(5, 4, 12, 50), bought(1, 3, 10, 35)], [sent_back(9, 5)])
+    == ["3 of I-1 at 6.50, 2 of I-5 at 6.00, 0 refused"]
+}
+
+test "the earlier return gets the copies, wherever it's listed" {
+  expect outcome([bought(1, 3)], [sent_back(9, 5), sent_back(8, 2), sent_back(10, 1)])
+    == ["2 of I-1 at 6.00, 0 refused", "1 of I-1 at 6.00, 4 refused", "1 refused"]
+}
+
+test "of two invoices on one day, the one that's listed first is older" {
+  expect outcome([Purchase { ..bought(1, 1), invoice: "Z" }, bought(1, 1)], [sent_back(2, 1)])
+    == ["1 of Z at 6.00, 0 refused"]
+}
+
+test "the return period includes the invoice's day and the last day" {
+  expect outcome(
+    [bought(2, 9, terms: :returnable(day(4)))],
+    [1, 2, 4, 5].map(on => sent_back(on, 1)),
+  ) == ["1 refused", "1 of I-2 at 6.00, 0 refused", "1 of I-2 at 6.00, 0 refused", "1 refused"]
+}
+
+test "an older invoice that isn't eligible is passed over" {
+  older = each(
+    bought(1, 5, terms: :free),
+    bought(1, 5, terms: :final_sale),
+    bought(1, 5, terms: :returnable(day(8))),
+    bought(1, 5, discount: 100),
+    bought(1, 5, list_price: 0),
+    bought(1, 5, shop: "Fox"),
+    bought(1, 5, title: "Kim"),
+  )
+
+  expect outcome([older, bought(2, 1)], [sent_back(9, 2)]) == ["1 of I-2 at 6.00, 1 refused"]
+}
+
+expect outcome([], [sent_back(1, 2)]) == ["2 refused"]
+expect outcome([bought(1, 2)], []).is_empty()
