@@ -20,8 +20,18 @@ pub fn History.new(purchases: [Purchase], sent_back: [Return]) -> History {
 // Copies that are credited against one purchase, which is a position in the History's list.
 pub data Credit { purchase: Size, copies: Copies, price_each: Price }
 
+// Why a purchase's copies can't be returned.
+pub type Bar = too_late | final_sale | free
+
+pub type Reason =
+  | barred(purchase: Size, Bar)
+  | none_left     // Each copy that the shop bought is credited already, or is refused above.
+  | never_bought  // The shop had no invoice for the title by the day of the return.
+
+pub data Refusal { reason: Reason, copies: Copies }
+
 // What became of one return.
-pub data Settlement { credits: List<Credit>, refused: Size }
+pub data Settlement { credits: List<Credit>, refusals: List<Refusal> }
 
 // Returns a settlement for each of the history's returns, in the same order.
 pub fn History.settle(self) -> List<Settlement> {
@@ -48,10 +58,13 @@ fn positions_by_account(purchases: [Purchase]) -> Map<Account, List<Size>> {
   positions
 }
 
-fn is_open(purchase: Purchase, sent: Return) -> Bool {
-  purchase.terms is :returnable(until)
-    and purchase.date <= sent.date <= until
-    and not purchase.is_free()
+fn bar_to_return(purchase: Purchase, sent: Return) -> Bar? {
+  if purchase.is_free() { return :free }
+  match purchase.terms {
+    :free => :free
+    :final_sale => :final_sale
+    :returnable(until) => if sent.date > until { :too_late } else { none }
+  }
 }
 
 // `candidates` are the positions of the account's purchases, and `left` has each purchase's
@@ -66,17 +79,41 @@ fn take_back(
   for at in candidates {
     purchase = purchases[at]
     copies = min(unmatched, left[at])
-    if copies > 0 and is_open(purchase, sent) {
-      credits.push(Credit {
-        purchase: at,
-        copies,
-        price_each: net_price(purchase.list_price, purchase.discount),
-      })
-
+    if copies > 0 and purchase.date <= sent.date and bar_to_return(purchase, sent) is none {
+      price_each = net_price(purchase.list_price, purchase.discount)
+      credits.push(Credit { purchase: at, copies, price_each })
       left[at] -= copies
       unmatched -= copies
     }
   }
 
-  Settlement { credits, refused: unmatched }
+  Settlement { credits, refusals: explain_refused(unmatched, sent, purchases, candidates, left) }
+}
+
+// Puts the refused copies down to the shop's barred purchases, oldest first. That uses nothing up,
+// since the same copies would be refused again.
+fn explain_refused(
+  refused: Size,
+  sent: Return,
+  purchases: [Purchase],
+  candidates: [Size],
+  left: [Int],
+) -> List<Refusal> {
+  var refusals = List<Refusal>(), unexplained = refused, was_bought = false
+  for at in candidates {
+    if unexplained == 0 or purchases[at].date > sent.date { break }
+    was_bought = true
+    copies = min(unexplained, left[at])
+    if copies > 0 and bar_to_return(purchases[at], sent) is some(bar) {
+      refusals.push(Refusal { reason: :barred(at, bar), copies })
+      unexplained -= copies
+    }
+  }
+
+  if unexplained > 0 {
+    reason: Reason = if was_bought { :none_left } else { :never_bought }
+    refusals.push(Refusal { reason, copies: unexplained })
+  }
+
+  refusals
 }

@@ -1,6 +1,6 @@
 import ./samples { bought, day, sent_back }
 
-// For each return, its credits as (invoice, copies), and the number refused.
+// For each return, its credits and the number refused.
 fn outcome(purchases: [Purchase], returns: [Return]) -> List<Text> {
   history = History(purchases, returns)
   history.settle().map(settlement => {
@@ -8,7 +8,7 @@ fn outcome(purchases: [Purchase], returns: [Return]) -> List<Text> {
       "{credit.copies} of {history.purchases[credit.purchase].invoice} at {credit.price_each}, "
     })
 
-    "{credits.join("")}{settlement.refused} refused"
+    "{credits.join("")}{settlement.refusals.sum(refusal => refusal.copies)} refused"
   })
 }
 
@@ -50,3 +50,33 @@ test "an older invoice that isn't eligible is passed over" {
 
 expect outcome([], [sent_back(1, 2)]) == ["2 refused"]
 expect outcome([bought(1, 2)], []).is_empty()
+
+fn reasons(purchases: [Purchase], returns: [Return]) -> List<List<(Reason, Int)>> {
+  History(purchases, returns).settle().map(settlement => {
+    settlement.refusals.map(refusal => (refusal.reason, Int(refusal.copies)))
+  })
+}
+
+test "refused copies are put down to the barred purchases, and the rest to none being left" {
+  purchases = [
+    bought(1, 4, terms: :returnable(day(5))),
+    bought(2, 2, terms: :final_sale),
+    bought(3, 1, terms: :free),
+    bought(4, 1),
+    bought(20, 9, terms: :final_sale),
+  ]
+
+  refusals = reasons(purchases, [sent_back(5, 1), sent_back(6, 9), sent_back(7, 1)])
+  expect refusals[0].is_empty()
+  expect refusals[1] == [
+    (:barred(0, :too_late), 3),
+    (:barred(1, :final_sale), 2),
+    (:barred(2, :free), 1),
+    (:none_left, 2),
+  ]
+  expect refusals[2] == [(:barred(0, :too_late), 1)]
+}
+
+test "a title that's only bought later was never bought" {
+  expect reasons([bought(5, 1)], [sent_back(4, 2)]) == [[(:never_bought, 2)]]
+}
