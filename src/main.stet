@@ -6,9 +6,11 @@ import io
 import system
 import ./input
 import ./matching { History }
+import ./old_credit { old_lines }
 import ./report { report }
 
-// Credits returned books against the invoices that they were bought on.
+// Credits returned books against the invoices that they were bought on, and explains the
+// difference from the old credit at today's price.
 data Options {
   // a CSV of invoice,date,shop,title,copies,list_price,discount,terms,return_by
   purchases: cli.File,
@@ -35,7 +37,8 @@ fn run(options: Options) {
     read_file(options.returns, input.read_returns),
   )
 
-  io.with_stdout(print => print(report(history))) catch e {
+  notes = report(history, old_lines(history.purchases, history.returns))
+  io.with_stdout(print => print(notes)) catch e {
     fail Failure { exit_code: 3, message: "the output is incomplete: {e}" }
   }
 }

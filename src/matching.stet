@@ -1,5 +1,5 @@
 // Matches returned copies to the invoices that they were bought on.
-import ./books { Copies, Price, Purchase, Return, net_price }
+import ./books { Copies, Money, Price, Purchase, Return, net_price }
 
 // Every purchase and return, oldest first.
 pub type History { pub readonly purchases: List<Purchase>, pub readonly returns: List<Return> }
@@ -32,6 +32,13 @@ pub data Refusal { reason: Reason, copies: Copies }
 
 // What became of one return.
 pub data Settlement { credits: List<Credit>, refusals: List<Refusal> }
+
+pub fn Settlement.accepted(self) -> Int { @credits.sum(credit => credit.copies) }
+pub fn Settlement.refused(self) -> Int { @refusals.sum(refusal => refusal.copies) }
+
+pub fn Settlement.amount(self) -> Money {
+  @credits.sum(credit => credit.price_each * credit.copies)
+}
 
 // Returns a settlement for each of the history's returns, in the same order.
 pub fn History.settle(self) -> List<Settlement> {

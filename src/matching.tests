@@ -8,7 +8,7 @@ fn outcome(purchases: [Purchase], returns: [Return]) -> List<Text> {
       "{credit.copies} of {history.purchases[credit.purchase].invoice} at {credit.price_each}, "
     })
 
-    "{credits.join("")}{settlement.refusals.sum(refusal => refusal.copies)} refused"
+    "{credits.join("")}{settlement.refused()} refused"
   })
 }
 

@@ -16,7 +16,8 @@ pub data Order {
 pub data OldLine { was_ordered: Bool, list_price: Price, discount: Discount, amount: Money }
 
 pub port OldCredit {
-  credit(orders: [Order], returns: [Return]) readonly -> List<OldLine>
+  credit(orders: [Order], sent_back: [Return]) readonly -> List<OldLine>
+    guarded claim result.size == sent_back.size
 }
 
 // Returns the old function's line for each return, in the same order.

@@ -1,18 +1,22 @@
 // Lays out each shop's credit notes as text.
 import printf
 import unicode { format_table }
-import ./books { Discount, Money, Purchase, Return }
-import ./matching { Credit, History, Reason, Settlement }
+import ./books { Discount, Money, Purchase, Return, net_price }
+import ./difference { explain }
+import ./matching { History, Reason, Settlement }
+import ./old_credit { OldLine }
 
-// A return, and what became of it.
-data Entry { sent: Return, settlement: Settlement }
+// A return, and what the old and new rules make of it.
+data Entry { sent: Return, old_line: OldLine, settlement: Settlement }
 
-// Has a section for each shop that sent books back, in order of name.
-pub fn report(history: History) -> Text {
+// Has a section for each shop that sent books back, in order of name. `old_lines` has a line for
+// each of the history's returns.
+pub fn report(history: History, old_lines: [OldLine]) -> Text {
   var entries_by_shop = Map<Text, List<Entry>>()
   for at, settlement in history.settle() {
     sent = history.returns[at]
-    entries_by_shop.get_or_insert(sent.shop, []).push(Entry { sent, settlement })
+    entries_by_shop.get_or_insert(sent.shop, [])
+      .push(Entry { sent, old_line: old_lines[at], settlement })
   }
 
   if entries_by_shop.is_empty() { return "No books were sent back.\n" }
@@ -27,7 +31,43 @@ pub fn report(history: History) -> Text {
 
 fn shop_section(shop: Str, entries: [Entry], purchases: [Purchase]) -> Text {
   heading = "== {printf.replace_control_chars(shop)} ==\n"
-  [heading, new_note(entries, purchases), refused_copies(entries, purchases)].join("\n")
+  [
+    heading,
+    old_note(entries),
+    new_note(entries, purchases),
+    refused_copies(entries, purchases),
+    differences(entries, purchases),
+  ].join("\n")
+}
+
+fn old_note(entries: [Entry]) -> Text {
+  var rows: List<List<Text>> = [
+    ["Return", "Date", "Title", "Copies", "List", "Discount", "Each", "Credit"],
+  ]
+  var copies = 0, total: i128 = 0
+  for entry in entries {
+    sent = entry.sent
+    line = entry.old_line
+    var row: List<Text> = [sent.reference, "{sent.date}", sent.title]
+    if line.was_ordered {
+      copies += sent.copies
+      price_each = net_price(line.list_price, line.discount)
+      row.append([
+        "{sent.copies}",
+        money(line.list_price),
+        percent(line.discount),
+        money(price_each),
+      ])
+    } else {
+      row.append(["0", "-", "-", "-"])
+    }
+
+    total += line.amount.units
+    rows.push(row + [money(line.amount)])
+  }
+
+  rows.push(["Total", "", "", "{copies}", "", "", "", cents(total)])
+  "Old credit note, at today's prices\n{table_of(rows, text_columns: 3)}"
 }
 
 fn new_note(entries: [Entry], purchases: [Purchase]) -> Text {
@@ -68,8 +108,8 @@ fn refused_copies(entries: [Entry], purchases: [Purchase]) -> Text {
   }
 
   sent = entries.sum(entry => entry.sent.copies)
-  accepted = entries.sum(entry => entry.settlement.credits.sum(credit => credit.copies))
-  refused = entries.sum(entry => entry.settlement.refusals.sum(refusal => refusal.copies))
+  accepted = entries.sum(entry => entry.settlement.accepted())
+  refused = entries.sum(entry => entry.settlement.refused())
   counts = "Copies: {sent} sent back, {accepted} accepted, {refused} refused\n"
   if refused == 0 { counts } else { counts + format_table(rows, [:left, :left, :right]) }
 }
@@ -82,6 +122,31 @@ fn describe(reason: Reason, purchases: [Purchase]) -> Text {
     :none_left => "no uncredited copies left"
     :never_bought => "not bought before this return"
   }
+}
+
+fn differences(entries: [Entry], purchases: [Purchase]) -> Text {
+  var rows: List<List<Text>> = [
+    ["Return", "Title", "Old", "Price", "Discount", "Ineligible", "New", "Difference"],
+  ]
+  var totals: [i128; 6] = [0; 6]
+  for entry in entries {
+    parts = explain(entry.sent, entry.old_line, entry.settlement, purchases)
+    old_amount = entry.old_line.amount
+    new_amount = entry.settlement.amount()
+    amounts = [
+      old_amount,
+      parts.price,
+      parts.discount,
+      parts.ineligible,
+      new_amount,
+      new_amount - old_amount,
+    ]
+    for column, amount in amounts { totals[column] += amount.units }
+    rows.push([entry.sent.reference, entry.sent.title] + amounts.map(money))
+  }
+
+  rows.push(["Total", ""] + totals.map(cents))
+  "From the old credit to the new\n{table_of(rows, text_columns: 2)}"
 }
 
 // The columns after the text are numbers, which line up on the right.

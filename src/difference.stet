@@ -1,0 +1,29 @@
+// Divides the difference between a return's old and new credit among its three causes.
+import ./books { Money, Purchase, Return, net_price }
+import ./matching { Settlement }
+import ./old_credit { OldLine }
+
+// What each cause adds to the old credit to make the new one.
+pub data Difference { price: Money, discount: Money, ineligible: Money }
+
+// Starts from the old credit, and changes one thing at a time. The refused copies are taken out at
+// today's price. Each accepted copy moves to its invoice's list price, still at today's discount,
+// and then to its invoice's discount.
+pub fn explain(
+  sent: Return,
+  old_line: OldLine,
+  settlement: Settlement,
+  purchases: [Purchase],
+) -> Difference {
+  require old_line.amount == net_price(old_line.list_price, old_line.discount) * sent.copies
+
+  today = net_price(old_line.list_price, old_line.discount)
+  var price: Money = 0, discount: Money = 0
+  for credit in settlement.credits {
+    repriced = net_price(purchases[credit.purchase].list_price, old_line.discount)
+    price += (repriced - today) * credit.copies
+    discount += (credit.price_each - repriced) * credit.copies
+  }
+
+  Difference { price, discount, ineligible: -today * settlement.refused() }
+}
