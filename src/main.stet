@@ -1,9 +1,10 @@
-// bookcredit PURCHASES RETURNS
+// bookcredit PURCHASES RETURNS [--from DATE]
 //
 // Reads the two files, and prints each shop's credit notes.
 import cli
 import io
 import system
+import time { Date }
 import ./input
 import ./matching { History }
 import ./old_credit { old_lines }
@@ -15,9 +16,12 @@ data Options {
   // a CSV of invoice,date,shop,title,copies,list_price,discount,terms,return_by
   purchases: cli.File,
   returns: cli.File,  // a CSV of return,date,shop,title,copies, with the earlier returns too
+  from: Date?,        // leave earlier returns off the notes, as already credited
 }
 
-Options is cli.Cli { purchases as "PURCHASES", returns as "RETURNS" }
+Options is cli.Cli {
+  purchases as "PURCHASES", returns as "RETURNS", from as "--from DATE"
+}
 
 data Failure { exit_code: u8, message: Text }
 
@@ -37,7 +41,7 @@ fn run(options: Options) {
     read_file(options.returns, input.read_returns),
   )
 
-  notes = report(history, old_lines(history.purchases, history.returns))
+  notes = report(history, old_lines(history.purchases, history.returns), options.from)
   io.with_stdout(print => print(notes)) catch e {
     fail Failure { exit_code: 3, message: "the output is incomplete: {e}" }
   }

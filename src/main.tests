@@ -17,6 +17,16 @@ test "the example" with scenarios {
   })
 }
 
+test "--from leaves out an earlier return, whose copies aren't credited again" with scenarios {
+  with_tool(() => {
+    notes = run_command("bought sent --from 2026-12-10").stdout
+    expect not notes.contains("R-7") and not notes.contains("Owl Books")
+    expect notes.contains("Copies: 3 sent back, 1 accepted, 2 refused")
+    expect run_command("bought sent --from 2026-12-11").stdout == "No books were sent back.\n"
+    expect run_command("bought sent --from 2026-13-01").exit_code == 2
+  })
+}
+
 test "a file with no returns" with scenarios {
   with_tool(() => {
     write_file("sent", return_columns)

@@ -1,5 +1,6 @@
 // Lays out each shop's credit notes as text.
 import printf
+import time { Date }
 import unicode { format_table }
 import ./books { Discount, Money, Purchase, Return, net_price }
 import ./difference { explain }
@@ -10,11 +11,12 @@ import ./old_credit { OldLine }
 data Entry { sent: Return, old_line: OldLine, settlement: Settlement }
 
 // Has a section for each shop that sent books back, in order of name. `old_lines` has a line for
-// each of the history's returns.
-pub fn report(history: History, old_lines: [OldLine]) -> Text {
+// each of the history's returns. Returns before `from` aren't shown, but still use up their copies.
+pub fn report(history: History, old_lines: [OldLine], from: Date?) -> Text {
   var entries_by_shop = Map<Text, List<Entry>>()
   for at, settlement in history.settle() {
     sent = history.returns[at]
+    if from is some(first_day) and sent.date < first_day { continue }
     entries_by_shop.get_or_insert(sent.shop, [])
       .push(Entry { sent, old_line: old_lines[at], settlement })
   }
