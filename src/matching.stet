@@ -6,6 +6,9 @@ pub type History { pub readonly purchases: List<Purchase>, pub readonly returns:
   claim every j in 0..@purchases.size {
     every i in 0..j { @purchases[i].date <= @purchases[j].date }
   }
+  claim every j in 0..@returns.size {
+    every i in 0..j { @returns[i].date <= @returns[j].date }
+  }
 
 // Lines of the same day keep the order that they're given in.
 pub fn History.new(purchases: [Purchase], sent_back: [Return]) -> History {
@@ -40,12 +43,76 @@ pub fn Settlement.amount(self) -> Money {
   @credits.sum(credit => credit.price_each * credit.copies)
 }
 
+// The terms that the claims below are stated in. They share nothing with the code that they judge.
+
+// What the shop paid for a copy before any rounding, in ten-thousandths of a cent.
+spec fn exact_price(purchase: Purchase) -> Int {
+  purchase.list_price.units * (10_000 - purchase.discount.units)
+}
+
+spec fn is_eligible(purchase: Purchase, sent: Return) -> Bool {
+  purchase.shop == sent.shop
+    and purchase.title == sent.title
+    and purchase.terms is :returnable(until)
+    and purchase.date <= sent.date <= until
+    and exact_price(purchase) >= 10_000
+}
+
+// The credit is for eligible copies, at what the shop paid, less only any part of a cent.
+spec fn is_fair(credit: Credit, sent: Return, purchases: [Purchase]) -> Bool {
+  credit.purchase < purchases.size
+    and is_eligible(purchases[credit.purchase], sent)
+    and 0 <= exact_price(purchases[credit.purchase]) - credit.price_each.units * 10_000 < 10_000
+}
+
+spec fn copies_from(credits: [Credit], purchase: Int) -> Int {
+  credits.sum(credit => if credit.purchase == purchase { Int(credit.copies) } else { 0 })
+}
+
+spec fn credited(settlements: [Settlement], purchase: Int) -> Int {
+  settlements.sum(settlement => copies_from(settlement.credits, purchase))
+}
+
+// The return used a later purchase, or had copies refused.
+spec fn goes_past(settlement: Settlement, purchase: Int) -> Bool {
+  settlement.refusals.size > 0 or any credit in settlement.credits { credit.purchase > purchase }
+}
+
 // Returns a settlement for each of the history's returns, in the same order.
 pub fn History.settle(self) -> List<Settlement> {
+  claim result.size == @returns.size
+
+  // No purchased copy is credited twice.
+  claim every p in 0..@purchases.size { credited(result, p) <= @purchases[p].copies }
+
+  // Only eligible copies are credited, and none for more than the shop paid.
+  claim every r in 0..result.size {
+    every credit in result[r].credits { is_fair(credit, @returns[r], @purchases) }
+  }
+
+  // A return only goes past an eligible purchase once all of its copies are credited.
+  claim every r in 0..result.size {
+    every p in 0..@purchases.size {
+      if is_eligible(@purchases[p], @returns[r]) and goes_past(result[r], p) {
+        credited(result[..r + 1], p) == @purchases[p].copies
+      }
+    }
+  }
+
+  // Accepted and refused copies add up to the number sent back.
+  claim every r in 0..result.size {
+    result[r].credits.sum(credit => credit.copies)
+        + result[r].refusals.sum(refusal => refusal.copies)
+      == @returns[r].copies
+  }
+
   positions = positions_by_account(@purchases)
-  var left: List<Int> = @purchases.map(purchase => Int(purchase.copies))
+  var left: List<Size> = @purchases.map(purchase => Size(purchase.copies))
   var settlements = List<Settlement>()
-  for sent in @returns {
+  for done, sent in @returns {
+    invariant settlements.size == done and left.size == @purchases.size
+    invariant every p in 0..left.size { credited(settlements, p) + left[p] == @purchases[p].copies }
+
     candidates: [Size] = positions.get(Account { shop: sent.shop, title: sent.title }) else []
     settlements.push(take_back(sent, @purchases, candidates, edit left))
   }
@@ -56,9 +123,32 @@ pub fn History.settle(self) -> List<Settlement> {
 // One shop's dealings in one title.
 data Account { shop: Text, title: Text }
 
+// `positions` are those of all the account's purchases and no others, in order.
+spec fn lists(positions: [Size], purchases: [Purchase], shop: Str, title: Str) -> Bool {
+  (every j in 0..positions.size {
+    every i in 0..j { positions[i] < positions[j] }
+  })
+    and (every p in positions {
+      p < purchases.size and purchases[p].shop == shop and purchases[p].title == title
+    })
+    and every p in 0..purchases.size {
+      if purchases[p].shop == shop and purchases[p].title == title {
+        any q in positions { q == p }
+      }
+    }
+}
+
 fn positions_by_account(purchases: [Purchase]) -> Map<Account, List<Size>> {
+  claim every account: Account {
+    lists(result.get(account) else [], purchases, account.shop, account.title)
+  }
+
   var positions = Map<Account, List<Size>>()
   for at, purchase in purchases {
+    invariant every account: Account {
+      lists(positions.get(account) else [], purchases[..at], account.shop, account.title)
+    }
+
     positions.get_or_insert(Account { shop: purchase.shop, title: purchase.title }, []).push(at)
   }
 
@@ -80,10 +170,33 @@ fn take_back(
   sent: Return,
   purchases: [Purchase],
   candidates: [Size],
-  edit left: [Int],
+  edit left: [Size],
 ) -> Settlement {
+  proved require left.size == purchases.size and lists(candidates, purchases, sent.shop, sent.title)
+  claim every p in 0..left.size { left[p] == (old left)[p] - copies_from(result.credits, p) }
+  claim every credit in result.credits { is_fair(credit, sent, purchases) }
+  claim every p in 0..left.size {
+    if is_eligible(purchases[p], sent) and goes_past(result, p) { left[p] == 0 }
+  }
+
+  claim result.credits.sum(credit => credit.copies) + result.refusals.sum(refusal => refusal.copies)
+    == sent.copies
+
   var credits = List<Credit>(), unmatched: Size = sent.copies
-  for at in candidates {
+  for tried, at in candidates {
+    invariant credits.sum(credit => credit.copies) + unmatched == sent.copies
+    invariant every p in 0..left.size { left[p] == (old left)[p] - copies_from(credits, p) }
+    invariant every credit in credits { is_fair(credit, sent, purchases) }
+    invariant every p in candidates[..tried] {
+      if is_eligible(purchases[p], sent) and unmatched > 0 { left[p] == 0 }
+    }
+
+    invariant every credit in credits {
+      every p in 0..credit.purchase {
+        if is_eligible(purchases[p], sent) { left[p] == 0 }
+      }
+    }
+
     purchase = purchases[at]
     copies = min(unmatched, left[at])
     if copies > 0 and purchase.date <= sent.date and bar_to_return(purchase, sent) is none {
@@ -104,8 +217,11 @@ fn explain_refused(
   sent: Return,
   purchases: [Purchase],
   candidates: [Size],
-  left: [Int],
+  left: [Size],
 ) -> List<Refusal> {
+  claim result.sum(refusal => refusal.copies) == refused
+  claim if refused == 0 { result.size == 0 }
+
   var refusals = List<Refusal>(), unexplained = refused, was_bought = false
   for at in candidates {
     if unexplained == 0 or purchases[at].date > sent.date { break }
