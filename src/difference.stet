@@ -16,10 +16,34 @@ pub fn explain(
   purchases: [Purchase],
 ) -> Difference {
   require old_line.amount == net_price(old_line.list_price, old_line.discount) * sent.copies
+  require settlement.accepted() + settlement.refused() == sent.copies
+
+  // The parts explain the whole difference, to the cent.
+  claim result.price + result.discount + result.ineligible == settlement.amount() - old_line.amount
+
+  // Nothing is blamed on a cause that wasn't there.
+  claim if settlement.refusals.is_empty() { result.ineligible == 0 }
+  claim if (every credit in settlement.credits {
+    credit.purchase < purchases.size
+      and purchases[credit.purchase].list_price == old_line.list_price
+  }) {
+    result.price == 0
+  }
+
+  claim if (every credit in settlement.credits {
+    credit.purchase < purchases.size
+      and credit.price_each == net_price(purchases[credit.purchase].list_price, old_line.discount)
+  }) {
+    result.discount == 0
+  }
 
   today = net_price(old_line.list_price, old_line.discount)
   var price: Money = 0, discount: Money = 0
-  for credit in settlement.credits {
+  for done, credit in settlement.credits {
+    invariant price + discount
+      == settlement.credits[..done].sum(each => each.price_each * each.copies)
+        - today * settlement.credits[..done].sum(each => each.copies)
+
     repriced = net_price(purchases[credit.purchase].list_price, old_line.discount)
     price += (repriced - today) * credit.copies
     discount += (credit.price_each - repriced) * credit.copies
