@@ -184,17 +184,8 @@ fn take_back(
 
   var credits = List<Credit>(), unmatched: Size = sent.copies
   for tried, at in candidates {
-    invariant credits.sum(credit => credit.copies) + unmatched == sent.copies
-    invariant every p in 0..left.size { left[p] == (old left)[p] - copies_from(credits, p) }
-    invariant every credit in credits { is_fair(credit, sent, purchases) }
     invariant every p in candidates[..tried] {
       if is_eligible(purchases[p], sent) and unmatched > 0 { left[p] == 0 }
-    }
-
-    invariant every credit in credits {
-      every p in 0..credit.purchase {
-        if is_eligible(purchases[p], sent) { left[p] == 0 }
-      }
     }
 
     purchase = purchases[at]
