@@ -3,7 +3,7 @@
 ## Open questions about the spec
 - **Where does "today's price" come from?** The spec gives only purchases and returns, and no Go code came with it. So the old function here takes the title's latest invoiced list price on the day of the return, less the shop's latest discount on that title. A price change that hasn't been invoiced yet isn't seen. This affects the old note and the difference, and never the new credit.
 - **How do invoices round?** A copy's discounted price is rounded down to the cent, which can't be more than the shop paid, however its invoice was rounded. If invoices round up, a shop gets back up to a cent less for each copy.
-- **Where are earlier credits kept?** The command saves nothing, so the returns file has to hold the earlier returns too. If one is left out, its copies can be credited again.
+- **Where are earlier credits kept?** The command saves nothing, so the returns file has to hold the earlier returns too. If one is left out, its copies can be credited again. Adding or changing a line that's dated before notes were issued can rematch those returns, and `--from` won't show that, so compare a full run with the issued notes.
 
 ## Rules that must always hold
 1. No purchased copy is credited twice.
@@ -12,3 +12,14 @@
 4. Returns use the oldest eligible invoice first, and no copy is refused while an eligible one is left.
 5. Accepted and refused copies add up to the number sent back.
 6. Price, discount and ineligible copies add up to the difference between the two credit notes, to the cent.
+
+## Other rules
+- A return can use an invoice from the invoice's own day through its `return_by` day.
+- Of two lines on one day, the one that's listed first is the older.
+- A copy whose discounted price is under a cent is free, whatever its `terms` say.
+- Shops and titles match exactly, apart from spaces around them. So `owl books` isn't `Owl Books`.
+- Refused copies are put down to the shop's late, final-sale and free copies, oldest first, and any more to there being none left. A refusal uses up nothing.
+- To the old function, a free copy counts as an order but sets no price or discount. A shop that only had free copies gets the full list price there, or nothing if nobody has paid for the title.
+- One bad line refuses the whole run, and no notes are printed.
+- A repeated line is a bad line: a purchase with the same invoice, shop, title, price, discount and terms as another, or a return with the same number, shop and title. So is a returnable purchase whose `return_by` is before its date.
+- Shops are printed in the byte order of their names, and a shop with no returns to show isn't printed.
