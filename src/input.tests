@@ -37,13 +37,17 @@ test "a bad cell is refused, with its column and line" {
   (cells, problem) = each(
     ("2026-02-30,Owl,Emma,1,10,40,free,", "date: must be a date, such as 2026-01-02"),
     ("2026-01-02, ,Emma,1,10,40,free,", "shop: can't be blank"),
+    ("2026-01-02,Owl,,1,10,40,free,", "title: can't be blank"),
     ("2026-01-02,Owl,Emma,0,10,40,free,", "copies: must be from 1 to 1,000,000"),
     ("2026-01-02,Owl,Emma,1000001,10,40,free,", "copies: must be from 1 to 1,000,000"),
     ("2026-01-02,Owl,Emma,1,-1,40,free,", "list_price: must be from 0 to 1,000,000,000"),
+    ("2026-01-02,Owl,Emma,1,1000000000.01,40,free,", "list_price: must be from 0 to 1,000,000,000"),
     (
       "2026-01-02,Owl,Emma,1,1.001,40,free,",
       "list_price: must be a number with at most 2 decimal places",
     ),
+    ("2026-01-02,Owl,Emma,1,10,-0.01,free,", "discount: must be a percentage from 0 to 100"),
+    ("2026-01-02,Owl,Emma,1,10,100.01,free,", "discount: must be a percentage from 0 to 100"),
     ("2026-01-02,Owl,Emma,1,10,101,free,", "discount: must be a percentage from 0 to 100"),
     (
       "2026-01-02,Owl,Emma,1,10,40,gift,",
@@ -60,6 +64,35 @@ test "a bad cell is refused, with its column and line" {
   expect purchase_problem("I-1,{cells}") == "{problem}, on line 2"
 }
 
+expect purchase_problem(" ,2026-01-02,Owl,Emma,1,10,40,free,")
+  == "invoice: can't be blank, on line 2"
+
+test "the ends of each range are read, and a return period of one day" {
+  lines = """
+    I-1,2026-01-01,Owl,Emma,1,0,0,returnable,2026-01-01
+    I-2,2026-01-02,Owl,Emma,1000000,1000000000,100,returnable,9999-12-31
+    """
+
+  expect read_purchases("{purchase_columns}{lines}") == [
+    bought(1, 1, 0, 0, :returnable(day(1))),
+    bought(2, 1_000_000, 1_000_000_000, 100, :returnable(Date { year: 9999, month: 12, day: 31 })),
+  ]
+}
+
+test "one bad return refuses the file, though the lines around it are good" {
+  (line, problem) = each(
+    (",2026-01-02,Owl,Emma,1", "return: can't be blank"),
+    ("R-2,2026-1-2,Owl,Emma,1", "date: must be a date, such as 2026-01-02"),
+    ("R-2,2026-01-02,,Emma,1", "shop: can't be blank"),
+    ("R-2,2026-01-02,Owl,,1", "title: can't be blank"),
+    ("R-2,2026-01-02,Owl,Emma,-1", "copies: must be from 1 to 1,000,000"),
+    ("R-2,2026-01-02,Owl,\"Emma,1", "a quote isn't closed"),
+  )
+
+  lines = "R-1,2026-01-01,Owl,Emma,1\n{line}\nR-3,2026-01-03,Owl,Emma,1\n"
+  expect return_problem("{return_columns}{lines}") == "{problem}, on line 3"
+}
+
 test "a line that's listed twice is refused" {
   line = "I-1,2026-01-01,Owl,Emma,3,10,40,returnable,2026-06-30\n"
   expect purchase_problem("{line}\n{line}")
@@ -68,5 +101,68 @@ test "a line that's listed twice is refused" {
     == "line 2's return, shop and title are repeated, on line 3"
 }
 
+// This tries every way for the second line to differ from the first.
+test "a purchase is a repeat just when its invoice, shop, title, price, discount and terms match" {
+  invoice = each("I-1", "I-2")
+  shop = each("Owl", "Fox")
+  title = each("Emma", "Kim")
+  price = each("10", "10.01")
+  discount = each("40", "40.01")
+  terms = each("returnable", "final", "free")
+  text = """
+    {purchase_columns}I-1,2026-01-01,Owl,Emma,3,10,40,returnable,2026-06-30
+    {invoice},2026-01-01,{shop},{title},3,{price},{discount},{terms},2026-06-30
+    """
+
+  if "{invoice} {shop} {title} {price} {discount} {terms}" == "I-1 Owl Emma 10 40 returnable" {
+    expect read_purchases(text) fails BadInput { .. }
+  } else {
+    expect read_purchases(text).size == 2
+  }
+}
+
+test "a repeat isn't hidden by its dates, copies or spelling, or by the lines between" {
+  repeat = each(
+    "I-1,2026-01-02,Owl,Emma,3,10,40,returnable,2026-06-30",
+    "I-1,2026-01-01,Owl,Emma,4,10,40,returnable,2026-06-30",
+    "I-1,2026-01-01,Owl,Emma,3,10,40,returnable,2026-07-31",
+    "\" I-1\",2026-01-01,Owl\t, Emma,3,10.00,40.0,returnable,2026-06-30",
+  )
+
+  lines = """
+    I-1,2026-01-01,Owl,Emma,3,10,40,returnable,2026-06-30
+    I-1,2026-01-01,Owl,Kim,3,10,40,returnable,2026-06-30
+    {repeat}
+    """
+
+  expect purchase_problem(lines)
+    == "line 2's invoice, shop, title, price and terms are repeated, on line 4"
+}
+
+test "a return is a repeat just when its number, shop and title match" {
+  reference = each("R-1", "R-2")
+  shop = each("Owl", "Fox", "owl")
+  title = each("Emma", "Kim", "emma")
+  text = """
+    {return_columns}R-1,2026-01-01,Owl,Emma,1
+    {reference},{day(each(1, 2))},{shop},{title},{each(1, 2)}
+    """
+
+  if "{reference} {shop} {title}" == "R-1 Owl Emma" {
+    expect read_returns(text) fails BadInput { .. }
+  } else {
+    expect read_returns(text).size == 2
+  }
+}
+
+test "each column of the purchases is needed" {
+  columns = purchase_columns.trim().split(',').list()
+  missing = columns[each(0..9)]
+  header = columns.filter(column => column != missing).join(",")
+  expect read_purchases(header) fails BadInput(problem)
+    and problem.message == "there's no column named {missing}"
+}
+
+expect return_problem("copies,{return_columns}") == "two columns have the same name, on line 1"
 expect return_problem("") == "there's no column named return"
 expect return_problem(purchase_columns) == "there's no column named return"
