@@ -1,5 +1,4 @@
-import ./books { Discount, Terms }
-import ./samples { bought, day, sent_back }
+import ./samples { Bought, Sent, bought, day, purchases_of, returns_of, sent_back }
 
 // For each return, its credits and the number refused.
 fn outcome(purchases: [Purchase], returns: [Return]) -> List<Text> {
@@ -82,23 +81,6 @@ test "a title that's only bought later was never bought" {
   expect reasons([bought(5, 1)], [sent_back(4, 2)]) == [[(:never_bought, 2)]]
 }
 
-// Few shops, titles and days, so that lines often meet and dates often tie.
-type Day = Int where 1 <= it <= 6
-type Few = Int where 1 <= it <= 4
-type Kind = returnable(days: Few) | final_sale | free
-
-data Bought {
-  on: Day,
-  copies: Few,
-  price: Price,
-  discount: Discount,
-  kind: Kind,
-  is_fox: Bool,
-  is_kim: Bool,
-}
-
-data Sent { on: Day, copies: Few, is_fox: Bool, is_kim: Bool }
-
 // A slow model from the spec's words, which handles one copy at a time. For each copy that's sent
 // back, in order of date, it gives the line that it's credited against and the cents, or none.
 fn model(lines: [Bought], sendings: [Sent]) -> List<(Text, Int)?> {
@@ -112,7 +94,7 @@ fn model(lines: [Bought], sendings: [Sent]) -> List<(Text, Int)?> {
         eligible = shelf.filter(at => can_go_back(lines[at], sent))
         if eligible.min_by(at => (lines[at].on, at)) is some(oldest) {
           _ = shelf.remove(shelf.find(oldest) else panic("it came from the shelf"))
-          fates.push(("{oldest}", cents_paid(lines[oldest])))
+          fates.push(("I-{oldest}", cents_paid(lines[oldest])))
         } else {
           fates.push(none)
         }
@@ -133,38 +115,8 @@ fn can_go_back(line: Bought, sent: Sent) -> Bool {
     and 0 <= sent.on - line.on <= days
 }
 
-fn shop(is_fox: Bool) -> Text {
-  if is_fox { "Fox" } else { "Owl" }
-}
-
-fn title(is_kim: Bool) -> Text {
-  if is_kim { "Kim" } else { "Emma" }
-}
-
 test "each copy has the same fate as in the model" (lines: List<Bought>, sendings: List<Sent>) {
-  var purchases = List<Purchase>()
-  for at, line in lines {
-    terms: Terms = match line.kind {
-      :returnable(days) => :returnable(day(line.on + days))
-      :final_sale => :final_sale
-      :free => :free
-    }
-
-    purchase = bought(
-      line.on,
-      line.copies,
-      line.price,
-      line.discount,
-      terms,
-      shop(line.is_fox),
-      title(line.is_kim),
-    )
-    purchases.push(Purchase { ..purchase, invoice: "{at}" })
-  }
-
-  returns =
-    sendings.map(sent => sent_back(sent.on, sent.copies, shop(sent.is_fox), title(sent.is_kim)))
-  history = History(purchases, returns)
+  history = History(purchases_of(lines), returns_of(sendings))
   var fates = List<(Text, Int)?>()
   for settlement in history.settle() {
     for credit in settlement.credits {

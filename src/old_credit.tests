@@ -1,5 +1,7 @@
 // These tests call the real Go code.
-import ./samples { bought, day, sent_back }
+import ./books { Percent, Terms }
+import ./model
+import ./samples { Bought, Sent, bought, day, purchases_of, returns_of, sent_back }
 
 const never_ordered = OldLine { was_ordered: false, list_price: 0, discount: 0, amount: 0 }
 
@@ -13,6 +15,18 @@ test "today is the day of each return" {
   purchases = [bought(1, 5, 10), bought(5, 5, 20)]
   lines = old_lines(purchases, [sent_back(5, 1), sent_back(4, 1)])
   expect lines.map(line => line.amount) == [12.00, 6.00]
+}
+
+test "of the lines on one day, the last that's listed sets today's price and discount" {
+  // Go sorts a short list stably even with its unstable sort, so one of these is long. Its days
+  // alternate, to give the sort some work.
+  count = each(3, 99)
+  purchases = List.filled_by(count, at => {
+    bought(2 - at % 2, 1, Money.units(1000 + at), Percent.units(at))
+  })
+
+  line = old_lines(purchases, [sent_back(2, 1)])[0]
+  expect line.list_price.units == 1000 + count - 1 and line.discount.units == count - 1
 }
 
 test "it refuses a title that the shop hadn't ordered" {
@@ -32,7 +46,40 @@ test "free copies count as an order, but set no price or discount" {
     == [OldLine { was_ordered: true, list_price: 10, discount: 0, amount: 10 }]
 }
 
+test "a line that cost under a cent a copy sets no price or discount, whatever its terms" {
+  (list_price, discount): (Price, Discount) = each((99, 100), (0, 10), (0.01, 0.01))
+  terms: Terms = each(:returnable(day(9)), :final_sale)
+  purchases = [bought(1, 5, 10, 40), bought(2, 1, list_price, discount, terms)]
+  expect old_lines(purchases, [sent_back(9, 1)])
+    == [OldLine { was_ordered: true, list_price: 10, discount: 40, amount: 6 }]
+}
+
+test "a final sale sets the price and discount, even at one cent a copy" {
+  expect old_lines([bought(1, 5), bought(2, 1, 1, 99, :final_sale)], [sent_back(9, 1)])
+    == [OldLine { was_ordered: true, list_price: 1, discount: 99, amount: 0.01 }]
+}
+
+test "days are compared across months and years" {
+  purchases = [bought(366, 1, 40), bought(32, 1, 20), bought(365, 1, 30), bought(31, 1, 10)]
+  lines = old_lines(purchases, [31, 32, 365, 366].map(on => sent_back(on, 1)))
+  expect lines.map(line => line.list_price) == [10, 20, 30, 40]
+}
+
 test "the largest line fits" {
   lines = old_lines([bought(1, 1, 1_000_000_000, 0)], [sent_back(2, 1_000_000)])
   expect lines[0].amount == 1_000_000_000_000_000
+}
+
+test "each line is the same as in the model" (lines: List<Bought>, sendings: List<Sent>) {
+  purchases = purchases_of(lines)
+  returns = returns_of(sendings)
+  results = old_lines(purchases, returns)
+  for at, sent in returns {
+    if model.todays_price(purchases, sent) is some((list_price, discount)) {
+      amount = Money.units(model.cents_each(list_price, discount) * sent.copies)
+      expect results[at] == OldLine { was_ordered: true, list_price, discount, amount }
+    } else {
+      expect results[at] == never_ordered
+    }
+  }
 }
