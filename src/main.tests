@@ -1,9 +1,14 @@
 // These tests run the real main on a simulated machine.
+import random
 import server/scenarios { CommandResult, run_command, start_command, write_file }
+import ./books { Money, Percent, Purchase, Return }
+import ./model
+import ./samples { Bought, Day, Sent, bought, day, purchases_of, returns_of, sent_back }
 
 const example_purchases: Str = embed "../example/purchases.csv"
 const example_returns: Str = embed "../example/returns.csv"
 const example_notes: Str = embed "../example/notes.txt"
+const purchase_columns = "invoice,date,shop,title,copies,list_price,discount,terms,return_by\n"
 const return_columns = "return,date,shop,title,copies\n"
 
 fn with_tool(scene: fn()) {
@@ -27,6 +32,77 @@ test "--from leaves out an earlier return, whose copies aren't credited again" w
   })
 }
 
+fn purchase_line(line: Purchase) -> Text {
+  terms: Text = match line.terms {
+    :returnable(until) => "returnable,{until}"
+    :final_sale => "final,"
+    :free => "free,"
+  }
+
+  start = "{line.invoice},{line.date},{line.shop},{line.title}"
+  "{start},{line.copies},{line.list_price},{line.discount},{terms}\n"
+}
+
+fn return_line(sent: Return) -> Text {
+  "{sent.reference},{sent.date},{sent.shop},{sent.title},{sent.copies}\n"
+}
+
+// Runs the command on these lines, and compares all that it prints, apart from the spacing.
+fn expect_the_models_notes(purchases: [Purchase], returns: [Return], from: Date?) {
+  with_tool(() => {
+    write_file("bought", "{purchase_columns}{purchases.map(purchase_line).join("")}")
+    write_file("sent", "{return_columns}{returns.map(return_line).join("")}")
+    option: Text = if from is some(first_day) { " --from {first_day}" } else { "" }
+    output = run_command("bought sent{option}")
+    printed = output.stdout.lines().filter(line => not line.is_blank())
+    expect output.exit_code == 0 and output.stderr == ""
+    expect printed.map(line => line.words().list().join(" "))
+      == model.notes(purchases, returns, from)
+  })
+}
+
+test "the printed notes are the model's" (lines: List<Bought>, sendings: List<Sent>, from: Day?)
+    with scenarios {
+  expect_the_models_notes(purchases_of(lines), returns_of(sendings), from.map(on => day(on)))
+}
+
+// Generated lists are short, and their lines have few copies. Here each return can meet many
+// invoices, at ordinary prices.
+test "the printed notes of a busy week are the model's" (seed: u64) with scenarios {
+  var rng = random.new(seed)
+  lines = List.filled_by(40, _ => Bought {
+    on: 1 + rng.below(6),
+    copies: 1,
+    price: Money.units(rng.below(4000)),
+    discount: Percent.units(rng.below(41) * 250),
+    kind: match rng.below(6) {
+      0 => :free
+      1 => :final_sale
+      else => :returnable(1 + rng.below(4))
+    },
+    is_fox: rng.below(2) == 0,
+    is_kim: rng.below(2) == 0,
+  })
+
+  sendings = List.filled_by(16, _ => Sent {
+    on: 1 + rng.below(6),
+    copies: 1,
+    is_fox: rng.below(2) == 0,
+    is_kim: rng.below(2) == 0,
+  })
+
+  expect_the_models_notes(
+    purchases_of(lines).map(line => Purchase { ..line, copies: 1 + rng.below(12) }),
+    returns_of(sendings).map(sent => Return { ..sent, copies: 1 + rng.below(30) }),
+    day(rng.below(5)),
+  )
+}
+
+test "shops are matched exactly, and printed in byte order" with scenarios {
+  returns = ["owl", "Écu", "Owl", "Yak"].map(shop => sent_back(2, 7, shop))
+  expect_the_models_notes([bought(1, 9)], returns, none)
+}
+
 test "a file with no returns" with scenarios {
   with_tool(() => {
     write_file("sent", return_columns)
@@ -44,6 +120,16 @@ test "a bad or missing file prints no notes" with scenarios {
     expect run_command("bought x")
       == CommandResult { exit_code: 2, stderr: "bookcredit: x: no such file or folder\n" }
     expect run_command("bought").exit_code == 2
+
+    write_file("sent", "{example_returns}R-10,2026-12-11,Owl Books,Salt Roads,0\n")
+    expect run_command("bought sent") == CommandResult {
+      exit_code: 1,
+      stderr: "bookcredit: sent: copies: must be from 1 to 1,000,000, on line 6\n",
+    }
+
+    write_file("sent", concat([example_returns, [0xe9]]))
+    expect run_command("bought sent")
+      == CommandResult { exit_code: 2, stderr: "bookcredit: sent: it isn't UTF-8 text\n" }
   })
 }
 

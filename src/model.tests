@@ -1,6 +1,7 @@
 // Slow, plain versions of the rules, from SPEC.md and NOTES.md. They use the program's types, and
 // mustn't call its functions.
-import ./books { Discount, Price, Purchase, Return }
+import time { Date }
+import ./books { Discount, Money, Price, Purchase, Return }
 
 pub fn cents_each(list_price: Price, discount: Discount) -> Int {
   list_price.units * (10_000 - discount.units) / 10_000
@@ -24,4 +25,155 @@ pub fn todays_price(purchases: [Purchase], sent: Return) -> (Price, Discount)? {
 
 fn latest(purchases: [Purchase]) -> read Purchase? {
   purchases.last_where(line => purchases.all(other => other.date <= line.date))
+}
+
+// Why the line's copies can't go back on that day, in the words of the note.
+fn obstacle(line: Purchase, today: Date) -> Text? {
+  if not was_paid_for(line) { return "free on {line.invoice}" }
+  :returnable(until) = line.terms else return "final sale on {line.invoice}"
+  if today > until { "past the return period of {line.invoice}" } else { none }
+}
+
+// A return, with the invoice lines that it's credited against and the reasons for refusing the
+// rest, each with its number of copies.
+data Outcome { sent: Return, credits: List<(Purchase, Int)>, refusals: List<(Text, Int)> }
+
+fn outcomes(purchases: [Purchase], returns: [Return]) -> List<Outcome> {
+  var shelf = List<Int>()  // Each uncredited copy, oldest first, as the position of its line.
+  for at, line in purchases { shelf.grow_by(line.copies, at) }
+  shelf.sort_by(at => (purchases[at].date, at))
+
+  returns.sorted_by(sent => sent.date).map(sent => {
+    own = shelf.filter(at => was_bought_for(purchases[at], sent))
+    eligible = own.filter(at => obstacle(purchases[at], sent.date) is none)
+    barred = own.filter(at => not eligible.has(at))
+    accepted = eligible.first_items(sent.copies)
+    for at in accepted {
+      _ = shelf.remove(shelf.find(at) else panic("it came from the shelf"))
+    }
+
+    blamed = barred.first_items(sent.copies - accepted.size)
+    var refusals = tally(purchases, blamed).map(((line, copies)) => {
+      (obstacle(line, sent.date) else panic("it's barred"), copies)
+    })
+
+    rest = sent.copies - accepted.size - blamed.size
+    if rest > 0 and purchases.any(line => was_bought_for(line, sent)) {
+      refusals.push(("no uncredited copies left", rest))
+    } else if rest > 0 {
+      refusals.push(("not bought before this return", rest))
+    }
+
+    Outcome { sent, credits: tally(purchases, accepted), refusals }
+  })
+}
+
+fn was_bought_for(line: Purchase, sent: Return) -> Bool {
+  line.shop == sent.shop and line.title == sent.title and line.date <= sent.date
+}
+
+fn tally(purchases: [Purchase], copies: [Int]) -> List<(Purchase, Int)> {
+  var counts = Map<Int, Int>()
+  for at in copies { counts.increment(at) }
+  counts.map((at, count) => (purchases[at], count))
+}
+
+// Every word that the command should print, line by line, with one space between words.
+pub fn notes(purchases: [Purchase], returns: [Return], from: Date?) -> List<Text> {
+  shown = outcomes(purchases, returns)
+    .filter(outcome => { outcome.sent.date >= (from else outcome.sent.date) })
+
+  if shown.is_empty() { return ["No books were sent back."] }
+  Set.of(shown.map(outcome => outcome.sent.shop)).keys().sorted().flat_map(shop => {
+    own = shown.filter(outcome => outcome.sent.shop == shop)
+    var lines: List<Text> = ["== {shop} =="]
+    lines += old_note(own, purchases) + new_note(own) + refusals(own)
+    lines + differences(own, purchases)
+  })
+}
+
+fn old_note(shown: [Outcome], purchases: [Purchase]) -> List<Text> {
+  var lines: List<Text> = [
+    "Old credit note, at today's prices",
+    "Return Date Title Copies List Discount Each Credit",
+  ]
+  var copies = 0, total = 0
+  for outcome in shown {
+    sent = outcome.sent
+    start = "{sent.reference} {sent.date} {sent.title}"
+    if todays_price(purchases, sent) is some((list_price, discount)) {
+      lines.push("{start} {figures(sent.copies, list_price, discount)}")
+      copies += sent.copies
+      total += sent.copies * cents_each(list_price, discount)
+    } else {
+      lines.push("{start} 0 - - - 0.00")
+    }
+  }
+
+  lines + ["Total {copies} {amounts([total])}"]
+}
+
+fn new_note(shown: [Outcome]) -> List<Text> {
+  var lines: List<Text> = [
+    "New credit note, at the invoices' prices",
+    "Return Title Invoice Copies List Discount Each Credit",
+  ]
+  var accepted = 0, total = 0
+  for outcome in shown {
+    for (line, copies) in outcome.credits {
+      start = "{outcome.sent.reference} {line.title} {line.invoice}"
+      lines.push("{start} {figures(copies, line.list_price, line.discount)}")
+      accepted += copies
+      total += copies * cents_each(line.list_price, line.discount)
+    }
+  }
+
+  lines + ["Total {accepted} {amounts([total])}"]
+}
+
+fn refusals(shown: [Outcome]) -> List<Text> {
+  var lines = List<Text>(), sent = 0, refused = 0
+  for outcome in shown {
+    sent += outcome.sent.copies
+    for (reason, copies) in outcome.refusals {
+      lines.push("{outcome.sent.reference} {outcome.sent.title} {copies} {reason}")
+      refused += copies
+    }
+  }
+
+  if refused > 0 { lines.insert(0, "Return Title Refused Reason") }
+  lines.insert(0, "Copies: {sent} sent back, {sent - refused} accepted, {refused} refused")
+  lines
+}
+
+// Values a return four times over, changing one more thing each time, and takes the differences.
+fn differences(shown: [Outcome], purchases: [Purchase]) -> List<Text> {
+  var lines: List<Text> = [
+    "From the old credit to the new",
+    "Return Title Old Price Discount Ineligible New Difference",
+  ]
+  var totals = [0; 6]
+  for outcome in shown {
+    (list_price, discount): (Price, Discount) = todays_price(purchases, outcome.sent) else (0, 0)
+    credits = outcome.credits
+    before = outcome.sent.copies * cents_each(list_price, discount)
+    accepted = credits.sum(((_, copies)) => copies * cents_each(list_price, discount))
+    repriced = credits.sum(((line, copies)) => copies * cents_each(line.list_price, discount))
+    after = credits.sum(((line, copies)) => copies * cents_each(line.list_price, line.discount))
+    row = [before, repriced - accepted, after - repriced, accepted - before, after, after - before]
+    for column, cents in row { totals[column] += cents }
+    lines.push("{outcome.sent.reference} {outcome.sent.title} {amounts(row)}")
+  }
+
+  lines + ["Total {amounts(totals)}"]
+}
+
+fn figures(copies: Int, list_price: Price, discount: Discount) -> Text {
+  cents = cents_each(list_price, discount)
+  percent = "{F64(discount.units) / 100.0}%"
+  "{copies} {amounts([list_price.units])} {percent} {amounts([cents, cents * copies])}"
+}
+
+fn amounts(cents: [Int]) -> Text {
+  cents.map(units => Money.units(units).text().with_commas()).join(" ")
 }
