@@ -1,9 +1,10 @@
 #!/usr/bin/env python3
-# Runs the built program, $PROGRAM, on large files, and checks the totals that it prints.
+# Runs the built program, $PROGRAM, on large files, and checks what it prints against them.
 import os
 import random
 import subprocess
-from collections import Counter
+from collections import Counter, defaultdict, namedtuple
+from decimal import Decimal
 
 
 def shop_sections(purchases, returns):
@@ -31,6 +32,65 @@ def check_totals(section, copies_sent):
     assert old == old_note[1] and [accepted, new] == new_note, lines[0]
     assert price + discount + ineligible == difference == new - old, bridge
     return new
+
+
+def table(section, title):
+    """Returns the words of each row of the table with that title, and of its total."""
+    [block] = [block for block in section.split("\n\n") if block.startswith(title)]
+    *rows, total = [line.replace(",", "").split() for line in block.splitlines()[2:]]
+    return rows, total
+
+
+def check_columns(section):
+    """Checks that each table's lines add up to its totals."""
+    for title, columns in ("Old", [3, 7]), ("New", [3, 7]), ("From", range(2, 8)):
+        rows, total = table(section, title)
+        sums = [sum(Decimal(row[column]) for row in rows) for column in columns]
+        assert sums == [Decimal(word) for word in total[1:]], total
+
+
+Purchase = namedtuple("Purchase", "date shop title copies price discount terms return_by")
+Return = namedtuple("Return", "date shop title copies")
+
+
+def check_rules(sections, purchases, returns):
+    """Checks the spec's rules on the lines of the new notes, which a shop is paid from."""
+    purchases = [Purchase(*line.split(",")) for line in purchases]
+    returns = [Return(*line.split(",")) for line in returns]
+    left = [int(purchase.copies) for purchase in purchases]
+    returnable = defaultdict(list)
+    for at in sorted(range(len(purchases)), key=lambda at: purchases[at].date):
+        if purchases[at].terms == "returnable":
+            returnable[purchases[at].shop, purchases[at].title].append(at)
+
+    credits = defaultdict(list)
+    for section in sections:
+        shop = section.split(" ", 1)[0]
+        for reference, *row in table(section, "New")[0]:
+            credits[shop, reference].append(row)
+
+    for number, sent in sorted(enumerate(returns), key=lambda pair: pair[1].date):
+        eligible = (
+            at
+            for at in returnable[sent.shop, sent.title]
+            if left[at] > 0 and purchases[at].date <= sent.date <= purchases[at].return_by
+        )
+        unmatched = int(sent.copies)
+        for row in credits.pop((sent.shop, f"R-{number}"), []):
+            title, invoice, copies, price, discount, each, amount = row
+            oldest = next(eligible)
+            assert (title, invoice) == (sent.title, f"I-{oldest}"), row
+            assert int(copies) == min(left[oldest], unmatched) > 0, row
+            left[oldest] -= int(copies)
+            unmatched -= int(copies)
+
+            bought = purchases[oldest]
+            assert Decimal(price) == Decimal(bought.price) and discount == f"{bought.discount}%", row
+            paid = Decimal(bought.price) * (100 - Decimal(bought.discount)) / 100
+            assert 0 <= paid - Decimal(each) < Decimal("0.01"), row
+            assert Decimal(amount) == Decimal(each) * int(copies), row
+        assert unmatched == 0 or next(eligible, None) is None, sent
+    assert not credits
 
 
 # A distributor's year.
@@ -62,6 +122,8 @@ sections = shop_sections(purchases, map(line, returns))
 assert len(sections) == len(sent_by_shop)
 for section in sections:
     check_totals(section, sent_by_shop[section.split()[0]])
+    check_columns(section)
+check_rules(sections, purchases, map(line, returns))
 
 # The largest lines, all of one shop and title, with twice as many copies sent back as bought.
 [section] = shop_sections(
@@ -69,3 +131,4 @@ for section in sections:
     ["2026-06-01,S,T,1000000"] * 10_000,
 )
 assert check_totals(section, 10**10) == 5_000 * 10**17
+check_columns(section)
