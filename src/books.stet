@@ -41,4 +41,8 @@ expect net_price(9.99, 50) == 4.99
 expect net_price(9.99, 100) == 0
 
 // A copy that cost nothing is free, whatever its terms say.
-pub fn Purchase.is_free(self) -> Bool { @terms is :free or net_price(@list_price, @discount) == 0 }
+pub fn Purchase.is_free(self) -> Bool {
+  claim result == (@terms is :free or @list_price.units * (10_000 - @discount.units) < 10_000)
+
+  @terms is :free or net_price(@list_price, @discount) == 0
+}

@@ -3,9 +3,7 @@ import ./books { Copies, Money, Price, Purchase, Return, net_price }
 
 // Every purchase and return, oldest first.
 pub type History { pub readonly purchases: List<Purchase>, pub readonly returns: List<Return> }
-  claim every j in 0..@purchases.size {
-    every i in 0..j { @purchases[i].date <= @purchases[j].date }
-  }
+  claim is_oldest_first(@purchases)
   claim every j in 0..@returns.size {
     every i in 0..j { @returns[i].date <= @returns[j].date }
   }
@@ -13,6 +11,8 @@ pub type History { pub readonly purchases: List<Purchase>, pub readonly returns:
 // Lines of the same day keep the order that they're given in.
 pub fn History.new(purchases: [Purchase], sent_back: [Return]) -> History {
   claim is_permutation(result.purchases, purchases) and is_permutation(result.returns, sent_back)
+  claim keeps_ties(result.purchases, purchases, (a, b) => a.date < b.date)
+  claim keeps_ties(result.returns, sent_back, (a, b) => a.date < b.date)
 
   History {
     purchases: purchases.sorted_by(purchase => purchase.date),
@@ -78,6 +78,36 @@ spec fn goes_past(settlement: Settlement, purchase: Int) -> Bool {
   settlement.refusals.size > 0 or any credit in settlement.credits { credit.purchase > purchase }
 }
 
+spec fn was_bought_for(purchase: Purchase, sent: Return) -> Bool {
+  purchase.shop == sent.shop and purchase.title == sent.title and purchase.date <= sent.date
+}
+
+spec fn is_barred_as(bar: Bar, purchase: Purchase, sent: Return) -> Bool {
+  is_free = purchase.terms is :free or exact_price(purchase) < 10_000
+  match bar {
+    :free => is_free
+    :final_sale => not is_free and purchase.terms is :final_sale
+    :too_late => not is_free and purchase.terms is :returnable(until) and until < sent.date
+  }
+}
+
+// What the shop is told about the refused copies is so.
+spec fn is_truthful(refusal: Refusal, sent: Return, purchases: [Purchase]) -> Bool {
+  match refusal.reason {
+    :barred(at, bar) => at < purchases.size
+      and was_bought_for(purchases[at], sent)
+      and is_barred_as(bar, purchases[at], sent)
+    :none_left => any purchase in purchases { was_bought_for(purchase, sent) }
+    :never_bought => every purchase in purchases { not was_bought_for(purchase, sent) }
+  }
+}
+
+spec fn is_oldest_first(purchases: [Purchase]) -> Bool {
+  every j in 0..purchases.size {
+    every i in 0..j { purchases[i].date <= purchases[j].date }
+  }
+}
+
 // Returns a settlement for each of the history's returns, in the same order.
 pub fn History.settle(self) -> List<Settlement> {
   claim result.size == @returns.size
@@ -104,6 +134,11 @@ pub fn History.settle(self) -> List<Settlement> {
     result[r].credits.sum(credit => credit.copies)
         + result[r].refusals.sum(refusal => refusal.copies)
       == @returns[r].copies
+  }
+
+  // No refusal gives a false reason.
+  claim every r in 0..result.size {
+    every refusal in result[r].refusals { is_truthful(refusal, @returns[r], @purchases) }
   }
 
   positions = positions_by_account(@purchases)
@@ -173,8 +208,10 @@ fn take_back(
   edit left: [Size],
 ) -> Settlement {
   proved require left.size == purchases.size and lists(candidates, purchases, sent.shop, sent.title)
+  proved require is_oldest_first(purchases)
   claim every p in 0..left.size { left[p] == (old left)[p] - copies_from(result.credits, p) }
   claim every credit in result.credits { is_fair(credit, sent, purchases) }
+  claim every refusal in result.refusals { is_truthful(refusal, sent, purchases) }
   claim every p in 0..left.size {
     if is_eligible(purchases[p], sent) and goes_past(result, p) { left[p] == 0 }
   }
@@ -210,11 +247,16 @@ fn explain_refused(
   candidates: [Size],
   left: [Size],
 ) -> List<Refusal> {
+  proved require lists(candidates, purchases, sent.shop, sent.title) and is_oldest_first(purchases)
+  claim every refusal in result { is_truthful(refusal, sent, purchases) }
   claim result.sum(refusal => refusal.copies) == refused
   claim if refused == 0 { result.size == 0 }
 
   var refusals = List<Refusal>(), unexplained = refused, was_bought = false
-  for at in candidates {
+  for tried, at in candidates {
+    invariant was_bought == (tried > 0)
+    invariant if was_bought { was_bought_for(purchases[candidates[0]], sent) }
+
     if unexplained == 0 or purchases[at].date > sent.date { break }
     was_bought = true
     copies = min(unexplained, left[at])
