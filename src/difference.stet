@@ -1,10 +1,23 @@
 // Divides the difference between a return's old and new credit among its three causes.
-import ./books { Money, Purchase, Return, net_price }
-import ./matching { Settlement }
+import ./books { Discount, Money, Price, Purchase, Return, net_price }
+import ./matching { Credit, Settlement }
 import ./old_credit { OldLine }
 
 // What each cause adds to the old credit to make the new one.
 pub data Difference { price: Money, discount: Money, ineligible: Money }
+
+// The cents that a copy costs. The claims below use this, and the code uses `net_price`.
+spec fn cents_each(list_price: Price, discount: Discount) -> Int {
+  list_price.units * (10_000 - discount.units) / 10_000
+}
+
+// What the credited copies would come to at their invoices' list prices and this discount.
+spec fn repriced_at(discount: Discount, credits: [Credit], purchases: [Purchase]) -> Int {
+  credits.sum(credit => {
+    list_price: Price = purchases.get(credit.purchase)?.list_price else 0
+    cents_each(list_price, discount) * credit.copies
+  })
+}
 
 // Starts from the old credit, and changes one thing at a time. The refused copies are taken out at
 // today's price. Each accepted copy moves to its invoice's list price, still at today's discount,
@@ -20,6 +33,13 @@ pub fn explain(
 
   // The parts explain the whole difference, to the cent.
   claim result.price + result.discount + result.ineligible == settlement.amount() - old_line.amount
+
+  // The size of each part. The discount's follows from these two and the sum above.
+  spec todays_cents = cents_each(old_line.list_price, old_line.discount)
+  claim result.ineligible.units == -todays_cents * settlement.refusals.sum(each => each.copies)
+  claim result.price.units
+    == repriced_at(old_line.discount, settlement.credits, purchases)
+      - todays_cents * settlement.credits.sum(each => each.copies)
 
   // Nothing is blamed on a cause that wasn't there.
   claim if settlement.refusals.is_empty() { result.ineligible == 0 }
@@ -43,6 +63,9 @@ pub fn explain(
     invariant price + discount
       == settlement.credits[..done].sum(each => each.price_each * each.copies)
         - today * settlement.credits[..done].sum(each => each.copies)
+    invariant price.units
+      == repriced_at(old_line.discount, settlement.credits[..done], purchases)
+        - today.units * settlement.credits[..done].sum(each => each.copies)
 
     repriced = net_price(purchases[credit.purchase].list_price, old_line.discount)
     price += (repriced - today) * credit.copies
