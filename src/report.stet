@@ -2,13 +2,10 @@
 import printf
 import time { Date }
 import unicode { format_table }
-import ./books { Discount, Money, Purchase, Return, net_price }
-import ./difference { explain }
-import ./matching { History, Reason, Settlement }
+import ./books { Discount, Money, Purchase, net_price }
+import ./matching { History, Reason }
+import ./notes { Entry, Totals, new_lines, totals_of }
 import ./old_credit { OldLine }
-
-// A return, and what the old and new rules make of it.
-data Entry { sent: Return, old_line: OldLine, settlement: Settlement }
 
 // Has a section for each shop that sent books back, in order of name. `old_lines` has a line for
 // each of the history's returns. Returns before `from` aren't shown, but still use up their copies.
@@ -18,7 +15,7 @@ pub fn report(history: History, old_lines: [OldLine], from: Date?) -> Text {
     sent = history.returns[at]
     if from is some(first_day) and sent.date < first_day { continue }
     entries_by_shop.get_or_insert(sent.shop, [])
-      .push(Entry { sent, old_line: old_lines[at], settlement })
+      .push(Entry(sent, old_lines[at], settlement, history.purchases))
   }
 
   if entries_by_shop.is_empty() { return "No books were sent back.\n" }
@@ -33,20 +30,21 @@ pub fn report(history: History, old_lines: [OldLine], from: Date?) -> Text {
 
 fn shop_section(shop: Str, entries: [Entry], purchases: [Purchase]) -> Text {
   heading = "== {printf.replace_control_chars(shop)} ==\n"
+  totals = totals_of(entries)
   [
     heading,
-    old_note(entries),
-    new_note(entries, purchases),
-    refused_copies(entries, purchases),
-    differences(entries, purchases),
+    old_note(entries, totals),
+    new_note(entries, totals, purchases),
+    refused_copies(entries, totals, purchases),
+    differences(entries, totals),
   ].join("\n")
 }
 
-fn old_note(entries: [Entry]) -> Text {
+fn old_note(entries: [Entry], totals: Totals) -> Text {
   var rows: List<List<Text>> = [
     ["Return", "Date", "Title", "Copies", "List", "Discount", "Each", "Credit"],
   ]
-  var copies = 0, total: i128 = 0
+  var copies = 0
   for entry in entries {
     sent = entry.sent
     line = entry.old_line
@@ -64,43 +62,36 @@ fn old_note(entries: [Entry]) -> Text {
       row.append(["0", "-", "-", "-"])
     }
 
-    total += line.amount.units
     rows.push(row + [money(line.amount)])
   }
 
-  rows.push(["Total", "", "", "{copies}", "", "", "", cents(total)])
+  rows.push(["Total", "", "", "{copies}", "", "", "", cents(totals.old_credit)])
   "Old credit note, at today's prices\n{table_of(rows, text_columns: 3)}"
 }
 
-fn new_note(entries: [Entry], purchases: [Purchase]) -> Text {
+fn new_note(entries: [Entry], totals: Totals, purchases: [Purchase]) -> Text {
   var rows: List<List<Text>> = [
     ["Return", "Title", "Invoice", "Copies", "List", "Discount", "Each", "Credit"],
   ]
-  var copies = 0, total: i128 = 0
-  for entry in entries {
-    for credit in entry.settlement.credits {
-      purchase = purchases[credit.purchase]
-      amount = credit.price_each * credit.copies
-      copies += credit.copies
-      total += amount.units
-      rows.push([
-        entry.sent.reference,
-        entry.sent.title,
-        purchase.invoice,
-        "{credit.copies}",
-        money(purchase.list_price),
-        percent(purchase.discount),
-        money(credit.price_each),
-        money(amount),
-      ])
-    }
+  for line in new_lines(entries) {
+    purchase = purchases[line.credit.purchase]
+    rows.push([
+      line.sent.reference,
+      line.sent.title,
+      purchase.invoice,
+      "{line.credit.copies}",
+      money(purchase.list_price),
+      percent(purchase.discount),
+      money(line.credit.price_each),
+      money(line.amount),
+    ])
   }
 
-  rows.push(["Total", "", "", "{copies}", "", "", "", cents(total)])
+  rows.push(["Total", "", "", "{totals.accepted}", "", "", "", cents(totals.new_credit)])
   "New credit note, at the invoices' prices\n{table_of(rows, text_columns: 3)}"
 }
 
-fn refused_copies(entries: [Entry], purchases: [Purchase]) -> Text {
+fn refused_copies(entries: [Entry], totals: Totals, purchases: [Purchase]) -> Text {
   var rows: List<List<Text>> = [["Return", "Title", "Refused", "Reason"]]
   for entry in entries {
     for refusal in entry.settlement.refusals {
@@ -109,11 +100,8 @@ fn refused_copies(entries: [Entry], purchases: [Purchase]) -> Text {
     }
   }
 
-  sent = entries.sum(entry => entry.sent.copies)
-  accepted = entries.sum(entry => entry.settlement.accepted())
-  refused = entries.sum(entry => entry.settlement.refused())
-  counts = "Copies: {sent} sent back, {accepted} accepted, {refused} refused\n"
-  if refused == 0 { counts } else { counts + format_table(rows, [:left, :left, :right]) }
+  counts = "Copies: {totals.sent} sent back, {totals.accepted} accepted, {totals.refused} refused\n"
+  if totals.refused == 0 { counts } else { counts + format_table(rows, [:left, :left, :right]) }
 }
 
 fn describe(reason: Reason, purchases: [Purchase]) -> Text {
@@ -126,13 +114,12 @@ fn describe(reason: Reason, purchases: [Purchase]) -> Text {
   }
 }
 
-fn differences(entries: [Entry], purchases: [Purchase]) -> Text {
+fn differences(entries: [Entry], totals: Totals) -> Text {
   var rows: List<List<Text>> = [
     ["Return", "Title", "Old", "Price", "Discount", "Ineligible", "New", "Difference"],
   ]
-  var totals: [i128; 6] = [0; 6]
   for entry in entries {
-    parts = explain(entry.sent, entry.old_line, entry.settlement, purchases)
+    parts = entry.parts
     old_amount = entry.old_line.amount
     new_amount = entry.settlement.amount()
     amounts = [
@@ -143,11 +130,18 @@ fn differences(entries: [Entry], purchases: [Purchase]) -> Text {
       new_amount,
       new_amount - old_amount,
     ]
-    for column, amount in amounts { totals[column] += amount.units }
     rows.push([entry.sent.reference, entry.sent.title] + amounts.map(money))
   }
 
-  rows.push(["Total", ""] + totals.map(cents))
+  sums = [
+    totals.old_credit,
+    totals.price,
+    totals.discount,
+    totals.ineligible,
+    totals.new_credit,
+    totals.new_credit - totals.old_credit,
+  ]
+  rows.push(["Total", ""] + sums.map(cents))
   "From the old credit to the new\n{table_of(rows, text_columns: 2)}"
 }
 
@@ -164,7 +158,6 @@ fn table_of(rows: [List<Text>], text_columns: Size) -> Text {
 
 fn money(amount: Money) -> Text { cents(amount.units) }
 
-// A total is an i128, since many large lines could add up to more than a Money holds.
 fn cents(count: i128) -> Text {
   sign = if count < 0 { "-" } else { "" }
   "{sign}{count.abs() / 100}.{Int(count.abs() % 100).zero_pad(2)}".with_commas()

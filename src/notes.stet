@@ -1,0 +1,108 @@
+// Works out the figures on each shop's notes. report.stet only lays them out.
+import ./books { Money, Purchase, Return }
+import ./difference { Difference, explain }
+import ./matching { Credit, History, Settlement }
+import ./old_credit { OldLine }
+
+// A return, and what the old and new rules make of it.
+pub type Entry {
+  pub readonly sent: Return,
+  pub readonly old_line: OldLine,
+  pub readonly settlement: Settlement,
+  pub readonly parts: Difference,
+}
+  claim copies_in(@settlement.credits) + @settlement.refusals.sum(refusal => refusal.copies)
+    == @sent.copies
+  claim @parts.price.units + @parts.discount.units + @parts.ineligible.units
+    == cents_in(@settlement.credits) - @old_line.amount.units
+
+spec fn copies_in(credits: [Credit]) -> Int { credits.sum(credit => credit.copies) }
+
+spec fn cents_in(credits: [Credit]) -> Int {
+  credits.sum(credit => credit.price_each.units * credit.copies)
+}
+
+pub fn Entry.new(
+  take sent: Return,
+  old_line: OldLine,
+  take settlement: Settlement,
+  purchases: [Purchase],
+) -> Entry {
+  claim result.sent == old sent and result.old_line == old_line
+  claim result.settlement == old settlement
+
+  parts = explain(sent, old_line, settlement, purchases)
+  Entry { sent, old_line, settlement, parts }
+}
+
+// A line of the new credit note.
+pub data Line { sent: read Return, credit: Credit, amount: Money }
+
+// A shop is paid from these lines.
+pub fn new_lines(entries: [Entry]) -> List<Line> {
+  // Each credit is on the note once, beside its own return, and nothing else is.
+  claim result.map(line => (line.sent, line.credit))
+    == entries.flat_map(entry => entry.settlement.credits.map(credit => (entry.sent, credit)))
+  claim every line in result {
+    line.amount.units == line.credit.price_each.units * line.credit.copies
+  }
+
+  claim result.sum(line => line.amount.units)
+    == entries.sum(entry => cents_in(entry.settlement.credits))
+  claim result.sum(line => line.credit.copies)
+    == entries.sum(entry => copies_in(entry.settlement.credits))
+
+  var lines = List<Line>()
+  for entry in entries {
+    for credit in entry.settlement.credits {
+      lines.push(Line { sent: entry.sent, credit, amount: credit.price_each * credit.copies })
+    }
+  }
+
+  lines
+}
+
+// A sum of cents is an i128, since many large lines could add up to more than a Money holds.
+pub data Totals {
+  sent: Int = 0,
+  accepted: Int = 0,
+  refused: Int = 0,
+  old_credit: i128 = 0,
+  price: i128 = 0,
+  discount: i128 = 0,
+  ineligible: i128 = 0,
+  new_credit: i128 = 0,
+}
+
+pub fn totals_of(entries: [Entry]) -> Totals {
+  claim result.sent == entries.sum(entry => entry.sent.copies)
+  claim result.accepted == entries.sum(entry => copies_in(entry.settlement.credits))
+  claim result.old_credit == entries.sum(entry => entry.old_line.amount.units)
+  claim result.new_credit == entries.sum(entry => cents_in(entry.settlement.credits))
+  claim result.price == entries.sum(entry => entry.parts.price.units)
+  claim result.discount == entries.sum(entry => entry.parts.discount.units)
+  claim result.ineligible == entries.sum(entry => entry.parts.ineligible.units)
+
+  claim result.accepted + result.refused == result.sent
+  claim result.price + result.discount + result.ineligible == result.new_credit - result.old_credit
+
+  var totals = Totals {}
+  for entry in entries {
+    totals.sent += entry.sent.copies
+    totals.accepted += entry.settlement.accepted()
+    totals.refused += entry.settlement.refused()
+    totals.old_credit += entry.old_line.amount.units
+    totals.price += entry.parts.price.units
+    totals.discount += entry.parts.discount.units
+    totals.ineligible += entry.parts.ineligible.units
+    totals.new_credit += entry.settlement.amount().units
+  }
+
+  totals
+}
+
+// The new note's lines add up to its total.
+pub proof fn lines_add_up(entries: [Entry]) {
+  claim new_lines(entries).sum(line => line.amount.units) == totals_of(entries).new_credit
+  claim new_lines(entries).sum(line => line.credit.copies) == totals_of(entries).accepted
+}
