@@ -1,4 +1,5 @@
 // Works out the figures on each shop's notes. report.stet only lays them out.
+import time { Date }
 import ./books { Money, Purchase, Return }
 import ./difference { Difference, explain }
 import ./matching { Credit, History, Settlement }
@@ -22,7 +23,7 @@ spec fn cents_in(credits: [Credit]) -> Int {
   credits.sum(credit => credit.price_each.units * credit.copies)
 }
 
-pub fn Entry.new(
+fn Entry.new(
   take sent: Return,
   old_line: OldLine,
   take settlement: Settlement,
@@ -33,6 +34,48 @@ pub fn Entry.new(
 
   parts = explain(sent, old_line, settlement, purchases)
   Entry { sent, old_line, settlement, parts }
+}
+
+spec fn is_shown(sent: Return, shop: Str, from: Date?) -> Bool {
+  sent.shop == shop and if from is some(first_day) { first_day <= sent.date }
+}
+
+// `old_lines` has a line for each of the history's returns. Returns before `from` are left out, but
+// still use up their copies.
+pub fn entries_by_shop(
+  history: History,
+  old_lines: [OldLine],
+  from: Date?,
+) -> Map<Text, List<Entry>> {
+  require old_lines.size == history.returns.size
+
+  // A shop gets each of its own returns once, in order, as the whole history settles it.
+  claim if history.settle() returns settled {
+    every shop: Text {
+      (result.get(shop) else []).map(entry => (entry.sent, entry.old_line, entry.settlement))
+        == range_list(0, history.returns.size)
+          .filter(r => is_shown(history.returns[r], shop, from))
+          .map(r => (history.returns[r], old_lines[r], settled[r]))
+    }
+  }
+
+  settlements = history.settle()
+  var entries = Map<Text, List<Entry>>()
+  for at, settlement in settlements {
+    invariant every shop: Text {
+      (entries.get(shop) else []).map(entry => (entry.sent, entry.old_line, entry.settlement))
+        == range_list(0, at)
+          .filter(r => is_shown(history.returns[r], shop, from))
+          .map(r => (history.returns[r], old_lines[r], settlements[r]))
+    }
+
+    sent = history.returns[at]
+    if from is some(first_day) and sent.date < first_day { continue }
+    entries.get_or_insert(sent.shop, [])
+      .push(Entry(sent, old_lines[at], settlement, history.purchases))
+  }
+
+  entries
 }
 
 // A line of the new credit note.

@@ -4,25 +4,17 @@ import time { Date }
 import unicode { format_table }
 import ./books { Discount, Money, Purchase, net_price }
 import ./matching { History, Reason }
-import ./notes { Entry, Totals, new_lines, totals_of }
+import ./notes { Entry, Totals, entries_by_shop, new_lines, totals_of }
 import ./old_credit { OldLine }
 
-// Has a section for each shop that sent books back, in order of name. `old_lines` has a line for
-// each of the history's returns. Returns before `from` aren't shown, but still use up their copies.
+// Has a section for each shop that sent books back on or after `from`, in order of name.
 pub fn report(history: History, old_lines: [OldLine], from: Date?) -> Text {
-  var entries_by_shop = Map<Text, List<Entry>>()
-  for at, settlement in history.settle() {
-    sent = history.returns[at]
-    if from is some(first_day) and sent.date < first_day { continue }
-    entries_by_shop.get_or_insert(sent.shop, [])
-      .push(Entry(sent, old_lines[at], settlement, history.purchases))
-  }
-
-  if entries_by_shop.is_empty() { return "No books were sent back.\n" }
-  entries_by_shop.keys()
+  by_shop = entries_by_shop(history, old_lines, from)
+  if by_shop.is_empty() { return "No books were sent back.\n" }
+  by_shop.keys()
     .sorted()
     .map(shop => {
-      entries = entries_by_shop.get(shop) else panic("the shop is one of the keys")
+      entries = by_shop.get(shop) else panic("the shop is one of the keys")
       shop_section(shop, entries, history.purchases)
     })
     .join("\n")
