@@ -26,19 +26,58 @@ data ReturnRow { reference: Name, date: Date, shop: Name, title: Name, copies: C
 PurchaseRow is csv.Csv
 ReturnRow is csv.Csv { reference as "return" }
 
-pub fn read_purchases(text: Str) -> List<Purchase> {
-  var purchases = List<Purchase>()
-  var first_lines = Map<(Text, Text, Text, Int, Int, TermsWord), Int>()
-  for (line, row) in read_rows<PurchaseRow>(text) {
-    // An invoice may list a title twice, as with a free copy, but not on the same price and terms.
-    // That's more likely to be a line that was exported twice, whose copies would be credited
-    // twice.
-    key = (row.invoice, row.shop, row.title, row.list_price.units, row.discount.units, row.terms)
-    refuse_repeat(
-      line,
-      first_lines.get_or_insert(key, line),
-      "invoice, shop, title, price and terms",
-    )
+pub fn read_purchases(text: Str) -> List<Purchase> { purchases_in(read_rows<PurchaseRow>(text)) }
+pub fn read_returns(text: Str) -> List<Return> { returns_in(read_rows<ReturnRow>(text)) }
+
+// An invoice may list a title twice, as with a free copy, but not on the same price and terms.
+// That's more likely to be a line that was exported twice, whose copies would be credited twice.
+spec fn is_same_purchase(a: PurchaseRow, b: PurchaseRow) -> Bool {
+  a.invoice == b.invoice
+    and a.shop == b.shop
+    and a.title == b.title
+    and a.list_price == b.list_price
+    and a.discount == b.discount
+    and a.terms == b.terms
+}
+
+spec fn has_its_period(row: PurchaseRow) -> Bool {
+  if row.terms is :returnable { row.return_by is some(until) and row.date <= until }
+}
+
+spec fn is_read_from(purchase: Purchase, row: PurchaseRow) -> Bool {
+  purchase.invoice == row.invoice
+    and purchase.date == row.date
+    and purchase.shop == row.shop
+    and purchase.title == row.title
+    and purchase.copies == row.copies
+    and purchase.list_price == row.list_price
+    and purchase.discount == row.discount
+    and match purchase.terms {
+      :returnable(until) => row.terms is :returnable and row.return_by == until
+      :final_sale => row.terms is :final
+      :free => row.terms is :free
+    }
+}
+
+fn purchases_in(rows: [(Int, PurchaseRow)]) -> List<Purchase> {
+  claim succeeds == every j in 0..rows.size {
+    has_its_period(rows[j].1) and every i in 0..j { not is_same_purchase(rows[i].1, rows[j].1) }
+  }
+
+  claim if succeeds {
+    result.size == rows.size and every at in 0..rows.size { is_read_from(result[at], rows[at].1) }
+  }
+
+  var purchases = List<Purchase>(), firsts = Map<PurchaseKey, Size>()
+  for at, (line, row) in rows {
+    invariant every key, first in firsts { first < at and purchase_key(rows[first].1) == key }
+    invariant every i in 0..at { firsts.get(purchase_key(rows[i].1)) == i }
+
+    first = firsts.get_or_insert(purchase_key(row), at)
+    if first != at {
+      fail repeated(line, rows[first].0, "invoice, shop, title, price and terms")
+    }
+
     purchases.push(Purchase {
       invoice: row.invoice,
       date: row.date,
@@ -54,11 +93,33 @@ pub fn read_purchases(text: Str) -> List<Purchase> {
   purchases
 }
 
-pub fn read_returns(text: Str) -> List<Return> {
-  var returns = List<Return>(), first_lines = Map<(Text, Text, Text), Int>()
-  for (line, row) in read_rows<ReturnRow>(text) {
-    key = (row.reference, row.shop, row.title)
-    refuse_repeat(line, first_lines.get_or_insert(key, line), "return, shop and title")
+type PurchaseKey = (Text, Text, Text, Int, Int, TermsWord)
+
+fn purchase_key(row: PurchaseRow) -> PurchaseKey {
+  (row.invoice, row.shop, row.title, row.list_price.units, row.discount.units, row.terms)
+}
+
+spec fn is_same_return(a: ReturnRow, b: ReturnRow) -> Bool {
+  a.reference == b.reference and a.shop == b.shop and a.title == b.title
+}
+
+fn returns_in(rows: [(Int, ReturnRow)]) -> List<Return> {
+  claim succeeds == every j in 0..rows.size {
+    every i in 0..j { not is_same_return(rows[i].1, rows[j].1) }
+  }
+
+  claim if succeeds {
+    result.map(sent => (sent.reference, sent.date, sent.shop, sent.title, sent.copies))
+      == rows.map(((_, row)) => (row.reference, row.date, row.shop, row.title, row.copies))
+  }
+
+  var returns = List<Return>(), firsts = Map<(Text, Text, Text), Size>()
+  for at, (line, row) in rows {
+    invariant every key, first in firsts { first < at and return_key(rows[first].1) == key }
+    invariant every i in 0..at { firsts.get(return_key(rows[i].1)) == i }
+
+    first = firsts.get_or_insert(return_key(row), at)
+    if first != at { fail repeated(line, rows[first].0, "return, shop and title") }
     returns.push(Return {
       reference: row.reference,
       date: row.date,
@@ -70,6 +131,8 @@ pub fn read_returns(text: Str) -> List<Return> {
 
   returns
 }
+
+fn return_key(row: ReturnRow) -> (Text, Text, Text) { (row.reference, row.shop, row.title) }
 
 fn terms_of(row: PurchaseRow, line: Int) -> Terms {
   match row.terms {
@@ -86,10 +149,8 @@ fn terms_of(row: PurchaseRow, line: Int) -> Terms {
   }
 }
 
-fn refuse_repeat(line: Int, first_line: Int, columns: Str) {
-  if line != first_line {
-    fail bad_line(line, "line {first_line}'s {columns} are repeated")
-  }
+fn repeated(line: Int, first_line: Int, columns: Str) -> BadInput {
+  bad_line(line, "line {first_line}'s {columns} are repeated")
 }
 
 fn bad_line(line: Int, problem: Str) -> BadInput {
