@@ -253,8 +253,7 @@ fn explain_refused(
   claim if refused == 0 { result.size == 0 }
 
   var refusals = List<Refusal>(), unexplained = refused, was_bought = false
-  for tried, at in candidates {
-    invariant was_bought == (tried > 0)
+  for at in candidates {
     invariant if was_bought { was_bought_for(purchases[candidates[0]], sent) }
 
     if unexplained == 0 or purchases[at].date > sent.date { break }
