@@ -59,7 +59,8 @@ spec fn is_read_from(purchase: Purchase, row: PurchaseRow) -> Bool {
     }
 }
 
-fn purchases_in(rows: [(Int, PurchaseRow)]) -> List<Purchase> {
+fn purchases_in(take numbered: List<(Int, PurchaseRow)>) -> List<Purchase> {
+  spec rows = old numbered
   claim succeeds == every j in 0..rows.size {
     has_its_period(rows[j].1) and every i in 0..j { not is_same_purchase(rows[i].1, rows[j].1) }
   }
@@ -68,14 +69,14 @@ fn purchases_in(rows: [(Int, PurchaseRow)]) -> List<Purchase> {
     result.size == rows.size and every at in 0..rows.size { is_read_from(result[at], rows[at].1) }
   }
 
-  var purchases = List<Purchase>(), firsts = Map<PurchaseKey, Size>()
-  for at, (line, row) in rows {
-    invariant every key, first in firsts { first < at and purchase_key(rows[first].1) == key }
-    invariant every i in 0..at { firsts.get(purchase_key(rows[i].1)) == i }
+  var purchases = List<Purchase>(), first_lines = Map<PurchaseKey, Int>()
+  for at, (line, row) in take numbered {
+    invariant first_lines.keys() == rows[..at].map(each => purchase_key(each.1))
 
-    first = firsts.get_or_insert(purchase_key(row), at)
-    if first != at {
-      fail repeated(line, rows[first].0, "invoice, shop, title, price and terms")
+    first_line = first_lines.get_or_insert(purchase_key(row), line)
+    is_new = first_lines.size > at
+    if not is_new {
+      fail repeated(line, first_line, "invoice, shop, title, price and terms")
     }
 
     purchases.push(Purchase {
@@ -103,7 +104,8 @@ spec fn is_same_return(a: ReturnRow, b: ReturnRow) -> Bool {
   a.reference == b.reference and a.shop == b.shop and a.title == b.title
 }
 
-fn returns_in(rows: [(Int, ReturnRow)]) -> List<Return> {
+fn returns_in(take numbered: List<(Int, ReturnRow)>) -> List<Return> {
+  spec rows = old numbered
   claim succeeds == every j in 0..rows.size {
     every i in 0..j { not is_same_return(rows[i].1, rows[j].1) }
   }
@@ -113,13 +115,13 @@ fn returns_in(rows: [(Int, ReturnRow)]) -> List<Return> {
       == rows.map(((_, row)) => (row.reference, row.date, row.shop, row.title, row.copies))
   }
 
-  var returns = List<Return>(), firsts = Map<(Text, Text, Text), Size>()
-  for at, (line, row) in rows {
-    invariant every key, first in firsts { first < at and return_key(rows[first].1) == key }
-    invariant every i in 0..at { firsts.get(return_key(rows[i].1)) == i }
+  var returns = List<Return>(), first_lines = Map<(Text, Text, Text), Int>()
+  for at, (line, row) in take numbered {
+    invariant first_lines.keys() == rows[..at].map(each => return_key(each.1))
 
-    first = firsts.get_or_insert(return_key(row), at)
-    if first != at { fail repeated(line, rows[first].0, "return, shop and title") }
+    first_line = first_lines.get_or_insert(return_key(row), line)
+    is_new = first_lines.size > at
+    if not is_new { fail repeated(line, first_line, "return, shop and title") }
     returns.push(Return {
       reference: row.reference,
       date: row.date,

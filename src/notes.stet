@@ -60,13 +60,14 @@ pub fn entries_by_shop(
   }
 
   settlements = history.settle()
+  spec settled = settlements
   var entries = Map<Text, List<Entry>>()
-  for at, settlement in settlements {
+  for at, settlement in take settlements {
     invariant every shop: Text {
       (entries.get(shop) else []).map(entry => (entry.sent, entry.old_line, entry.settlement))
         == range_list(0, at)
           .filter(r => is_shown(history.returns[r], shop, from))
-          .map(r => (history.returns[r], old_lines[r], settlements[r]))
+          .map(r => (history.returns[r], old_lines[r], settled[r]))
     }
 
     sent = history.returns[at]
