@@ -18,15 +18,17 @@ test "today is the day of each return" {
 }
 
 test "of the lines on one day, the last that's listed sets today's price and discount" {
-  // Go sorts a short list stably even with its unstable sort, so one of these is long. Its days
-  // alternate, to give the sort some work.
-  count = each(3, 99)
+  // Go sorts a short list stably even with its unstable sort, so one of these is long. It goes
+  // through days 5 to 1 again and again, to give the sort some work.
+  count = each(10, 200)
   purchases = List.filled_by(count, at => {
-    bought(2 - at % 2, 1, Money.units(1000 + at), Percent.units(at))
+    bought(5 - at % 5, 1, Money.units(1000 + at), Percent.units(at))
   })
 
-  line = old_lines(purchases, [sent_back(2, 1)])[0]
-  expect line.list_price.units == 1000 + count - 1 and line.discount.units == count - 1
+  for on in 1..=5 {
+    line = old_lines(purchases, [sent_back(on, 1)])[0]
+    expect line.list_price.units == 1000 + count - on and line.discount.units == count - on
+  }
 }
 
 test "it refuses a title that the shop hadn't ordered" {
@@ -61,8 +63,8 @@ test "a final sale sets the price and discount, even at one cent a copy" {
 
 test "days are compared across months and years" {
   purchases = [bought(366, 1, 40), bought(32, 1, 20), bought(365, 1, 30), bought(31, 1, 10)]
-  lines = old_lines(purchases, [31, 32, 365, 366].map(on => sent_back(on, 1)))
-  expect lines.map(line => line.list_price) == [10, 20, 30, 40]
+  lines = old_lines(purchases, [1, 31, 32, 365, 366, 400].map(on => sent_back(on, 1)))
+  expect lines.map(line => line.list_price) == [0, 10, 20, 30, 40, 40]
 }
 
 test "the largest line fits" {

@@ -102,8 +102,9 @@ def account():
     return date, f"S{rng.randrange(300)}", f"T{rng.randrange(200)}", rng.randint(1, 20)
 
 
-def terms():
-    return rng.choice(["returnable,2026-12-28"] * 4 + ["final,", "free,"])
+def terms(date):
+    short = f"returnable,{max(date, '2026-06-15')}"
+    return rng.choice(["returnable,2026-12-28"] * 4 + [short, "final,", "free,"])
 
 
 def line(cells):
@@ -111,8 +112,8 @@ def line(cells):
 
 
 purchases = [
-    line([*account(), rng.randint(500, 4000) / 100, rng.choice([35, 40, 42.5]), terms()])
-    for _ in range(300_000)
+    line([*cells, rng.randint(500, 4000) / 100, rng.choice([35, 40, 42.5]), terms(cells[0])])
+    for cells in (account() for _ in range(300_000))
 ]
 returns = [account() for _ in range(100_000)]
 sent_by_shop = Counter()
