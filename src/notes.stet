@@ -1,6 +1,6 @@
 // Works out the figures on each shop's notes. report.stet only lays them out.
 import time { Date }
-import ./books { Money, Purchase, Return }
+import ./books { Money, Purchase, Return, net_price }
 import ./difference { Difference, explain }
 import ./matching { Credit, History, Settlement }
 import ./old_credit { OldLine }
@@ -12,6 +12,7 @@ pub type Entry {
   pub readonly settlement: Settlement,
   pub readonly parts: Difference,
 }
+  claim @old_line.amount == net_price(@old_line.list_price, @old_line.discount) * @sent.copies
   claim copies_in(@settlement.credits) + @settlement.refusals.sum(refusal => refusal.copies)
     == @sent.copies
   claim @parts.price.units + @parts.discount.units + @parts.ineligible.units
@@ -31,6 +32,7 @@ fn Entry.new(
 ) -> Entry {
   claim result.sent == old sent and result.old_line == old_line
   claim result.settlement == old settlement
+  claim result.parts == explain(result.sent, result.old_line, result.settlement, purchases)
 
   parts = explain(sent, old_line, settlement, purchases)
   Entry { sent, old_line, settlement, parts }
@@ -56,6 +58,15 @@ pub fn entries_by_shop(
         == range_list(0, history.returns.size)
           .filter(r => is_shown(history.returns[r], shop, from))
           .map(r => (history.returns[r], old_lines[r], settled[r]))
+    }
+  }
+
+  // Each return's difference is divided by `explain`, and so has its claims.
+  claim every _, own in result {
+    every entry in own {
+      if explain(entry.sent, entry.old_line, entry.settlement, history.purchases) returns parts {
+        entry.parts == parts
+      }
     }
   }
 
