@@ -12,14 +12,16 @@
 4. Returns use the oldest eligible invoice first, and no copy is refused while an eligible one is left.
 5. Accepted and refused copies add up to the number sent back.
 6. Price, discount and ineligible copies add up to the difference between the two credit notes, to the cent.
+7. A note's lines add up to its total.
 
 ## Other rules
 - A return can use an invoice from the invoice's own day through its `return_by` day.
 - Of two lines on one day, the one that's listed first is the older.
 - A copy whose discounted price is under a cent is free, whatever its `terms` say.
-- Shops and titles match exactly, apart from spaces around them. So `owl books` isn't `Owl Books`.
+- Shops and titles match exactly, apart from spaces and tabs around them. So `owl books` isn't `Owl Books`, and a no-break space makes a different name or invoice number.
 - Refused copies are put down to the shop's late, final-sale and free copies, oldest first, and any more to there being none left. A refusal uses up nothing.
-- To the old function, a free copy counts as an order but sets no price or discount. A shop that only had free copies gets the full list price there, or nothing if nobody has paid for the title.
+- To the old function, a free copy counts as an order but sets no price or discount, and of two lines on one day, the one that's listed later sets them. A shop that only had free copies gets the full list price there, or nothing if nobody has paid for the title.
 - One bad line refuses the whole run, and no notes are printed.
+- A file that isn't UTF-8 counts as one that can't be read, and exits with 2.
 - A repeated line is a bad line: a purchase with the same invoice, shop, title, price, discount and terms as another, or a return with the same number, shop and title. So is a returnable purchase whose `return_by` is before its date.
 - Shops are printed in the byte order of their names, and a shop with no returns to show isn't printed.

@@ -41,20 +41,42 @@ Both are CSV in UTF-8, with a header row. Columns and lines can be in any order,
 - **Discount** then moves it from today's discount to its invoice's.
 
 ## What's proved
-For any purchases and returns in one run:
+The proofs are about one run, and say nothing of a run that stops with a panic. They can't stop a copy being credited again if an earlier return is left out of the file.
+
+**Reading,** once the CSV has been parsed into rows:
+- Each row becomes one purchase or return, with the row's own values.
+- The rows are refused if one repeats another, or if a returnable purchase's `return_by` is missing or before its date, and for no other reason.
+
+**Matching,** for any purchases and returns:
 - No invoice line has more copies credited than were bought on it.
 - A copy is only credited against that shop's invoice for that title, within its return period, and never if it was free or a final sale.
 - It's credited at that invoice's list price less its discount, rounded down to the cent.
-- Returns are taken in order of date. Each one only uses a newer invoice, or has copies refused, once the older eligible invoices are used up.
+- Returns are taken in order of date. Each one only uses a newer invoice, or has copies refused, once the older eligible invoices are used up. Lines of one day keep the order that they're listed in.
 - Accepted and refused copies add up to the number sent back.
-- For each return, the three parts add up to the new credit less the old. A part is zero if its cause is absent.
+- If a refusal names an invoice as late, a final sale or free, that's true of the shop's line for that title. A title is only called "not bought" if the shop hadn't bought it by that day.
 
-**Checked on every run:** the Go function gives one line for each return, and each line's amount agrees with its price, discount and copies.
+**The notes' figures,** before they're turned into text:
+- A shop gets each of its own returns once, and nobody else's. `--from` leaves out just the earlier ones, and changes no credit.
+- The new note has one line for each credit, worth its copies times its price. Those lines add up to the note's total, in money and in copies.
+- The old note's total credit, and the total of each part of the difference, are the sums over the shop's returns.
+- Given the old function's price and discount, each part has the size that's described above, and is zero if its cause is absent.
+- For each return and each shop, the three parts add up to the new credit less the old.
 
-**Only tested:** reading the files, the Go function's choice of price, the reason given for a refusal, the size of each part of the difference, the order of lines on one day, `--from`, and printing the notes with their totals. Matching is also compared with a model that handles one copy at a time.
+**The Go function** is told that a line is free just when it's marked so, or a copy cost under a cent. Nothing is proved of the Go code.
+
+## What's checked on every run
+The Go function gives one line for each return. Each line's amount agrees with its price, discount and copies, and is zero if the line says that the title wasn't ordered.
+
+## What's only tested
+- Parsing the CSV, the options, the messages and the exit codes, and that main passes each step's results to the next.
+- The rest of what's passed to the Go function, and its choice of today's price and discount.
+- How many refused copies are put down to each reason, and to which invoice.
+- Printing the figures: which goes in which column, the order of shops, and the few that are worked out as they're printed (the old note's Copies and Each, and the Difference column).
+
+For generated files, every word that the command prints is compared with a slow model in src/model.tests. Matching and the Go function are each compared with a model too. test/large.py runs the built program on 300,000 purchases, and checks each line of the new notes against them.
 
 ## Size
 300,000 purchases and 100,000 returns take about 2 seconds and 200 MB. Each return looks through its shop's invoices for that title, so 50,000 of each for a single shop and title take about 4 seconds.
 
 ## Where things are
-The matching rules and their claims are in src/matching.stet, and the difference is in src/difference.stet. The old function is oldcredit/credit.go, which src/old_credit.stet calls in a sandbox. NOTES.md has the open questions and the smaller rules.
+The matching rules and their claims are in src/matching.stet, and the difference is in src/difference.stet. src/notes.stet works out each shop's figures, and src/report.stet lays them out. The old function is oldcredit/credit.go, which src/old_credit.stet calls in a sandbox. NOTES.md has the open questions and the smaller rules.
