@@ -103,6 +103,30 @@ test "shops are matched exactly, and printed in byte order" with scenarios {
   expect_the_models_notes([bought(1, 9)], returns, none)
 }
 
+test "a doubled line isn't credited twice for having a character that nobody can see"
+    with scenarios {
+  line = "2026-01-01,Owl,Emma,3,10,40,returnable,2026-06-30\n"
+  invoice = each("I-1\u{a0}", "\u{feff}I-1", "I-\u{200b}1")
+  with_tool(() => {
+    write_file("bought", "{purchase_columns}I-1,{line}{invoice},{line}")
+    write_file("sent", "{return_columns}R-1,2026-02-01,Owl,Emma,6\n")
+    expect run_command("bought sent") == CommandResult {
+      exit_code: 1,
+      stderr: "bookcredit: bought: line 2's invoice, shop, title, price and terms are repeated, on line 3\n",
+    }
+  })
+}
+
+test "a shop is credited when its names look the same in both files" with scenarios {
+  names = each("Owl\u{a0}Books,Caf\u{e9}", "Owl Books,Cafe\u{301}", "Owl Books,\"Caf\u{e9}\n\"")
+  line = "I-1,2026-01-01,Owl Books,Caf\u{e9},3,10,40,returnable,2026-06-30\n"
+  with_tool(() => {
+    write_file("bought", "{purchase_columns}{line}")
+    write_file("sent", "{return_columns}R-1,2026-02-01,{names},3\n")
+    expect run_command("bought sent").stdout.contains("3 sent back, 3 accepted, 0 refused")
+  })
+}
+
 test "a file with no returns" with scenarios {
   with_tool(() => {
     write_file("sent", return_columns)
