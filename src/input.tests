@@ -1,3 +1,5 @@
+import random
+import unicode
 import ./samples { bought, day, sent_back }
 
 const purchase_columns = "invoice,date,shop,title,copies,list_price,discount,terms,return_by\n"
@@ -153,6 +155,62 @@ test "a return is a repeat just when its number, shop and title match" {
   } else {
     expect read_returns(text).size == 2
   }
+}
+
+// Draws from all the characters that Unicode gives this property.
+fn draw_char(edit rng: random.Rng, property: Str) -> Char {
+  ranges = unicode.property_ranges(property) else panic("Unicode has the property")
+  at = 2 * rng.below(ranges.size / 2)
+  code = ranges[at] + rng.below(ranges[at + 1] - ranges[at] + 1)
+  Char.of(u32(code)) else panic("it's a character")
+}
+
+// Returns a quoted cell in which a person would read `name`, but whose characters are different.
+fn disguise(edit rng: random.Rng, name: Str) -> Text {
+  spelling: Text = if rng.below(2) == 0 { unicode.nfd(name) } else { name }
+  var cell = ""
+  for letter in " {spelling} ".chars {
+    if letter == ' ' {
+      for _ in 0..=rng.below(2) { cell.push_char(draw_char(edit rng, "White_Space")) }
+    } else {
+      cell.push_char(letter)
+    }
+
+    unseen =
+      draw_char(edit rng, if rng.below(2) == 0 { "Default_Ignorable_Code_Point" } else { "Cc" })
+    if rng.below(3) == 0 and not unseen.is_space() { cell.push_char(unseen) }
+  }
+
+  "\"{cell}\""
+}
+
+test "names that look the same are read the same, and so can't hide a repeat" (seed: u64) {
+  var rng = random.new(seed)
+  shop = "Émile & Zoë"
+  title = "한국 Việt 本"
+  purchase_lines = List.filled_by(2, _ => {
+    names = ["I-1", shop, title].map(name => disguise(edit rng, name))
+    "{names[0]},2026-01-01,{names[1]},{names[2]},3,10,40,final,\n"
+  })
+
+  return_lines = List.filled_by(2, _ => {
+    names = ["R-2", shop, title].map(name => disguise(edit rng, name))
+    "{names[0]},2026-01-02,{names[1]},{names[2]},1\n"
+  })
+
+  expect read_purchases("{purchase_columns}{purchase_lines[0]}")
+    == [bought(1, 3, terms: :final_sale, shop: shop, title: title)]
+  expect read_returns("{return_columns}{return_lines[0]}") == [sent_back(2, 1, shop, title)]
+  expect purchase_problem(purchase_lines.join("")).contains("are repeated")
+  expect return_problem("{return_columns}{return_lines.join("")}").contains("are repeated")
+  expect return_problem("{return_columns}R-2,2026-01-02,{disguise(edit rng, "")},Emma,1")
+    == "shop: can't be blank, on line 2"
+}
+
+test "a name keeps all that can be seen of it" {
+  title = each("Owl Books", "OwlBooks", "owl books", "Cafe", "Café", "007", "E=mc²", "L’Été", "Ⅳ")
+  expect read_returns("{return_columns}R-2,2026-01-02,Owl,{title},1")
+    == [sent_back(2, 1, title: title)]
 }
 
 test "each column of the purchases is needed" {
