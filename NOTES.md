@@ -18,7 +18,7 @@
 - A return can use an invoice from the invoice's own day through its `return_by` day.
 - Of two lines on one day, the one that's listed first is the older.
 - A copy whose discounted price is under a cent is free, whatever its `terms` say.
-- Shops and titles match exactly, apart from spaces and tabs around them. So `owl books` isn't `Owl Books`, and a no-break space makes a different name or invoice number.
+- Shops, titles and invoice and return numbers are tidied as they're read, and are matched and printed that way. Invisible characters are dropped, even joiners that shape a Persian word or an emoji. Spaces and line breaks of any kind become one space between words, and an accent is the same whether it's typed as one character or two. Anything else counts, so `owl books` isn't `Owl Books`, and `0042` isn't `42`.
 - Refused copies are put down to the shop's late, final-sale and free copies, oldest first, and any more to there being none left. A refusal uses up nothing.
 - To the old function, a free copy counts as an order but sets no price or discount, and of two lines on one day, the one that's listed later sets them. A shop that only had free copies gets the full list price there, or nothing if nobody has paid for the title.
 - One bad line refuses the whole run, and no notes are printed.

@@ -3,10 +3,10 @@
 import csv
 import time { Date }
 import ./books { Copies, Discount, Price, Purchase, Return, Terms }
+import ./names { Name }
 
 pub data BadInput { message: Text }
 
-type Name = Text where not it.is_blank(), "can't be blank"
 type TermsWord = returnable | final | free
 
 data PurchaseRow {
@@ -45,10 +45,10 @@ spec fn has_its_period(row: PurchaseRow) -> Bool {
 }
 
 spec fn is_read_from(purchase: Purchase, row: PurchaseRow) -> Bool {
-  purchase.invoice == row.invoice
+  purchase.invoice == Text(row.invoice)
     and purchase.date == row.date
-    and purchase.shop == row.shop
-    and purchase.title == row.title
+    and purchase.shop == Text(row.shop)
+    and purchase.title == Text(row.title)
     and purchase.copies == row.copies
     and purchase.list_price == row.list_price
     and purchase.discount == row.discount
@@ -80,10 +80,10 @@ fn purchases_in(take numbered: List<(Int, PurchaseRow)>) -> List<Purchase> {
     }
 
     purchases.push(Purchase {
-      invoice: row.invoice,
+      invoice: Text(row.invoice),
       date: row.date,
-      shop: row.shop,
-      title: row.title,
+      shop: Text(row.shop),
+      title: Text(row.title),
       copies: row.copies,
       list_price: row.list_price,
       discount: row.discount,
@@ -94,7 +94,7 @@ fn purchases_in(take numbered: List<(Int, PurchaseRow)>) -> List<Purchase> {
   purchases
 }
 
-type PurchaseKey = (Text, Text, Text, Int, Int, TermsWord)
+type PurchaseKey = (Name, Name, Name, Int, Int, TermsWord)
 
 fn purchase_key(row: PurchaseRow) -> PurchaseKey {
   (row.invoice, row.shop, row.title, row.list_price.units, row.discount.units, row.terms)
@@ -112,10 +112,12 @@ fn returns_in(take numbered: List<(Int, ReturnRow)>) -> List<Return> {
 
   claim if succeeds {
     result.map(sent => (sent.reference, sent.date, sent.shop, sent.title, sent.copies))
-      == rows.map(((_, row)) => (row.reference, row.date, row.shop, row.title, row.copies))
+      == rows.map(((_, row)) => {
+        (Text(row.reference), row.date, Text(row.shop), Text(row.title), row.copies)
+      })
   }
 
-  var returns = List<Return>(), first_lines = Map<(Text, Text, Text), Int>()
+  var returns = List<Return>(), first_lines = Map<(Name, Name, Name), Int>()
   for at, (line, row) in take numbered {
     invariant first_lines.keys() == rows[..at].map(each => return_key(each.1))
 
@@ -123,10 +125,10 @@ fn returns_in(take numbered: List<(Int, ReturnRow)>) -> List<Return> {
     is_new = first_lines.size > at
     if not is_new { fail repeated(line, first_line, "return, shop and title") }
     returns.push(Return {
-      reference: row.reference,
+      reference: Text(row.reference),
       date: row.date,
-      shop: row.shop,
-      title: row.title,
+      shop: Text(row.shop),
+      title: Text(row.title),
       copies: row.copies,
     })
   }
@@ -134,7 +136,7 @@ fn returns_in(take numbered: List<(Int, ReturnRow)>) -> List<Return> {
   returns
 }
 
-fn return_key(row: ReturnRow) -> (Text, Text, Text) { (row.reference, row.shop, row.title) }
+fn return_key(row: ReturnRow) -> (Name, Name, Name) { (row.reference, row.shop, row.title) }
 
 fn terms_of(row: PurchaseRow, line: Int) -> Terms {
   match row.terms {

@@ -161,7 +161,7 @@ test "a name can't add lines to a note, or control the terminal" with scenarios 
   with_tool(() => {
     write_file("sent", "{return_columns}R,2026-01-01,\"a\nb\u{1b}\",\"c\nd\u{1b}\",1\n")
     notes = run_command("bought sent").stdout
-    expect notes.starts_with("== a\u{fffd}b\u{fffd} ==\n") and notes.contains("c\u{fffd}d\u{fffd}")
+    expect notes.starts_with("== a b ==\n") and notes.contains("  c d  ")
     expect not notes.contains("\u{1b}")
   })
 }
