@@ -213,6 +213,11 @@ test "a name keeps all that can be seen of it" {
     == [sent_back(2, 1, title: title)]
 }
 
+test "two columns that aren't used may have the same name" {
+  text = "note,return,date,shop,title,copies,note\ntorn,R-3,2026-01-03,Owl,Emma,2,by van\n"
+  expect read_returns(text) == [sent_back(3, 2)]
+}
+
 test "each column of the purchases is needed" {
   columns = purchase_columns.trim().split(',').list()
   missing = columns[each(0..9)]
