@@ -218,6 +218,35 @@ test "two columns that aren't used may have the same name" {
   expect read_returns(text) == [sent_back(3, 2)]
 }
 
+// Puts a column at the same place in the header and in the row.
+fn add_column(edit header: List<Text>, edit row: List<Text>, at: Size, name: Str, cell: Str) {
+  header.insert(at, name)
+  row.insert(at, cell)
+}
+
+test "other columns change nothing, and a second of one that's used is refused" (seed: u64) {
+  var rng = random.new(seed)
+  var header: List<Text> = ["return", "date", "shop", "title", "copies"]
+  var row: List<Text> = ["R-3", "2026-01-03", "Owl", "Emma", "2"]
+  repeated_name = "{" ".repeat(rng.below(2))}{header[rng.below(5)]}"
+  names = ["", " ", "note", " note", "Copies", "reference", "invoice", "\"a,\nb\""]
+  cells = ["", "7", "torn", "\"one,\n\n\"\"two\"\"\""]
+  for _ in 0..rng.below(8) {
+    add_column(
+      edit header,
+      edit row,
+      rng.below(row.size + 1),
+      names[rng.below(8)],
+      cells[rng.below(4)],
+    )
+  }
+
+  expect read_returns("{header.join(",")}\n{row.join(",")}\n") == [sent_back(3, 2)]
+
+  add_column(edit header, edit row, rng.below(row.size + 1), repeated_name, "1")
+  expect read_returns("{header.join(",")}\n{row.join(",")}\n") fails BadInput { .. }
+}
+
 test "each column of the purchases is needed" {
   columns = purchase_columns.trim().split(',').list()
   missing = columns[each(0..9)]
