@@ -22,6 +22,7 @@
 - Refused copies are put down to the shop's late, final-sale and free copies, oldest first, and any more to there being none left. A refusal uses up nothing.
 - To the old function, a free copy counts as an order but sets no price or discount, and of two lines on one day, the one that's listed later sets them. A shop that only had free copies gets the full list price there, or nothing if nobody has paid for the title.
 - One bad line refuses the whole run, and no notes are printed.
+- A column that's used has to be in the header just once. Others may share a name.
 - A file that isn't UTF-8 counts as one that can't be read, and exits with 2.
 - A repeated line is a bad line: a purchase with the same invoice, shop, title, price, discount and terms as another, or a return with the same number, shop and title. So is a returnable purchase whose `return_by` is before its date.
 - Shops are printed in the byte order of their names, and a shop with no returns to show isn't printed.

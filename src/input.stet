@@ -1,6 +1,7 @@
 // Reads the two CSV files. One bad line refuses a whole file, since a credit that was worked out
 // without it could be wrong.
 import csv
+import system
 import time { Date }
 import ./books { Copies, Discount, Price, Purchase, Return, Terms }
 import ./names { Name }
@@ -161,23 +162,47 @@ fn bad_line(line: Int, problem: Str) -> BadInput {
   BadInput { message: "{problem}, on line {line}" }
 }
 
-// Returns each row with its line number.
-fn read_rows<Row: csv.Csv + Owned>(text: Str) -> List<(Int, Row)> {
-  var reader = csv.named_reader(text, ',') catch e { fail BadInput { message: "{e}" } }
-  for column in csv.column_names<Row>() {
-    if not reader.names.any(name => name.trim() == column) {
+fn bad_csv(line: Int, kind: csv.ErrorKind) -> BadInput {
+  BadInput { message: "{csv.ParseError { line, kind }}" }
+}
+
+// Each column that's used has to be there once. The others may have any names.
+fn check_header(text: Str, columns: [Text]) {
+  var header = csv.reader(text, ',')
+  _ = header.next() catch e { fail BadInput { message: "{e}" } }
+  for column in columns {
+    count = header.row.count(name => name.trim() == column)
+    if count == 0 {
       fail BadInput { message: "there's no column named {column}" }
     }
+
+    if count > 1 { fail bad_csv(header.line, :duplicate_column) }
   }
+}
+
+// Returns each row with its line number.
+fn read_rows<Row: csv.Csv + Owned>(text: Str) -> List<(Int, Row)> {
+  check_header(text, csv.column_names<Row>())
+  var reader = csv.named_line_reader_with(csv.Options {
+    header_rules: csv.HeaderRules { duplicate_names: :first },
+    max_row_bytes: system.no_limit,
+  })
 
   var rows = List<(Int, Row)>()
-  {
-    while reader.next() {
-      rows.push((reader.line, reader.decode<Row>(csv.RecordOptions { trim_cells: true })))
+  for line in text.lines() {
+    match reader.add_line(line) {
+      :need_input => {}
+      :invalid(problem) => fail bad_csv(reader.error_line(), problem)
+      :row => {
+        row = reader.decode<Row>(csv.RecordOptions { trim_cells: true }) catch e {
+          fail BadInput { message: "{e}" }
+        }
+
+        rows.push((reader.line, row))
+      }
     }
-  } catch e {
-    fail BadInput { message: "{e}" }
   }
 
+  if reader.end() is :invalid(problem) { fail bad_csv(reader.error_line(), problem) }
   rows
 }
