@@ -2,8 +2,10 @@
 
 ## Open questions about the spec
 - **Where does "today's price" come from?** The spec gives only purchases and returns, and no Go code came with it. So the old function here takes the title's latest invoiced list price on the day of the return, less the shop's latest discount on that title. A price change that hasn't been invoiced yet isn't seen. This affects the old note and the difference, and never the new credit.
-- **How do invoices round?** A copy's discounted price is rounded down to the cent, which can't be more than the shop paid, however its invoice was rounded. If invoices round up, a shop gets back up to a cent less for each copy.
-- **Where are earlier credits kept?** The command saves nothing, so the returns file has to hold the earlier returns too. If one is left out, its copies can be credited again. Adding or changing a line that's dated before notes were issued can rematch those returns, and `--from` won't show that, so compare a full run with the issued notes.
+- **How do invoices round?** A copy's discounted price is rounded down to the cent, which can't be more than the shop paid, however its invoice was rounded. If invoices round up, or round the whole line, a shop gets back up to a cent less for each copy. For 1,000 copies at 12.99 less 42.5%, it gets 7,460.00, and may have paid 7,469.25.
+- **Where are earlier credits kept?** The command saves nothing, so the returns file has to hold the earlier returns too. If one is left out, its copies can be credited again. Adding or changing a line that's dated before notes were issued can rematch those returns, and `--from` won't show that, so compare a full run with the issued notes. A return that's entered late, with a date before `--from`, is left off without a warning. Keeping a record of the issued notes would let the command catch all of these.
+- **What identifies a line?** The files have no line numbers, so repeats are found by the rule below. It lets through a line that's listed again with a corrected price or discount, or with `I-1` as `i-1` or `0042` as `42`, and those copies can be credited twice. It refuses two real lines that look alike, as when numbers start again each year, or an invoice lists a title twice at one price. A line number from the invoicing system would settle both.
+- **Should a return for an unknown shop or title stop the run?** Today its copies are refused as "not bought before this return", even if the name is just misspelled or in another case, and the command exits with 0.
 
 ## Rules that must always hold
 1. No purchased copy is credited twice.

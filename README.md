@@ -41,9 +41,9 @@ Both are CSV in UTF-8, with a header row. Columns and lines can be in any order,
 - **Discount** then moves it from today's discount to its invoice's.
 
 ## What's proved
-The proofs are about one run, and say nothing of a run that stops with a panic. They can't stop a copy being credited again if an earlier return is left out of the file.
+The proofs are about one run, and say nothing of a run that stops with a panic. They can't stop a copy being credited again if an earlier return is left out of the file, or if its invoice line is listed again with another number, price or discount.
 
-**Reading,** once the CSV has been parsed into rows:
+**Reading,** once the CSV has been parsed into rows and their names tidied:
 - Each row becomes one purchase or return, with the row's own values.
 - The rows are refused if one repeats another, or if a returnable purchase's `return_by` is missing or before its date, and for no other reason.
 
@@ -68,15 +68,16 @@ The proofs are about one run, and say nothing of a run that stops with a panic. 
 The Go function gives one line for each return. Each line's amount agrees with its price, discount and copies, and is zero if the line says that the title wasn't ordered.
 
 ## What's only tested
+- Tidying names, so that a character that nobody can see doesn't hide a repeated line or a shop's invoice.
 - Parsing the CSV, the options, the messages and the exit codes, and that main passes each step's results to the next.
 - The rest of what's passed to the Go function, and its choice of today's price and discount.
-- How many refused copies are put down to each reason, and to which invoice.
+- How many refused copies are put down to each reason and to which invoice, and that "no uncredited copies left" is only said when no other reason is left.
 - Printing the figures: which goes in which column, the order of shops, and the few that are worked out as they're printed (the old note's Copies and Each, and the Difference column).
 
 For generated files, every word that the command prints is compared with a slow model in src/model.tests. Matching and the Go function are each compared with a model too. test/large.py runs the built program on 300,000 purchases, and checks each line of the new notes against them.
 
 ## Size
-300,000 purchases and 100,000 returns take about 2 seconds and 200 MB. Each return looks through its shop's invoices for that title, so 50,000 of each for a single shop and title take about 4 seconds.
+300,000 purchases and 100,000 returns take about 2 seconds and 200 to 300 MB. Each return looks through its shop's invoices for that title, so for a single shop and title, 5,000 of each take under a second, but 50,000 can take half a minute.
 
 ## Where things are
 The matching rules and their claims are in src/matching.stet, and the difference is in src/difference.stet. src/notes.stet works out each shop's figures, and src/report.stet lays them out. The old function is oldcredit/credit.go, which src/old_credit.stet calls in a sandbox. NOTES.md has the open questions and the smaller rules.

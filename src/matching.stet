@@ -91,7 +91,8 @@ spec fn is_barred_as(bar: Bar, purchase: Purchase, sent: Return) -> Bool {
   }
 }
 
-// What the shop is told about the refused copies is so.
+// An invoice that's named is barred as the reason says, and "never bought" is so. Of "none left",
+// this only asks that the shop had bought the title.
 spec fn is_truthful(refusal: Refusal, sent: Return, purchases: [Purchase]) -> Bool {
   match refusal.reason {
     :barred(at, bar) => at < purchases.size
@@ -136,7 +137,7 @@ pub fn History.settle(self) -> List<Settlement> {
       == @returns[r].copies
   }
 
-  // No refusal gives a false reason.
+  // No refusal falsely names an invoice, or falsely says that the title wasn't bought.
   claim every r in 0..result.size {
     every refusal in result[r].refusals { is_truthful(refusal, @returns[r], @purchases) }
   }
