@@ -2,8 +2,6 @@
 
 ## Open questions about the spec
 - **Where does "today's price" come from?** The spec gives only purchases and returns, and no Go code came with it. So the old function here takes the title's latest invoiced list price on the day of the return, less the shop's latest discount on that title. A price change that hasn't been invoiced yet isn't seen. This affects the old note and the difference, and never the new credit.
-- **How do invoices round?** A copy's discounted price is rounded down to the cent, which can't be more than the shop paid, however its invoice was rounded. If invoices round up, or round the whole line, a shop gets back up to a cent less for each copy. For 1,000 copies at 12.99 less 42.5%, it gets 7,460.00, and may have paid 7,469.25.
-- **Where are earlier credits kept?** The command saves nothing, so the returns file has to hold the earlier returns too. If one is left out, its copies can be credited again. Adding or changing a line that's dated before notes were issued can rematch those returns, and `--from` won't show that, so compare a full run with the issued notes. A return that's entered late, with a date before `--from`, is left off without a warning. Keeping a record of the issued notes would let the command catch all of these.
 - **What identifies a line?** The files have no line numbers, so repeats are found by the rule below. It lets through a line that's listed again with a corrected price or discount, or with `I-1` as `i-1` or `0042` as `42`, and those copies can be credited twice. It refuses two real lines that look alike, as when numbers start again each year, or an invoice lists a title twice at one price. A line number from the invoicing system would settle both.
 - **Should a return for an unknown shop or title stop the run?** Today its copies are refused as "not bought before this return", even if the name is just misspelled or in another case, and the command exits with 0.
 
@@ -19,6 +17,8 @@
 ## Other rules
 - A return can use an invoice from the invoice's own day through its `return_by` day.
 - Of two lines on one day, the one that's listed first is the older.
+- A copy's discounted price is rounded down to the cent, however its invoice was rounded. So 1,000 copies at 12.99 less 42.5% get 7,460.00.
+- Adding or changing a line that's dated before notes were issued can rematch those returns, and `--from` won't show that. A return that's entered late, with a date before `--from`, is left off without a warning.
 - A copy whose discounted price is under a cent is free, whatever its `terms` say.
 - Shops, titles and invoice and return numbers are tidied as they're read, and are matched and printed that way. Invisible characters are dropped, even joiners that shape a Persian word or an emoji. Spaces and line breaks of any kind become one space between words, and an accent is the same whether it's typed as one character or two. Anything else counts, so `owl books` isn't `Owl Books`, and `0042` isn't `42`.
 - Refused copies are put down to the shop's late, final-sale and free copies, oldest first, and any more to there being none left. A refusal uses up nothing.
