@@ -16,6 +16,18 @@ fn with_tool(scene: fn()) {
   scenarios.run(main, autostart: false, files: files, scene)
 }
 
+// Runs the command on a whole purchases file, and on returns that need their header.
+fn run_on(purchases: Str, return_lines: Str) -> CommandResult {
+  var output = CommandResult {}
+  with_tool(() => {
+    write_file("bought", purchases)
+    write_file("sent", "{return_columns}{return_lines}")
+    output = run_command("bought sent")
+  })
+
+  output
+}
+
 test "the example" with scenarios {
   with_tool(() => {
     expect run_command("bought sent") == CommandResult { stdout: example_notes }
@@ -115,6 +127,39 @@ test "a doubled line isn't credited twice for having a character that nobody can
       stderr: "bookcredit: bought: line 2's invoice, shop, title, price and terms are repeated, on line 3\n",
     }
   })
+}
+
+test "a line that's listed again with a corrected discount isn't credited twice" with scenarios {
+  lines = """
+    I-1,2026-01-05,Owl,Salt,3,10.00,40,returnable,2026-12-01
+    I-1,2026-01-05,Owl,Salt,3,10.00,45,returnable,2026-12-01
+    """
+
+  output = run_on("{purchase_columns}{lines}", "R-1,2026-02-01,Owl,Salt,6")
+  expect output == CommandResult {
+    exit_code: 1,
+    stderr: "bookcredit: bought: line 2's invoice, shop and title are repeated, on line 3\n",
+  }
+}
+
+test "a free copy and a final sale may share an invoice with returnable copies" with scenarios {
+  lines = """
+    I-1,2026-01-05,Owl,Salt,3,10.00,40,returnable,2026-12-01
+    I-1,2026-01-05,Owl,Salt,1,10.00,100,returnable,2026-12-01
+    I-1,2026-01-05,Owl,Salt,2,10.00,70,final,
+    """
+
+  output = run_on("{purchase_columns}{lines}", "R-1,2026-02-01,Owl,Salt,6")
+  expect output.exit_code == 0 and output.stderr == ""
+  expect output.stdout.contains("""
+    R-1     Salt   I-1           3  10.00       40%  6.00   18.00
+    Total                        3                          18.00
+
+    Copies: 6 sent back, 3 accepted, 3 refused
+    Return  Title  Refused  Reason
+    R-1     Salt         1  free on I-1
+    R-1     Salt         2  final sale on I-1
+    """)
 }
 
 test "a shop is credited when its names look the same in both files" with scenarios {
