@@ -60,6 +60,21 @@ spec fn is_read_from(purchase: Purchase, row: PurchaseRow) -> Bool {
     }
 }
 
+// Some return could be credited against this purchase.
+spec fn is_creditable(purchase: Purchase) -> Bool {
+  purchase.terms is :returnable(_)
+    and purchase.list_price.units * (10_000 - purchase.discount.units) >= 10_000
+}
+
+// If these are one invoice line, listed twice, then a shop can be paid twice for its copies.
+spec fn could_pay_twice(a: Purchase, b: Purchase) -> Bool {
+  a.invoice == b.invoice
+    and a.shop == b.shop
+    and a.title == b.title
+    and is_creditable(a)
+    and is_creditable(b)
+}
+
 fn purchases_in(take numbered: List<(Int, PurchaseRow)>) -> List<Purchase> {
   spec rows = old numbered
   claim succeeds == every j in 0..rows.size {
@@ -68,6 +83,13 @@ fn purchases_in(take numbered: List<(Int, PurchaseRow)>) -> List<Purchase> {
 
   claim if succeeds {
     result.size == rows.size and every at in 0..rows.size { is_read_from(result[at], rows[at].1) }
+  }
+
+  // Listing a line again, at any price or discount, never gives a shop more copies to send back.
+  claim if succeeds {
+    every j in 0..result.size {
+      every i in 0..j { not could_pay_twice(result[i], result[j]) }
+    }
   }
 
   var purchases = List<Purchase>(), first_lines = Map<PurchaseKey, Int>()
