@@ -2,11 +2,11 @@
 
 ## Open questions about the spec
 - **Where does "today's price" come from?** The spec gives only purchases and returns, and no Go code came with it. So the old function here takes the title's latest invoiced list price on the day of the return, less the shop's latest discount on that title. A price change that hasn't been invoiced yet isn't seen. This affects the old note and the difference, and never the new credit.
-- **What identifies a line?** The files have no line numbers, so repeats are found by the rule below. It lets through a line that's listed again with a corrected price or discount, or with `I-1` as `i-1` or `0042` as `42`, and those copies can be credited twice. It refuses two real lines that look alike, as when numbers start again each year, or an invoice lists a title twice at one price. A line number from the invoicing system would settle both.
+- **What identifies a line?** The files have no line numbers, so repeats are found by the rule below. It lets through a line that's listed again with `I-1` as `i-1` or `0042` as `42`, and those copies can be credited twice. It refuses two real lines that look alike, as when numbers start again each year, or an invoice lists a title twice. A line number from the invoicing system would settle both.
 - **Should a return for an unknown shop or title stop the run?** Today its copies are refused as "not bought before this return", even if the name is just misspelled or in another case, and the command exits with 0.
 
 ## Rules that must always hold
-1. No purchased copy is credited twice.
+1. No purchased copy is credited twice, even if its invoice line is listed again with another price or discount.
 2. No copy is credited for more than the shop paid for it.
 3. A copy is only credited against that shop's invoice for that title, within its return period, and never if it was free or a final sale.
 4. Returns use the oldest eligible invoice first, and no copy is refused while an eligible one is left.
@@ -26,5 +26,5 @@
 - One bad line refuses the whole run, and no notes are printed.
 - A column that's used has to be in the header just once. Others may share a name.
 - A file that isn't UTF-8 counts as one that can't be read, and exits with 2.
-- A repeated line is a bad line: a purchase with the same invoice, shop, title, price, discount and terms as another, or a return with the same number, shop and title. So is a returnable purchase whose `return_by` is before its date.
+- A repeated line is a bad line: a purchase with the same invoice, shop, title, price, discount and terms as another, two returnable purchases with the same invoice, shop and title if neither is free, or a return with the same number, shop and title. So is a returnable purchase whose `return_by` is before its date.
 - Shops are printed in the byte order of their names, and a shop with no returns to show isn't printed.

@@ -3,7 +3,7 @@
 import csv
 import system
 import time { Date }
-import ./books { Copies, Discount, Price, Purchase, Return, Terms }
+import ./books { Copies, Discount, Price, Purchase, Return, Terms, net_price }
 import ./names { Name }
 
 pub data BadInput { message: Text }
@@ -30,15 +30,18 @@ ReturnRow is csv.Csv { reference as "return" }
 pub fn read_purchases(text: Str) -> List<Purchase> { purchases_in(read_rows<PurchaseRow>(text)) }
 pub fn read_returns(text: Str) -> List<Return> { returns_in(read_rows<ReturnRow>(text)) }
 
-// An invoice may list a title twice, as with a free copy, but not on the same price and terms.
-// That's more likely to be a line that was exported twice, whose copies would be credited twice.
+spec fn is_returnable_and_paid(row: PurchaseRow) -> Bool {
+  row.terms is :returnable and row.list_price.units * (10_000 - row.discount.units) >= 10_000
+}
+
+// An invoice may list a title twice, as with a free copy, but not on the same price and terms, and
+// not twice as copies that can be credited. That may be one line, exported again or corrected.
 spec fn is_same_purchase(a: PurchaseRow, b: PurchaseRow) -> Bool {
   a.invoice == b.invoice
     and a.shop == b.shop
     and a.title == b.title
-    and a.list_price == b.list_price
-    and a.discount == b.discount
-    and a.terms == b.terms
+    and ((a.list_price == b.list_price and a.discount == b.discount and a.terms == b.terms)
+      or (is_returnable_and_paid(a) and is_returnable_and_paid(b)))
 }
 
 spec fn has_its_period(row: PurchaseRow) -> Bool {
@@ -98,9 +101,7 @@ fn purchases_in(take numbered: List<(Int, PurchaseRow)>) -> List<Purchase> {
 
     first_line = first_lines.get_or_insert(purchase_key(row), line)
     is_new = first_lines.size > at
-    if not is_new {
-      fail repeated(line, first_line, "invoice, shop, title, price and terms")
-    }
+    if not is_new { fail repeated(line, first_line, purchase_key(row).columns()) }
 
     purchases.push(Purchase {
       invoice: Text(row.invoice),
@@ -117,10 +118,24 @@ fn purchases_in(take numbered: List<(Int, PurchaseRow)>) -> List<Purchase> {
   purchases
 }
 
-type PurchaseKey = (Name, Name, Name, Int, Int, TermsWord)
+// Two rows with the same key are a repeat.
+type PurchaseKey =
+  | by_title(invoice: Name, shop: Name, title: Name)
+  | by_price(invoice: Name, shop: Name, title: Name, list_price: Int, discount: Int, TermsWord)
 
 fn purchase_key(row: PurchaseRow) -> PurchaseKey {
-  (row.invoice, row.shop, row.title, row.list_price.units, row.discount.units, row.terms)
+  if row.terms is :returnable and net_price(row.list_price, row.discount) > 0 {
+    return :by_title(row.invoice, row.shop, row.title)
+  }
+
+  :by_price(row.invoice, row.shop, row.title, row.list_price.units, row.discount.units, row.terms)
+}
+
+fn PurchaseKey.columns(self) -> Text {
+  match self {
+    :by_title(..) => "invoice, shop and title"
+    :by_price(..) => "invoice, shop, title, price and terms"
+  }
 }
 
 spec fn is_same_return(a: ReturnRow, b: ReturnRow) -> Bool {

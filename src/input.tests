@@ -98,26 +98,29 @@ test "one bad return refuses the file, though the lines around it are good" {
 test "a line that's listed twice is refused" {
   line = "I-1,2026-01-01,Owl,Emma,3,10,40,returnable,2026-06-30\n"
   expect purchase_problem("{line}\n{line}")
-    == "line 2's invoice, shop, title, price and terms are repeated, on line 4"
+    == "line 2's invoice, shop and title are repeated, on line 4"
+  expect purchase_problem("I-1,2026-01-01,Owl,Emma,3,10,40,final,\n".repeat(2))
+    == "line 2's invoice, shop, title, price and terms are repeated, on line 3"
   expect return_problem("{return_columns}R,2026-01-03,Owl,Emma,1\nR,2026-01-04,Owl,Emma,2")
     == "line 2's return, shop and title are repeated, on line 3"
 }
 
 // This tries every way for the second line to differ from the first.
-test "a purchase is a repeat just when its invoice, shop, title, price, discount and terms match" {
-  invoice = each("I-1", "I-2")
-  shop = each("Owl", "Fox")
-  title = each("Emma", "Kim")
-  price = each("10", "10.01")
-  discount = each("40", "40.01")
+test "a purchase is a repeat just when its names match, and both can be credited or are sold alike" {
+  first = each("10,40,returnable", "10,100,returnable", "10,40,final", "10,40,free")
+  names = "{each("I-1", "I-2")},2026-01-01,{each("Owl", "Fox")},{each("Emma", "Kim")}"
+  price = each("10", "10.01", "0.01")
+  discount = each("40", "40.01", "0", "100")
   terms = each("returnable", "final", "free")
   text = """
-    {purchase_columns}I-1,2026-01-01,Owl,Emma,3,10,40,returnable,2026-06-30
-    {invoice},2026-01-01,{shop},{title},3,{price},{discount},{terms},2026-06-30
+    {purchase_columns}I-1,2026-01-01,Owl,Emma,3,{first},2026-06-30
+    {names},3,{price},{discount},{terms},2026-06-30
     """
 
-  if "{invoice} {shop} {title} {price} {discount} {terms}" == "I-1 Owl Emma 10 40 returnable" {
-    expect read_purchases(text) fails BadInput { .. }
+  cost_nothing = discount == "100" or (price == "0.01" and discount != "0")
+  both_count = first == "10,40,returnable" and terms == "returnable" and not cost_nothing
+  if names == "I-1,2026-01-01,Owl,Emma" and (both_count or first == "{price},{discount},{terms}") {
+    expect read_purchases(text) fails BadInput(problem) and problem.message.contains("repeated")
   } else {
     expect read_purchases(text).size == 2
   }
@@ -137,8 +140,7 @@ test "a repeat isn't hidden by its dates, copies or spelling, or by the lines be
     {repeat}
     """
 
-  expect purchase_problem(lines)
-    == "line 2's invoice, shop, title, price and terms are repeated, on line 4"
+  expect purchase_problem(lines) == "line 2's invoice, shop and title are repeated, on line 4"
 }
 
 test "a return is a repeat just when its number, shop and title match" {

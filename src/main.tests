@@ -124,7 +124,7 @@ test "a doubled line isn't credited twice for having a character that nobody can
     write_file("sent", "{return_columns}R-1,2026-02-01,Owl,Emma,6\n")
     expect run_command("bought sent") == CommandResult {
       exit_code: 1,
-      stderr: "bookcredit: bought: line 2's invoice, shop, title, price and terms are repeated, on line 3\n",
+      stderr: "bookcredit: bought: line 2's invoice, shop and title are repeated, on line 3\n",
     }
   })
 }
