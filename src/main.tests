@@ -162,6 +162,59 @@ test "a free copy and a final sale may share an invoice with returnable copies" 
     """)
 }
 
+test "a split delivery is credited, in the order that its lines are listed" with scenarios {
+  purchases = """
+    invoice,line,date,shop,title,copies,list_price,discount,terms,return_by
+    I-1,2,2026-01-05,Owl,Salt,3,10.00,40,returnable,2026-12-01
+    I-1,1,2026-01-05,Owl,Salt,2,10.00,40,returnable,2026-12-01
+    I-1,3,2026-01-05,Owl,Salt,4,10.00,45,returnable,2026-12-01
+    """
+
+  notes = """
+    == Owl ==
+
+    Old credit note, at today's prices
+    Return  Date        Title  Copies   List  Discount  Each  Credit
+    R-1     2026-02-01  Salt        6  10.00       45%  5.50   33.00
+    Total                           6                          33.00
+
+    New credit note, at the invoices' prices
+    Return  Title  Invoice  Copies   List  Discount  Each  Credit
+    R-1     Salt   I-1           3  10.00       40%  6.00   18.00
+    R-1     Salt   I-1           2  10.00       40%  6.00   12.00
+    R-1     Salt   I-1           1  10.00       45%  5.50    5.50
+    Total                        6                          35.50
+
+    Copies: 6 sent back, 6 accepted, 0 refused
+
+    From the old credit to the new
+    Return  Title    Old  Price  Discount  Ineligible    New  Difference
+    R-1     Salt   33.00   0.00      2.50        0.00  35.50        2.50
+    Total          33.00   0.00      2.50        0.00  35.50        2.50
+    """
+
+  expect run_on(purchases, "R-1,2026-02-01,Owl,Salt,6") == CommandResult { stdout: "{notes}\n" }
+}
+
+test "a repeated or missing line number prints no notes" with scenarios {
+  (second, problem) = each(
+    (
+      "I-1,01,2026-01-06,Fox,Salt Roads,3,10.00,45,final,",
+      "line 2's invoice and line are repeated",
+    ),
+    ("I-2,,2026-01-06,Owl,Salt,3,10.00,40,returnable,2026-12-01", "line: can't be blank"),
+  )
+
+  purchases = """
+    invoice,line,date,shop,title,copies,list_price,discount,terms,return_by
+    I-1,1,2026-01-05,Owl,Salt,3,10.00,40,returnable,2026-12-01
+    {second}
+    """
+
+  expect run_on(purchases, "R-1,2026-02-01,Owl,Salt,3")
+    == CommandResult { exit_code: 1, stderr: "bookcredit: bought: {problem}, on line 3\n" }
+}
+
 test "a shop is credited when its names look the same in both files" with scenarios {
   names = each("Owl\u{a0}Books,Caf\u{e9}", "Owl Books,Cafe\u{301}", "Owl Books,\"Caf\u{e9}\n\"")
   line = "I-1,2026-01-01,Owl Books,Caf\u{e9},3,10,40,returnable,2026-06-30\n"
