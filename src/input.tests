@@ -1,6 +1,6 @@
 import random
 import unicode
-import ./samples { bought, day, sent_back }
+import ./samples { Bought, Few, bought, day, purchase_line, purchases_of, sent_back }
 
 const purchase_columns = "invoice,date,shop,title,copies,list_price,discount,terms,return_by\n"
 const return_columns = "return,date,shop,title,copies\n"
@@ -141,6 +141,27 @@ test "a repeat isn't hidden by its dates, copies or spelling, or by the lines be
     """
 
   expect purchase_problem(lines) == "line 2's invoice, shop and title are repeated, on line 4"
+}
+
+test "numbered purchases are a repeat just when their invoice and line match" (
+  drawn: List<(Bought, Few, Few)>,
+) {
+  purchases = purchases_of(drawn.map(each => each.0))
+  var text = "line,{purchase_columns}", expected = List<Purchase>(), problem: Text? = none
+  for at, (_, invoice, number) in drawn {
+    expected.push(Purchase { ..purchases[at], invoice: "I-{invoice}" })
+    text.add("{"0".repeat(at % 3)}{number},{purchase_line(expected[at])}")
+    first = drawn[..at].find_where(other => other.1 == invoice and other.2 == number)
+    if problem is none and first is some(row) {
+      problem = "line {row + 2}'s invoice and line are repeated, on line {at + 2}"
+    }
+  }
+
+  if problem is some(message) {
+    expect read_purchases(text) fails BadInput(refusal) and refusal.message == message
+  } else {
+    expect read_purchases(text) == expected
+  }
 }
 
 test "a return is a repeat just when its number, shop and title match" {

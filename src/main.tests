@@ -3,7 +3,9 @@ import random
 import server/scenarios { CommandResult, run_command, start_command, write_file }
 import ./books { Money, Percent, Purchase, Return }
 import ./model
-import ./samples { Bought, Day, Sent, bought, day, purchases_of, returns_of, sent_back }
+import ./samples {
+  Bought, Day, Sent, bought, day, purchase_line, purchases_of, returns_of, sent_back,
+}
 
 const example_purchases: Str = embed "../example/purchases.csv"
 const example_returns: Str = embed "../example/returns.csv"
@@ -44,25 +46,25 @@ test "--from leaves out an earlier return, whose copies aren't credited again" w
   })
 }
 
-fn purchase_line(line: Purchase) -> Text {
-  terms: Text = match line.terms {
-    :returnable(until) => "returnable,{until}"
-    :final_sale => "final,"
-    :free => "free,"
-  }
-
-  start = "{line.invoice},{line.date},{line.shop},{line.title}"
-  "{start},{line.copies},{line.list_price},{line.discount},{terms}\n"
-}
-
 fn return_line(sent: Return) -> Text {
   "{sent.reference},{sent.date},{sent.shop},{sent.title},{sent.copies}\n"
 }
 
+fn purchases_file(purchases: [Purchase], line_numbers: [Int]?) -> Text {
+  lines = purchases.map(purchase_line)
+  numbers = line_numbers else return "{purchase_columns}{lines.join("")}"
+  "line,{purchase_columns}{List.filled_by(lines.size, at => "{numbers[at]},{lines[at]}").join("")}"
+}
+
 // Runs the command on these lines, and compares all that it prints, apart from the spacing.
-fn expect_the_models_notes(purchases: [Purchase], returns: [Return], from: Date?) {
+fn expect_the_models_notes(
+  purchases: [Purchase],
+  returns: [Return],
+  from: Date?,
+  line_numbers: [Int]? = none,
+) {
   with_tool(() => {
-    write_file("bought", "{purchase_columns}{purchases.map(purchase_line).join("")}")
+    write_file("bought", purchases_file(purchases, line_numbers))
     write_file("sent", "{return_columns}{returns.map(return_line).join("")}")
     option: Text = if from is some(first_day) { " --from {first_day}" } else { "" }
     output = run_command("bought sent{option}")
@@ -76,6 +78,18 @@ fn expect_the_models_notes(purchases: [Purchase], returns: [Return], from: Date?
 test "the printed notes are the model's" (lines: List<Bought>, sendings: List<Sent>, from: Day?)
     with scenarios {
   expect_the_models_notes(purchases_of(lines), returns_of(sendings), from.map(on => day(on)))
+}
+
+test "lines of one invoice are all credited, whatever their numbers" (
+  lines: List<Bought>,
+  sendings: List<Sent>,
+  seed: u64,
+) with scenarios {
+  // Each is listed twice, as a delivery in two equal parts.
+  purchases = purchases_of(lines + lines).map(line => Purchase { ..line, invoice: "I-1" })
+  var rng = random.new(seed), numbers = List.filled_by(purchases.size, at => at + 1)
+  rng.shuffle(edit numbers)
+  expect_the_models_notes(purchases, returns_of(sendings), none, numbers[..])
 }
 
 // Generated lists are short, and their lines have few copies. Here each return can meet many

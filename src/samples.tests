@@ -23,6 +23,18 @@ pub fn sent_back(on: Int, copies: Copies, shop: Str = "Owl", title: Str = "Emma"
   Return { reference: "R-{on}", date: day(on), shop, title, copies }
 }
 
+// The purchase as a row of the CSV file.
+pub fn purchase_line(line: Purchase) -> Text {
+  terms: Text = match line.terms {
+    :returnable(until) => "returnable,{until}"
+    :final_sale => "final,"
+    :free => "free,"
+  }
+
+  start = "{line.invoice},{line.date},{line.shop},{line.title}"
+  "{start},{line.copies},{line.list_price},{line.discount},{terms}\n"
+}
+
 // Generated lines have few shops, titles and days, so that they often meet and dates often tie.
 pub type Day = Int where 1 <= it <= 6
 pub type Few = Int where 1 <= it <= 4
