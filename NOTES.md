@@ -2,7 +2,7 @@
 
 ## Open questions about the spec
 - **Where does "today's price" come from?** The spec gives only purchases and returns, and no Go code came with it. So the old function here takes the title's latest invoiced list price on the day of the return, less the shop's latest discount on that title. A price change that hasn't been invoiced yet isn't seen. This affects the old note and the difference, and never the new credit.
-- **What identifies a line?** The files have no line numbers, so repeats are found by the rule below. It lets through a line that's listed again with `I-1` as `i-1` or `0042` as `42`, and those copies can be credited twice. It refuses two real lines that look alike, as when numbers start again each year, or an invoice lists a title twice. A line number from the invoicing system would settle both.
+- **Without a `line` column, what if a line is corrected to free or to a final sale?** That looks like a free copy or a remainder beside the real ones, which the ticket allows. So the first listing is still credited, once, at a price that the shop may not have paid. With the column, it's refused as a repeat.
 - **Should a return for an unknown shop or title stop the run?** Today its copies are refused as "not bought before this return", even if the name is just misspelled or in another case, and the command exits with 0.
 
 ## Rules that must always hold
@@ -13,10 +13,11 @@
 5. Accepted and refused copies add up to the number sent back.
 6. Price, discount and ineligible copies add up to the difference between the two credit notes, to the cent.
 7. A note's lines add up to its total.
+8. Purchases with different line numbers are never taken for repeats.
 
 ## Other rules
 - A return can use an invoice from the invoice's own day through its `return_by` day.
-- Of two lines on one day, the one that's listed first is the older.
+- Of two lines on one day, the one that's listed first is the older, whatever their line numbers.
 - A copy's discounted price is rounded down to the cent, however its invoice was rounded. So 1,000 copies at 12.99 less 42.5% get 7,460.00.
 - Adding or changing a line that's dated before notes were issued can rematch those returns, and `--from` won't show that. A return that's entered late, with a date before `--from`, is left off without a warning.
 - A copy whose discounted price is under a cent is free, whatever its `terms` say.
@@ -26,5 +27,5 @@
 - One bad line refuses the whole run, and no notes are printed.
 - A column that's used has to be in the header just once. Others may share a name.
 - A file that isn't UTF-8 counts as one that can't be read, and exits with 2.
-- A repeated line is a bad line: a purchase with the same invoice, shop, title, price, discount and terms as another, two returnable purchases with the same invoice, shop and title if neither is free, or a return with the same number, shop and title. So is a returnable purchase whose `return_by` is before its date.
+- A repeated line, as README.md defines it, is a bad line. So is a returnable purchase whose `return_by` is before its date.
 - Shops are printed in the byte order of their names, and a shop with no returns to show isn't printed.

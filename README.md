@@ -26,6 +26,7 @@ Both are CSV in UTF-8, with a header row. Columns and lines can be in any order,
 | Column | File | Holds |
 |-|-|-|
 | `invoice` | purchases | the invoice's number |
+| `line` | purchases | optional: the line's number on its invoice, from 1 to 1,000,000, so `01` is `1`. If the column is there, every row needs one |
 | `return` | returns | the return's number |
 | `date` | both | a date such as 2026-06-02 |
 | `shop`, `title` | both | names or codes, spelled the same way on every line |
@@ -35,17 +36,26 @@ Both are CSV in UTF-8, with a header row. Columns and lines can be in any order,
 | `terms` | purchases | `returnable`, `final` or `free` |
 | `return_by` | purchases | the last day of the return period, which may be empty unless the copies are returnable |
 
+A repeated line refuses the run, since its copies could be credited twice.
+- With a `line` column, two purchases are a repeat just when they have the same invoice and line.
+- Without it, they're a repeat if they have the same invoice, shop and title, and either both are returnable and not free, or they have the same price, discount and terms. So an invoice with a split delivery needs the column.
+- Two returns are a repeat if they have the same number, shop and title.
+
+**An invoice's number must be spelled one way:** `42` isn't `0042`, so a line that's listed under both is credited twice. Numbers that restart each year need the year in them, as in `2026-42`.
+
 ## The difference
 - **Ineligible** takes out the refused copies, at what the old note paid for them.
 - **Price** moves each accepted copy from today's list price to its invoice's, at today's discount.
 - **Discount** then moves it from today's discount to its invoice's.
 
 ## What's proved
-The proofs are about one run, and say nothing of a run that stops with a panic. They can't stop a copy being credited again if an earlier return is left out of the file, or if its invoice line is listed again with another number, price or discount.
+The proofs are about one run, and say nothing of a run that stops with a panic. They can't stop a copy being credited again if an earlier return is left out of the file, or if its invoice line is listed again with another invoice number or line number, or, where there's no `line` column, another shop or title.
 
 **Reading,** once the CSV has been parsed into rows and their names tidied:
 - Each row becomes one purchase or return, with the row's own values.
-- The rows are refused if one repeats another, or if a returnable purchase's `return_by` is missing or before its date, and for no other reason.
+- The rows are refused if one repeats another, if a returnable purchase's `return_by` is missing or before its date, or if there's a `line` column and a row has no number in it, and for no other reason.
+- Two purchases that can be credited only share an invoice, shop and title if their line numbers differ, whatever their prices and discounts.
+- Purchases with different line numbers are never taken for repeats.
 
 **Matching,** for any purchases and returns:
 - No invoice line has more copies credited than were bought on it.
@@ -69,7 +79,7 @@ The Go function gives one line for each return. Each line's amount agrees with i
 
 ## What's only tested
 - Tidying names, so that a character that nobody can see doesn't hide a repeated line or a shop's invoice.
-- Parsing the CSV, the options, the messages and the exit codes, and that main passes each step's results to the next.
+- Parsing the CSV and finding its columns, the options, the messages and the exit codes, and that main passes each step's results to the next.
 - The rest of what's passed to the Go function, and its choice of today's price and discount.
 - How many refused copies are put down to each reason and to which invoice, and that "no uncredited copies left" is only said when no other reason is left.
 - Printing the figures: which goes in which column, the order of shops, and the few that are worked out as they're printed (the old note's Copies and Each, and the Difference column).

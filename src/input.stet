@@ -9,9 +9,12 @@ import ./names { Name }
 pub data BadInput { message: Text }
 
 type TermsWord = returnable | final | free
+type InvoiceLine = Int where 1 <= it <= 1_000_000, "must be from 1 to 1,000,000"
 
 data PurchaseRow {
   invoice: Name,
+  // The invoicing system's number, and not the row's place in the file.
+  invoice_line: InvoiceLine?,
   date: Date,
   shop: Name,
   title: Name,
@@ -24,24 +27,34 @@ data PurchaseRow {
 
 data ReturnRow { reference: Name, date: Date, shop: Name, title: Name, copies: Copies }
 
-PurchaseRow is csv.Csv
+PurchaseRow is csv.Csv { invoice_line as "line" }
 ReturnRow is csv.Csv { reference as "return" }
 
-pub fn read_purchases(text: Str) -> List<Purchase> { purchases_in(read_rows<PurchaseRow>(text)) }
+pub fn read_purchases(text: Str) -> List<Purchase> {
+  rows = read_rows<PurchaseRow>(text, optional_columns: ["line"])
+  purchases_in(rows, has_line_column: read_header(text).names.has("line"))
+}
+
 pub fn read_returns(text: Str) -> List<Return> { returns_in(read_rows<ReturnRow>(text)) }
 
 spec fn is_returnable_and_paid(row: PurchaseRow) -> Bool {
   row.terms is :returnable and row.list_price.units * (10_000 - row.discount.units) >= 10_000
 }
 
-// An invoice may list a title twice, as with a free copy, but not on the same price and terms, and
-// not twice as copies that can be credited. That may be one line, exported again or corrected.
-spec fn is_same_purchase(a: PurchaseRow, b: PurchaseRow) -> Bool {
-  a.invoice == b.invoice
-    and a.shop == b.shop
+// Without line numbers, an invoice may list a title twice, as with a free copy, but not on the same
+// price and terms, and not twice as copies that can be credited. That may be one line, exported
+// again or corrected.
+spec fn looks_repeated(a: PurchaseRow, b: PurchaseRow) -> Bool {
+  a.shop == b.shop
     and a.title == b.title
     and ((a.list_price == b.list_price and a.discount == b.discount and a.terms == b.terms)
       or (is_returnable_and_paid(a) and is_returnable_and_paid(b)))
+}
+
+spec fn is_same_purchase(a: PurchaseRow, b: PurchaseRow) -> Bool {
+  a.invoice == b.invoice
+    and a.invoice_line == b.invoice_line
+    and (a.invoice_line is not none or looks_repeated(a, b))
 }
 
 spec fn has_its_period(row: PurchaseRow) -> Bool {
@@ -78,10 +91,12 @@ spec fn could_pay_twice(a: Purchase, b: Purchase) -> Bool {
     and is_creditable(b)
 }
 
-fn purchases_in(take numbered: List<(Int, PurchaseRow)>) -> List<Purchase> {
+fn purchases_in(take numbered: List<(Int, PurchaseRow)>, has_line_column: Bool) -> List<Purchase> {
   spec rows = old numbered
   claim succeeds == every j in 0..rows.size {
-    has_its_period(rows[j].1) and every i in 0..j { not is_same_purchase(rows[i].1, rows[j].1) }
+    has_its_period(rows[j].1)
+      and (not has_line_column or rows[j].1.invoice_line is not none)
+      and every i in 0..j { not is_same_purchase(rows[i].1, rows[j].1) }
   }
 
   claim if succeeds {
@@ -91,17 +106,31 @@ fn purchases_in(take numbered: List<(Int, PurchaseRow)>) -> List<Purchase> {
   // Listing a line again, at any price or discount, never gives a shop more copies to send back.
   claim if succeeds {
     every j in 0..result.size {
-      every i in 0..j { not could_pay_twice(result[i], result[j]) }
+      every i in 0..j {
+        if could_pay_twice(result[i], result[j]) {
+          rows[i].1.invoice_line != rows[j].1.invoice_line
+        }
+      }
     }
   }
+
+  // Purchases with different line numbers are never taken for repeats.
+  spec is_numbered_apart = every j in 0..rows.size {
+    rows[j].1.invoice_line is not none and every i in 0..j {
+      rows[i].1.invoice != rows[j].1.invoice or rows[i].1.invoice_line != rows[j].1.invoice_line
+    }
+  }
+
+  claim if is_numbered_apart and rows.all(each => has_its_period(each.1)) { succeeds }
 
   var purchases = List<Purchase>(), first_lines = Map<PurchaseKey, Int>()
   for at, (line, row) in take numbered {
     invariant first_lines.keys() == rows[..at].map(each => purchase_key(each.1))
 
+    if has_line_column and row.invoice_line is none { fail bad_line(line, "line: can't be blank") }
     first_line = first_lines.get_or_insert(purchase_key(row), line)
     is_new = first_lines.size > at
-    if not is_new { fail repeated(line, first_line, purchase_key(row).columns()) }
+    if not is_new { fail repeated_purchase(line, first_line, purchase_key(row)) }
 
     purchases.push(Purchase {
       invoice: Text(row.invoice),
@@ -120,10 +149,12 @@ fn purchases_in(take numbered: List<(Int, PurchaseRow)>) -> List<Purchase> {
 
 // Two rows with the same key are a repeat.
 type PurchaseKey =
+  | by_line(invoice: Name, InvoiceLine)
   | by_title(invoice: Name, shop: Name, title: Name)
   | by_price(invoice: Name, shop: Name, title: Name, list_price: Int, discount: Int, TermsWord)
 
 fn purchase_key(row: PurchaseRow) -> PurchaseKey {
+  if row.invoice_line is some(number) { return :by_line(row.invoice, number) }
   if row.terms is :returnable and net_price(row.list_price, row.discount) > 0 {
     return :by_title(row.invoice, row.shop, row.title)
   }
@@ -131,11 +162,15 @@ fn purchase_key(row: PurchaseRow) -> PurchaseKey {
   :by_price(row.invoice, row.shop, row.title, row.list_price.units, row.discount.units, row.terms)
 }
 
-fn PurchaseKey.columns(self) -> Text {
-  match self {
+fn repeated_purchase(line: Int, first_line: Int, key: PurchaseKey) -> BadInput {
+  columns = match key {
+    :by_line(..) => return repeated(line, first_line, "invoice and line")
     :by_title(..) => "invoice, shop and title"
     :by_price(..) => "invoice, shop, title, price and terms"
   }
+
+  problem = repeated(line, first_line, columns)
+  BadInput { message: "{problem.message}; a `line` column tells real lines apart" }
 }
 
 spec fn is_same_return(a: ReturnRow, b: ReturnRow) -> Bool {
@@ -203,23 +238,31 @@ fn bad_csv(line: Int, kind: csv.ErrorKind) -> BadInput {
   BadInput { message: "{csv.ParseError { line, kind }}" }
 }
 
-// Each column that's used has to be there once. The others may have any names.
-fn check_header(text: Str, columns: [Text]) {
-  var header = csv.reader(text, ',')
-  _ = header.next() catch e { fail BadInput { message: "{e}" } }
+data Header { line: Int, names: List<Text> }
+
+fn read_header(text: Str) -> Header {
+  var reader = csv.reader(text, ',')
+  _ = reader.next() catch e { fail BadInput { message: "{e}" } }
+  Header { line: reader.line, names: reader.row.map(name => Text(name.trim())) }
+}
+
+// Each column that's used has to be there once, or at most once if it's optional. The others may
+// have any names.
+fn Header.check(self, columns: [Text], optional_columns: [Str]) {
   for column in columns {
-    count = header.row.count(name => name.trim() == column)
-    if count == 0 {
+    count = @names.count(name => name == column)
+    if count == 0 and not optional_columns.has(column) {
       fail BadInput { message: "there's no column named {column}" }
     }
 
-    if count > 1 { fail bad_csv(header.line, :duplicate_column) }
+    if count > 1 { fail bad_csv(@line, :duplicate_column) }
   }
 }
 
 // Returns each row with its line number.
-fn read_rows<Row: csv.Csv + Owned>(text: Str) -> List<(Int, Row)> {
-  check_header(text, csv.column_names<Row>())
+fn read_rows<Row: csv.Csv + Owned>(text: Str, optional_columns: [Str] = []) -> List<(Int, Row)> {
+  read_header(text).check(csv.column_names<Row>(), optional_columns)
+  options = csv.RecordOptions { allow_missing: optional_columns, trim_cells: true }
   var reader = csv.named_line_reader_with(csv.Options {
     header_rules: csv.HeaderRules { duplicate_names: :first },
     max_row_bytes: system.no_limit,
@@ -231,10 +274,7 @@ fn read_rows<Row: csv.Csv + Owned>(text: Str) -> List<(Int, Row)> {
       :need_input => {}
       :invalid(problem) => fail bad_csv(reader.error_line(), problem)
       :row => {
-        row = reader.decode<Row>(csv.RecordOptions { trim_cells: true }) catch e {
-          fail BadInput { message: "{e}" }
-        }
-
+        row = reader.decode<Row>(options) catch e { fail BadInput { message: "{e}" } }
         rows.push((reader.line, row))
       }
     }

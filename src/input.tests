@@ -4,6 +4,7 @@ import ./samples { Bought, Few, bought, day, purchase_line, purchases_of, sent_b
 
 const purchase_columns = "invoice,date,shop,title,copies,list_price,discount,terms,return_by\n"
 const return_columns = "return,date,shop,title,copies\n"
+const hint = "a `line` column tells real lines apart"
 
 fn purchase_problem(lines: Str) -> Text {
   _ = read_purchases("{purchase_columns}{lines}") catch e { return e.message }
@@ -98,15 +99,15 @@ test "one bad return refuses the file, though the lines around it are good" {
 test "a line that's listed twice is refused" {
   line = "I-1,2026-01-01,Owl,Emma,3,10,40,returnable,2026-06-30\n"
   expect purchase_problem("{line}\n{line}")
-    == "line 2's invoice, shop and title are repeated, on line 4"
+    == "line 2's invoice, shop and title are repeated, on line 4; {hint}"
   expect purchase_problem("I-1,2026-01-01,Owl,Emma,3,10,40,final,\n".repeat(2))
-    == "line 2's invoice, shop, title, price and terms are repeated, on line 3"
+    == "line 2's invoice, shop, title, price and terms are repeated, on line 3; {hint}"
   expect return_problem("{return_columns}R,2026-01-03,Owl,Emma,1\nR,2026-01-04,Owl,Emma,2")
     == "line 2's return, shop and title are repeated, on line 3"
 }
 
 // This tries every way for the second line to differ from the first.
-test "a purchase is a repeat just when its names match, and both can be credited or are sold alike" {
+test "unnumbered purchases repeat just when their names match, and both count or are sold alike" {
   first = each("10,40,returnable", "10,100,returnable", "10,40,final", "10,40,free")
   names = "{each("I-1", "I-2")},2026-01-01,{each("Owl", "Fox")},{each("Emma", "Kim")}"
   price = each("10", "10.01", "0.01")
@@ -140,7 +141,8 @@ test "a repeat isn't hidden by its dates, copies or spelling, or by the lines be
     {repeat}
     """
 
-  expect purchase_problem(lines) == "line 2's invoice, shop and title are repeated, on line 4"
+  expect purchase_problem(lines)
+    == "line 2's invoice, shop and title are repeated, on line 4; {hint}"
 }
 
 test "numbered purchases are a repeat just when their invoice and line match" (
@@ -162,6 +164,36 @@ test "numbered purchases are a repeat just when their invoice and line match" (
   } else {
     expect read_purchases(text) == expected
   }
+}
+
+test "a line number is a whole number from 1 to 1,000,000" {
+  start = "line,{purchase_columns}"
+  rest = ",I-1,2026-01-01,Owl,Emma,3,10,40,final,\n"
+  expect read_purchases("{start}1{rest} 1000000 {rest}").size == 2
+
+  (number, problem) = each(
+    ("", "can't be blank"),
+    (" ", "can't be blank"),
+    ("0", "must be from 1 to 1,000,000"),
+    ("-1", "must be from 1 to 1,000,000"),
+    ("1000001", "must be from 1 to 1,000,000"),
+    ("1.5", "must be a whole number"),
+    ("1a", "must be a whole number"),
+  )
+
+  expect read_purchases("{start}{number}{rest}") fails BadInput(refusal)
+    and refusal.message == "line: {problem}, on line 2"
+}
+
+test "the line column is found like the others, and only in the purchases" {
+  row = "I-1,2026-01-01,Owl,Emma,3,10,40,final,\n"
+  expect read_purchases("\u{feff} line ,{purchase_columns}1,{row}2,{row}").size == 2
+  expect read_purchases("\u{feff} line ,{purchase_columns},{row}") fails BadInput(blank)
+    and blank.message == "line: can't be blank, on line 2"
+  expect read_purchases("line,line,{purchase_columns}1,2,{row}") fails BadInput(doubled)
+    and doubled.message == "two columns have the same name, on line 1"
+  expect return_problem("line,{return_columns}1,R,2026-01-03,Owl,Emma,1\nx,R,2026-01-04,Owl,Emma,2")
+    == "line 2's return, shop and title are repeated, on line 3"
 }
 
 test "a return is a repeat just when its number, shop and title match" {

@@ -13,7 +13,8 @@ import ./report { report }
 // Credits returned books against the invoices that they were bought on, and explains the
 // difference from the old credit at today's price.
 data Options {
-  // a CSV of invoice,date,shop,title,copies,list_price,discount,terms,return_by
+  // a CSV of invoice,date,shop,title,copies,list_price,discount,terms,return_by, and optionally
+  // line
   purchases: cli.File,
   returns: cli.File,  // a CSV of return,date,shop,title,copies, with the earlier returns too
   from: Date?,        // leave earlier returns off the notes, as already credited

@@ -12,6 +12,7 @@ const example_returns: Str = embed "../example/returns.csv"
 const example_notes: Str = embed "../example/notes.txt"
 const purchase_columns = "invoice,date,shop,title,copies,list_price,discount,terms,return_by\n"
 const return_columns = "return,date,shop,title,copies\n"
+const hint = "a `line` column tells real lines apart"
 
 fn with_tool(scene: fn()) {
   files = [("bought", example_purchases.bytes), ("sent", example_returns.bytes)]
@@ -138,7 +139,7 @@ test "a doubled line isn't credited twice for having a character that nobody can
     write_file("sent", "{return_columns}R-1,2026-02-01,Owl,Emma,6\n")
     expect run_command("bought sent") == CommandResult {
       exit_code: 1,
-      stderr: "bookcredit: bought: line 2's invoice, shop and title are repeated, on line 3\n",
+      stderr: "bookcredit: bought: line 2's invoice, shop and title are repeated, on line 3; {hint}\n",
     }
   })
 }
@@ -152,7 +153,7 @@ test "a line that's listed again with a corrected discount isn't credited twice"
   output = run_on("{purchase_columns}{lines}", "R-1,2026-02-01,Owl,Salt,6")
   expect output == CommandResult {
     exit_code: 1,
-    stderr: "bookcredit: bought: line 2's invoice, shop and title are repeated, on line 3\n",
+    stderr: "bookcredit: bought: line 2's invoice, shop and title are repeated, on line 3; {hint}\n",
   }
 }
 
