@@ -230,6 +230,29 @@ test "a repeated or missing line number prints no notes" with scenarios {
     == CommandResult { exit_code: 1, stderr: "bookcredit: bought: {problem}, on line 3\n" }
 }
 
+test "another shop's remainder doesn't set today's price" with scenarios {
+  lines = """
+    I-1,2026-01-05,Owl,Salt,5,20.00,40,returnable,2026-12-01
+    I-2,2026-03-01,Fox,Salt,50,2.00,10,final,
+    I-3,2026-03-02,Fox,Ferry,9,4.00,25,final,
+    """
+
+  returns = "R-1,2026-04-01,Owl,Salt,5\nR-2,2026-04-02,Fox,Salt,1\nR-2,2026-04-02,Fox,Ferry,2\n"
+  output = run_on("{purchase_columns}{lines}", returns)
+  expect output.exit_code == 0 and output.stderr == ""
+  expect output.stdout.lines().filter(line => line.starts_with("R-")) == [
+    "R-2     2026-04-02  Salt        1  20.00       10%  18.00   18.00",
+    "R-2     2026-04-02  Ferry       2   4.00       25%   3.00    6.00",
+    "R-2     Salt         1  final sale on I-2",
+    "R-2     Ferry        2  final sale on I-3",
+    "R-2     Salt   18.00   0.00      0.00      -18.00  0.00      -18.00",
+    "R-2     Ferry   6.00   0.00      0.00       -6.00  0.00       -6.00",
+    "R-1     2026-04-01  Salt        5  20.00       40%  12.00   60.00",
+    "R-1     Salt   I-1           5  20.00       40%  12.00   60.00",
+    "R-1     Salt   60.00   0.00      0.00        0.00  60.00        0.00",
+  ]
+}
+
 test "a shop is credited when its names look the same in both files" with scenarios {
   names = each("Owl\u{a0}Books,Caf\u{e9}", "Owl Books,Cafe\u{301}", "Owl Books,\"Caf\u{e9}\n\"")
   line = "I-1,2026-01-01,Owl Books,Caf\u{e9},3,10,40,returnable,2026-06-30\n"
