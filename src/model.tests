@@ -18,13 +18,16 @@ pub fn todays_price(purchases: [Purchase], sent: Return) -> (Price, Discount)? {
   if not so_far.any(line => line.shop == sent.shop) { return none }
 
   paid = so_far.filter(was_paid_for)
-  list_price = latest(paid)?.list_price else 0
-  discount = latest(paid.filter(line => line.shop == sent.shop))?.discount else 0
+  list_price = price_setter(paid)?.list_price else 0
+  discount = price_setter(paid.filter(line => line.shop == sent.shop))?.discount else 0
   (list_price, discount)
 }
 
-fn latest(purchases: [Purchase]) -> read Purchase? {
-  purchases.last_where(line => purchases.all(other => other.date <= line.date))
+// The latest returnable line, or the latest final sale if there's none.
+fn price_setter(paid: [Purchase]) -> Purchase? {
+  returnable = paid.filter(line => line.terms is :returnable(_))
+  lines: [Purchase] = if returnable.is_empty() { paid } else { returnable }
+  lines.last_where(line => lines.all(other => other.date <= line.date))
 }
 
 // Why the line's copies can't go back on that day, in the words of the note.

@@ -61,6 +61,16 @@ test "a final sale sets the price and discount, even at one cent a copy" {
     == [OldLine { was_ordered: true, list_price: 1, discount: 99, amount: 0.01 }]
 }
 
+test "final sales change nothing for a shop that has paid for returnable copies" (
+  lines: List<Bought>,
+) {
+  // Every day's returns are tried, so that they meet each state of the prices.
+  purchases = [bought(2, 1, terms: :returnable(day(3)))] + purchases_of(lines)
+  returns = List.filled_by(5, at => sent_back(2 + at, 1))
+  without_final_sales = purchases.filter(line => line.terms is not :final_sale)
+  expect old_lines(purchases, returns) == old_lines(without_final_sales, returns)
+}
+
 test "days are compared across months and years" {
   purchases = [bought(366, 1, 40), bought(32, 1, 20), bought(365, 1, 30), bought(31, 1, 10)]
   lines = old_lines(purchases, [1, 31, 32, 365, 366, 400].map(on => sent_back(on, 1)))
