@@ -1,7 +1,6 @@
 # Notes
 
 ## Open questions about the spec
-- **Where does "today's price" come from?** The spec gives only purchases and returns, and no Go code came with it. So the old function here takes the title's latest invoiced list price on the day of the return, less the shop's latest discount on that title. A price change that hasn't been invoiced yet isn't seen. This affects the old note and the difference, and never the new credit.
 - **Without a `line` column, what if a line is corrected to free or to a final sale?** That looks like a free copy or a remainder beside the real ones, which the ticket allows. So the first listing is still credited, once, at a price that the shop may not have paid. With the column, it's refused as a repeat.
 - **Should a return for an unknown shop or title stop the run?** Today its copies are refused as "not bought before this return", even if the name is just misspelled or in another case, and the command exits with 0.
 
@@ -23,6 +22,7 @@
 - A copy whose discounted price is under a cent is free, whatever its `terms` say.
 - Shops, titles and invoice and return numbers are tidied as they're read, and are matched and printed that way. Invisible characters are dropped, even joiners that shape a Persian word or an emoji. Spaces and line breaks of any kind become one space between words, and an accent is the same whether it's typed as one character or two. Anything else counts, so `owl books` isn't `Owl Books`, and `0042` isn't `42`.
 - Refused copies are put down to the shop's late, final-sale and free copies, oldest first, and any more to there being none left. A refusal uses up nothing.
+- A returnable purchase sets today's price even after its return period has ended.
 - To the old function, a free copy counts as an order but sets no price or discount, and of two lines on one day, the one that's listed later sets them. A shop that only had free copies gets the full list price there, or nothing if nobody has paid for the title.
 - One bad line refuses the whole run, and no notes are printed.
 - A column that's used has to be in the header just once. Others may share a name.

@@ -43,6 +43,9 @@ A repeated line refuses the run, since its copies could be credited twice.
 
 **An invoice's number must be spelled one way:** `42` isn't `0042`, so a line that's listed under both is credited twice. Numbers that restart each year need the year in them, as in `2026-42`.
 
+## Today's price
+The old note uses the title's latest list price up to the day of the return, less the shop's latest discount on it. Both come from returnable purchases that weren't free. A final sale sets the list price only if no shop has such a purchase by that day, and the discount only if this shop has none. It always counts as an order.
+
 ## The difference
 - **Ineligible** takes out the refused copies, at what the old note paid for them.
 - **Price** moves each accepted copy from today's list price to its invoice's, at today's discount.
@@ -72,7 +75,7 @@ The proofs are about one run, and say nothing of a run that stops with a panic. 
 - Given the old function's price and discount, each part has the size that's described above, and is zero if its cause is absent.
 - For each return and each shop, the three parts add up to the new credit less the old.
 
-**The Go function** is told that a line is free just when it's marked so, or a copy cost under a cent. Nothing is proved of the Go code.
+**The Go function** is told that a line is free just when it's marked so, or a copy cost under a cent, and that it's a final sale just when it's marked so. Nothing is proved of the Go code.
 
 ## What's checked on every run
 The Go function gives one line for each return. Each line's amount agrees with its price, discount and copies, and is zero if the line says that the title wasn't ordered.

@@ -14,7 +14,7 @@ type Order struct {
 	Date                time.Time
 	Shop, Title         string
 	ListPrice, Discount int64
-	Free                bool
+	Free, FinalSale     bool
 }
 
 // Return is copies of one title that a shop sent back.
@@ -35,10 +35,15 @@ type account struct{ shop, title string }
 // Credit returns a Line for each Return. "Today" is the day of the return: it uses the title's
 // latest list price up to that day, less the shop's latest discount on the title. Of two orders on
 // one day, the one that's listed later is the latest.
+//
+// A final sale sets the list price only while no shop has paid for returnable copies of the title,
+// and the discount only while this shop hasn't.
 func Credit(orders []Order, returns []Return) []Line {
 	ordered := map[account]bool{}
 	listPrices := map[string]int64{}
 	discounts := map[account]int64{}
+	soldReturnable := map[string]bool{}
+	boughtReturnable := map[account]bool{}
 
 	lines := make([]Line, len(returns))
 	pending := byDate(len(orders), func(i int) time.Time { return orders[i].Date })
@@ -49,8 +54,17 @@ func Credit(orders []Order, returns []Return) []Line {
 			pending = pending[1:]
 			buyer := account{order.Shop, order.Title}
 			ordered[buyer] = true
-			if !order.Free { // A gift says nothing about the price.
+			if order.Free { // A gift says nothing about the price.
+				continue
+			}
+			if !order.FinalSale {
+				soldReturnable[order.Title] = true
+				boughtReturnable[buyer] = true
+			}
+			if !order.FinalSale || !soldReturnable[order.Title] {
 				listPrices[order.Title] = order.ListPrice
+			}
+			if !order.FinalSale || !boughtReturnable[buyer] {
 				discounts[buyer] = order.Discount
 			}
 		}

@@ -17,6 +17,7 @@ func Credit(orders []Order, returns []Return) []OldLine {
 			ListPrice: order.ListPrice.Units(),
 			Discount:  order.Discount.Units(),
 			Free:      order.IsFree,
+			FinalSale: order.IsFinalSale,
 		}
 	}
 

@@ -2,7 +2,7 @@
 import time { Date }
 import ./books { Discount, Money, Price, Purchase, Return, net_price }
 
-// An invoice line as the old function knows it, with no return period and no final sales.
+// An invoice line as the old function knows it, with no return period.
 pub data Order {
   date: Date,
   shop: Text,
@@ -10,6 +10,7 @@ pub data Order {
   list_price: Price,
   discount: Discount,
   is_free: Bool,
+  is_final_sale: Bool,
 }
 
 // What the old function credits for one return. It's all zero if the shop never ordered the title.
@@ -40,6 +41,11 @@ pub fn old_lines(purchases: [Purchase], returns: [Return]) -> List<OldLine> {
     }
   }
 
+  // And that it's a final sale just when it's marked so.
+  claim before OldCredit.credit(told, _) {
+    told.map(order => order.is_final_sale) == purchases.map(line => line.terms is :final_sale)
+  }
+
   orders = purchases.map(purchase => Order {
     date: purchase.date,
     shop: purchase.shop,
@@ -47,6 +53,7 @@ pub fn old_lines(purchases: [Purchase], returns: [Return]) -> List<OldLine> {
     list_price: purchase.list_price,
     discount: purchase.discount,
     is_free: purchase.is_free(),
+    is_final_sale: purchase.terms is :final_sale,
   })
 
   OldCredit.credit(orders, returns)

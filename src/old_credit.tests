@@ -56,9 +56,24 @@ test "a line that cost under a cent a copy sets no price or discount, whatever i
     == [OldLine { was_ordered: true, list_price: 10, discount: 40, amount: 6 }]
 }
 
-test "a final sale sets the price and discount, even at one cent a copy" {
-  expect old_lines([bought(1, 5), bought(2, 1, 1, 99, :final_sale)], [sent_back(9, 1)])
+test "with nothing returnable and paid for, the latest final sale counts, even at one cent a copy" {
+  earlier = each(bought(1, 5, terms: :final_sale), bought(1, 5, discount: 100))
+  expect old_lines([earlier, bought(2, 1, 1, 99, :final_sale)], [sent_back(9, 1)])
     == [OldLine { was_ordered: true, list_price: 1, discount: 99, amount: 0.01 }]
+}
+
+test "a final sale gives way to any shop's returnable price, and to the shop's own discount" {
+  purchases = [
+    bought(1, 5, 2, 10, :final_sale),
+    bought(2, 5, 20, 30, shop: "Fox"),
+    bought(3, 5, 3, 15, :final_sale),
+    bought(4, 5, 21, 40, :returnable(day(4))),
+    bought(5, 5, 4, 20, :final_sale),
+  ]
+
+  lines = old_lines(purchases, [1, 2, 3, 4, 5].map(on => sent_back(on, 1)))
+  expect lines.map(line => line.list_price) == [2, 20, 20, 21, 21]
+  expect lines.map(line => line.discount) == [10, 10, 15, 40, 40]
 }
 
 test "final sales change nothing for a shop that has paid for returnable copies" (
