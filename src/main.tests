@@ -253,6 +253,29 @@ test "another shop's remainder doesn't set today's price" with scenarios {
   ]
 }
 
+test "a misspelled shop or title gets a warning, and the notes are still printed" with scenarios {
+  line = "I-1,2026-01-05,Owl,Salt,3,10.00,40,returnable,2026-12-01\n"
+  returns = "R-1,2026-02-01,owl,Salt,3\nR-2,2026-02-02,Owl,Slat,1\nR-2,2026-02-02,Owl,Salt,1\n"
+  output = run_on("{purchase_columns}{line}", returns)
+  expect output.exit_code == 0
+  expect output.stderr.lines() == [
+    "bookcredit: warning: return R-1: no purchase has the shop owl",
+    "bookcredit: warning: return R-2: no purchase has the title Slat",
+  ]
+
+  expect output.stdout.lines().filter(row => row.starts_with("R-")) == [
+    "R-2     2026-02-02  Slat        0      -         -     -    0.00",
+    "R-2     2026-02-02  Salt        1  10.00       40%  6.00    6.00",
+    "R-2     Salt   I-1           1  10.00       40%  6.00    6.00",
+    "R-2     Slat         1  not bought before this return",
+    "R-2     Slat   0.00   0.00      0.00        0.00  0.00        0.00",
+    "R-2     Salt   6.00   0.00      0.00        0.00  6.00        0.00",
+    "R-1     2026-02-01  Salt        0     -         -     -    0.00",
+    "R-1     Salt         3  not bought before this return",
+    "R-1     Salt   0.00   0.00      0.00        0.00  0.00        0.00",
+  ]
+}
+
 test "a shop is credited when its names look the same in both files" with scenarios {
   names = each("Owl\u{a0}Books,Caf\u{e9}", "Owl Books,Cafe\u{301}", "Owl Books,\"Caf\u{e9}\n\"")
   line = "I-1,2026-01-01,Owl Books,Caf\u{e9},3,10,40,returnable,2026-06-30\n"
