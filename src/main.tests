@@ -70,7 +70,7 @@ fn expect_the_models_notes(
     option: Text = if from is some(first_day) { " --from {first_day}" } else { "" }
     output = run_command("bought sent{option}")
     printed = output.stdout.lines().filter(line => not line.is_blank())
-    expect output.exit_code == 0 and output.stderr == ""
+    expect output.exit_code == 0 and output.stderr == model.warnings(purchases, returns, from)
     expect printed.map(line => line.words().list().join(" "))
       == model.notes(purchases, returns, from)
   })

@@ -95,6 +95,22 @@ pub fn notes(purchases: [Purchase], returns: [Return], from: Date?) -> List<Text
   })
 }
 
+// All that the command should write on standard error.
+pub fn warnings(purchases: [Purchase], returns: [Return], from: Date?) -> Text {
+  var text = ""
+  for sent in returns.sorted_by(sent => sent.date) {
+    if sent.date < (from else sent.date) { continue }
+    start = "bookcredit: warning: return {sent.reference}: no purchase has the"
+    if not purchases.any(line => line.shop == sent.shop) {
+      text.add("{start} shop {sent.shop}\n")
+    } else if not purchases.any(line => line.title == sent.title) {
+      text.add("{start} title {sent.title}\n")
+    }
+  }
+
+  text
+}
+
 fn old_note(shown: [Outcome], purchases: [Purchase]) -> List<Text> {
   var lines: List<Text> = [
     "Old credit note, at today's prices",
