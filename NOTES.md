@@ -2,7 +2,6 @@
 
 ## Open questions about the spec
 - **Without a `line` column, what if a line is corrected to free or to a final sale?** That looks like a free copy or a remainder beside the real ones, which the ticket allows. So the first listing is still credited, once, at a price that the shop may not have paid. With the column, it's refused as a repeat.
-- **Should a return for an unknown shop or title stop the run?** Today its copies are refused as "not bought before this return", even if the name is just misspelled or in another case, and the command exits with 0.
 
 ## Rules that must always hold
 1. No purchased copy is credited twice, even if its invoice line is listed again with another price or discount.
@@ -13,6 +12,7 @@
 6. Price, discount and ineligible copies add up to the difference between the two credit notes, to the cent.
 7. A note's lines add up to its total.
 8. Purchases with different line numbers are never taken for repeats.
+9. A warning never changes a note.
 
 ## Other rules
 - A return can use an invoice from the invoice's own day through its `return_by` day.
@@ -24,6 +24,7 @@
 - Refused copies are put down to the shop's late, final-sale and free copies, oldest first, and any more to there being none left. A refusal uses up nothing.
 - A returnable purchase sets today's price even after its return period has ended.
 - To the old function, a free copy counts as an order but sets no price or discount, and of two lines on one day, the one that's listed later sets them. A shop that only had free copies gets the full list price there, or nothing if nobody has paid for the title.
+- Warnings are written after the notes, and only if the notes were written in full. One that can't be written is dropped.
 - One bad line refuses the whole run, and no notes are printed.
 - A column that's used has to be in the header just once. Others may share a name.
 - A file that isn't UTF-8 counts as one that can't be read, and exits with 2.

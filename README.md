@@ -20,6 +20,10 @@ That prints [example/notes.txt](example/notes.txt), which ends:
 
 It exits with 1 for a mistake in a file, with 2 for a wrong option or a file that can't be read, and with 3 if it can't write the notes.
 
+A misspelled name gets no credit. So for each printed return whose shop, or else whose title, is on no purchase of any date, there's a warning on standard error. The notes and the exit code stay the same.
+
+    bookcredit: warning: return R-1: no purchase has the shop owl
+
 ## The files
 Both are CSV in UTF-8, with a header row. Columns and lines can be in any order, and other columns are ignored.
 
@@ -75,6 +79,8 @@ The proofs are about one run, and say nothing of a run that stops with a panic. 
 - Given the old function's price and discount, each part has the size that's described above, and is zero if its cause is absent.
 - For each return and each shop, the three parts add up to the new credit less the old.
 
+**Warnings,** before they're turned into text, are for just the printed returns whose shop or title is on no purchase, once each, in the order that returns are matched. One names the title only if the shop is known.
+
 **The Go function** is told that a line is free just when it's marked so, or a copy cost under a cent, and that it's a final sale just when it's marked so. Nothing is proved of the Go code.
 
 ## What's checked on every run
@@ -83,6 +89,7 @@ The Go function gives one line for each return. Each line's amount agrees with i
 ## What's only tested
 - Tidying names, so that a character that nobody can see doesn't hide a repeated line or a shop's invoice.
 - Parsing the CSV and finding its columns, the options, the messages and the exit codes, and that main passes each step's results to the next.
+- The warnings' words, and that writing them leaves the notes and the exit code alone.
 - The rest of what's passed to the Go function, and its choice of today's price and discount.
 - How many refused copies are put down to each reason and to which invoice, and that "no uncredited copies left" is only said when no other reason is left.
 - Printing the figures: which goes in which column, the order of shops, and the few that are worked out as they're printed (the old note's Copies and Each, and the Difference column).
@@ -93,4 +100,4 @@ For generated files, every word that the command prints is compared with a slow 
 300,000 purchases and 100,000 returns take about 2 seconds and 200 to 300 MB. Each return looks through its shop's invoices for that title, so for a single shop and title, 5,000 of each take under a second, but 50,000 can take half a minute.
 
 ## Where things are
-The matching rules and their claims are in src/matching.stet, and the difference is in src/difference.stet. src/notes.stet works out each shop's figures, and src/report.stet lays them out. The old function is oldcredit/credit.go, which src/old_credit.stet calls in a sandbox. NOTES.md has the open questions and the smaller rules.
+The matching rules and their claims are in src/matching.stet, and the difference is in src/difference.stet. src/notes.stet works out each shop's figures, and src/report.stet lays them out. src/warnings.stet finds the unknown names. The old function is oldcredit/credit.go, which src/old_credit.stet calls in a sandbox. NOTES.md has the open questions and the smaller rules.

@@ -9,6 +9,7 @@ import ./input
 import ./matching { History }
 import ./old_credit { old_lines }
 import ./report { report }
+import ./warnings { warnings }
 
 // Credits returned books against the invoices that they were bought on, and explains the
 // difference from the old credit at today's price.
@@ -45,6 +46,11 @@ fn run(options: Options) {
   notes = report(history, old_lines(history.purchases, history.returns), options.from)
   io.with_stdout(print => print(notes)) catch e {
     fail Failure { exit_code: 3, message: "the output is incomplete: {e}" }
+  }
+
+  // These come last, so that the notes don't push them off the screen.
+  for warning in warnings(history, options.from) {
+    io.print_error("bookcredit: warning: {warning.message()}")
   }
 }
 

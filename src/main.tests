@@ -276,6 +276,28 @@ test "a misspelled shop or title gets a warning, and the notes are still printed
   ]
 }
 
+test "warnings are in order of date, skip earlier returns, and count any purchase" with scenarios {
+  purchases = [bought(1, 1), bought(9, 1, terms: :free, shop: "Fox", title: "Kim")]
+  returns = [
+    sent_back(6, 1, "Ant", "Slat"),
+    sent_back(5, 1, "Yak"),
+    sent_back(5, 1, "Fox", "Slat"),
+    sent_back(4, 1, "Fox", "Emma"),
+    sent_back(3, 1, "Owl", "Kim"),
+    sent_back(2, 1, "owl"),
+  ]
+
+  with_tool(() => {
+    write_file("bought", purchases_file(purchases, none))
+    write_file("sent", "{return_columns}{returns.map(return_line).join("")}")
+    expect run_command("bought sent --from 2026-01-03").stderr.lines() == [
+      "bookcredit: warning: return R-5: no purchase has the shop Yak",
+      "bookcredit: warning: return R-5: no purchase has the title Slat",
+      "bookcredit: warning: return R-6: no purchase has the shop Ant",
+    ]
+  })
+}
+
 test "a shop is credited when its names look the same in both files" with scenarios {
   names = each("Owl\u{a0}Books,Caf\u{e9}", "Owl Books,Cafe\u{301}", "Owl Books,\"Caf\u{e9}\n\"")
   line = "I-1,2026-01-01,Owl Books,Caf\u{e9},3,10,40,returnable,2026-06-30\n"

@@ -38,6 +38,11 @@ fn Entry.new(
   Entry { sent, old_line, settlement, parts }
 }
 
+pub fn is_printed(sent: Return, from: Date?) -> Bool {
+  first_day = from else return true
+  first_day <= sent.date
+}
+
 spec fn is_shown(sent: Return, shop: Str, from: Date?) -> Bool {
   sent.shop == shop and if from is some(first_day) { first_day <= sent.date }
 }
@@ -82,7 +87,7 @@ pub fn entries_by_shop(
     }
 
     sent = history.returns[at]
-    if from is some(first_day) and sent.date < first_day { continue }
+    if not is_printed(sent, from) { continue }
     entries.get_or_insert(sent.shop, [])
       .push(Entry(sent, old_lines[at], settlement, history.purchases))
   }
