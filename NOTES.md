@@ -13,6 +13,7 @@
 7. A note's lines add up to its total.
 8. Purchases with different line numbers are never taken for repeats.
 9. A warning never changes a note.
+10. No shop, title, or invoice or return number is blank.
 
 ## Other rules
 - A return can use an invoice from the invoice's own day through its `return_by` day.

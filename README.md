@@ -59,6 +59,7 @@ The old note uses the title's latest list price up to the day of the return, les
 The proofs are about one run, and say nothing of a run that stops with a panic. They can't stop a copy being credited again if an earlier return is left out of the file, or if its invoice line is listed again with another invoice number or line number, or, where there's no `line` column, another shop or title.
 
 **Reading,** once the CSV has been parsed into rows and their names tidied:
+- No shop, title, or invoice or return number is blank: empty, or only spaces and zero-width spaces. That other invisible characters count as blank is only tested.
 - Each row becomes one purchase or return, with the row's own values.
 - The rows are refused if one repeats another, if a returnable purchase's `return_by` is missing or before its date, or if there's a `line` column and a row has no number in it, and for no other reason.
 - Two purchases that can be credited only share an invoice, shop and title if their line numbers differ, whatever their prices and discounts.

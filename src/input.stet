@@ -62,10 +62,10 @@ spec fn has_its_period(row: PurchaseRow) -> Bool {
 }
 
 spec fn is_read_from(purchase: Purchase, row: PurchaseRow) -> Bool {
-  purchase.invoice == Text(row.invoice)
+  purchase.invoice == row.invoice.spelling
     and purchase.date == row.date
-    and purchase.shop == Text(row.shop)
-    and purchase.title == Text(row.title)
+    and purchase.shop == row.shop.spelling
+    and purchase.title == row.title.spelling
     and purchase.copies == row.copies
     and purchase.list_price == row.list_price
     and purchase.discount == row.discount
@@ -133,10 +133,10 @@ fn purchases_in(take numbered: List<(Int, PurchaseRow)>, has_line_column: Bool) 
     if not is_new { fail repeated_purchase(line, first_line, purchase_key(row)) }
 
     purchases.push(Purchase {
-      invoice: Text(row.invoice),
+      invoice: row.invoice.spelling,
       date: row.date,
-      shop: Text(row.shop),
-      title: Text(row.title),
+      shop: row.shop.spelling,
+      title: row.title.spelling,
       copies: row.copies,
       list_price: row.list_price,
       discount: row.discount,
@@ -186,7 +186,7 @@ fn returns_in(take numbered: List<(Int, ReturnRow)>) -> List<Return> {
   claim if succeeds {
     result.map(sent => (sent.reference, sent.date, sent.shop, sent.title, sent.copies))
       == rows.map(((_, row)) => {
-        (Text(row.reference), row.date, Text(row.shop), Text(row.title), row.copies)
+        (row.reference.spelling, row.date, row.shop.spelling, row.title.spelling, row.copies)
       })
   }
 
@@ -198,10 +198,10 @@ fn returns_in(take numbered: List<(Int, ReturnRow)>) -> List<Return> {
     is_new = first_lines.size > at
     if not is_new { fail repeated(line, first_line, "return, shop and title") }
     returns.push(Return {
-      reference: Text(row.reference),
+      reference: row.reference.spelling,
       date: row.date,
-      shop: Text(row.shop),
-      title: Text(row.title),
+      shop: row.shop.spelling,
+      title: row.title.spelling,
       copies: row.copies,
     })
   }

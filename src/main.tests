@@ -298,6 +298,14 @@ test "warnings are in order of date, skip earlier returns, and count any purchas
   })
 }
 
+test "a shop that's only a zero-width space is refused as blank" with scenarios {
+  line = "I-1,2026-01-05,\u{200b},Salt,3,10.00,40,returnable,2026-12-01\n"
+  expect run_on("{purchase_columns}{line}", "R-1,2026-02-01,Owl,Salt,3") == CommandResult {
+    exit_code: 1,
+    stderr: "bookcredit: bought: shop: can't be blank, on line 2\n",
+  }
+}
+
 test "a shop is credited when its names look the same in both files" with scenarios {
   names = each("Owl\u{a0}Books,Caf\u{e9}", "Owl Books,Cafe\u{301}", "Owl Books,\"Caf\u{e9}\n\"")
   line = "I-1,2026-01-01,Owl Books,Caf\u{e9},3,10,40,returnable,2026-06-30\n"

@@ -2,10 +2,13 @@
 // Otherwise a character that nobody can see could hide a repeated line, or a shop's invoices.
 import unicode
 
-pub type Name = distinct Text
+pub type Name { pub readonly spelling: Text }
+  claim not @spelling.is_blank()
+
+pub Name is Equal
 
 pub Name is Shown {
-  fn text(self) -> Text { Text(self) }
+  fn text(self) -> Text { @spelling }
 }
 
 pub Name is FromText {
@@ -19,7 +22,7 @@ pub Name is FromText {
     }
 
     name = unicode.nfc(unicode.words(kept).join(" "))
-    if name.is_empty() { none } else { Name(name) }
+    if name.is_blank() { none } else { Name { spelling: name } }
   }
 }
 
