@@ -14,8 +14,7 @@ import ./warnings { warnings }
 // Credits returned books against the invoices that they were bought on, and explains the
 // difference from the old credit at today's price.
 data Options {
-  // a CSV of invoice,date,shop,title,copies,list_price,discount,terms,return_by, and optionally
-  // line
+  // a CSV of invoice,[line,]date,shop,title,copies,list_price,discount,terms,return_by
   purchases: cli.File,
   returns: cli.File,  // a CSV of return,date,shop,title,copies, with the earlier returns too
   from: Date?,        // leave earlier returns off the notes, as already credited
