@@ -95,7 +95,7 @@ The Go function gives one line for each return. Each line's amount agrees with i
 - How many refused copies are put down to each reason and to which invoice, and that "no uncredited copies left" is only said when no other reason is left.
 - Printing the figures: which goes in which column, the order of shops, and the few that are worked out as they're printed (the old note's Copies and Each, and the Difference column).
 
-For generated files, every word that the command prints is compared with a slow model in src/model.tests. Matching and the Go function are each compared with a model too. test/large.py runs the built program on 300,000 purchases, and checks each line of the new notes against them.
+For generated files, every word that the command prints is compared with a slow model in src/model.tests. Matching and the Go function are each compared with a model too. test/large.py runs the built program on 300,000 purchases, and checks each line of the new notes against them. It also runs an invoice of 1,000,000 numbered lines, with 100,000 returns that nearly all get a warning.
 
 ## Size
 300,000 purchases and 100,000 returns take about 2 seconds and 200 to 300 MB. Each return looks through its shop's invoices for that title, so for a single shop and title, 5,000 of each take under a second, but 50,000 can take half a minute.

@@ -7,16 +7,24 @@ from collections import Counter, defaultdict, namedtuple
 from decimal import Decimal
 
 
-def shop_sections(purchases, returns):
+def run(id_columns, purchases, returns):
+    """Each purchase starts with its cells for id_columns."""
     with open("purchases.csv", "w") as file:
-        file.write("invoice,date,shop,title,copies,list_price,discount,terms,return_by\n")
-        file.writelines(f"I-{n},{line}\n" for n, line in enumerate(purchases))
+        file.write(f"{id_columns},date,shop,title,copies,list_price,discount,terms,return_by\n")
+        file.writelines(f"{line}\n" for line in purchases)
     with open("returns.csv", "w") as file:
         file.write("return,date,shop,title,copies\n")
         file.writelines(f"R-{n},{line}\n" for n, line in enumerate(returns))
     command = [os.environ["PROGRAM"], "purchases.csv", "returns.csv"]
-    notes = subprocess.run(command, check=True, stdout=subprocess.PIPE, text=True).stdout
-    return ("\n" + notes).split("\n== ")[1:]
+    output = subprocess.run(command, capture_output=True, text=True)
+    assert output.returncode == 0, output.stderr
+    return output
+
+
+def shop_sections(purchases, returns):
+    output = run("invoice", (f"I-{n},{line}" for n, line in enumerate(purchases)), returns)
+    assert output.stderr == "", output.stderr
+    return ("\n" + output.stdout).split("\n== ")[1:]
 
 
 def check_totals(section, copies_sent):
@@ -133,3 +141,14 @@ check_rules(sections, purchases, map(line, returns))
 )
 assert check_totals(section, 10**10) == 5_000 * 10**17
 check_columns(section)
+
+# One invoice with every line number, and a warning for each return but the first.
+output = run(
+    "invoice,line",
+    (f"I-1,{n},2026-01-01,S,T,1,10,40,returnable,2026-12-31" for n in range(1, 1_000_001)),
+    ["2026-06-01,S,T,1000000"] + [f"2026-06-01,S,U{n},1" for n in range(1, 100_000)],
+)
+assert "Copies: 1099999 sent back, 1000000 accepted, 99999 refused" in output.stdout
+assert output.stderr.splitlines() == [
+    f"bookcredit: warning: return R-{n}: no purchase has the title U{n}" for n in range(1, 100_000)
+]
