@@ -32,6 +32,21 @@ type Line struct {
 
 type account struct{ shop, title string }
 
+// latest is a list price or a discount, as the orders so far have set it.
+type latest struct {
+	value          int64
+	fromReturnable bool
+}
+
+// after takes in one more order, whose own list price or discount is value.
+func (l latest) after(order Order, value int64) latest {
+	// A gift says nothing about the price, and a remainder only stands in for a returnable sale.
+	if order.Free || (order.FinalSale && l.fromReturnable) {
+		return l
+	}
+	return latest{value, !order.FinalSale}
+}
+
 // Credit returns a Line for each Return. "Today" is the day of the return: it uses the title's
 // latest list price up to that day, less the shop's latest discount on the title. Of two orders on
 // one day, the one that's listed later is the latest.
@@ -39,11 +54,8 @@ type account struct{ shop, title string }
 // A final sale sets the list price only while no shop has paid for returnable copies of the title,
 // and the discount only while this shop hasn't.
 func Credit(orders []Order, returns []Return) []Line {
-	ordered := map[account]bool{}
-	listPrices := map[string]int64{}
-	discounts := map[account]int64{}
-	soldReturnable := map[string]bool{}
-	boughtReturnable := map[account]bool{}
+	listPrices := map[string]latest{}
+	discounts := map[account]latest{} // Any order adds its account, even a free one.
 
 	lines := make([]Line, len(returns))
 	pending := byDate(len(orders), func(i int) time.Time { return orders[i].Date })
@@ -53,24 +65,12 @@ func Credit(orders []Order, returns []Return) []Line {
 			order := orders[pending[0]]
 			pending = pending[1:]
 			buyer := account{order.Shop, order.Title}
-			ordered[buyer] = true
-			if order.Free { // A gift says nothing about the price.
-				continue
-			}
-			if !order.FinalSale {
-				soldReturnable[order.Title] = true
-				boughtReturnable[buyer] = true
-			}
-			if !order.FinalSale || !soldReturnable[order.Title] {
-				listPrices[order.Title] = order.ListPrice
-			}
-			if !order.FinalSale || !boughtReturnable[buyer] {
-				discounts[buyer] = order.Discount
-			}
+			listPrices[order.Title] = listPrices[order.Title].after(order, order.ListPrice)
+			discounts[buyer] = discounts[buyer].after(order, order.Discount)
 		}
 
-		if sender := (account{sent.Shop, sent.Title}); ordered[sender] {
-			price, discount := listPrices[sent.Title], discounts[sender]
+		if shopsLatest, ordered := discounts[account{sent.Shop, sent.Title}]; ordered {
+			price, discount := listPrices[sent.Title].value, shopsLatest.value
 			each := price * (10000 - discount) / 10000
 			lines[i] = Line{Ordered: true, ListPrice: price, Discount: discount, Amount: each * sent.Copies}
 		}
