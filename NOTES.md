@@ -1,7 +1,7 @@
 # Notes
 
 ## Open questions about the spec
-- **Without a `line` column, what if a line is corrected to free or to a final sale?** That looks like a free copy or a remainder beside the real ones, which the ticket allows. So the first listing is still credited, once, at a price that the shop may not have paid. With the column, it's refused as a repeat.
+None.
 
 ## Rules that must always hold
 1. No purchased copy is credited twice, even if its invoice line is listed again with another price or discount.
@@ -14,12 +14,16 @@
 8. Purchases with different line numbers are never taken for repeats.
 9. A warning never changes a note.
 10. No shop, title, or invoice or return number is blank.
+11. Over all runs on one ledger, even two at once or one that's cut short, no return or note number is issued twice, and no purchased copy is credited twice.
+12. A row on the ledger is never changed or lost.
+13. An issued note's rows add up to its printed credit, and to the copies sent back.
+14. No note is printed as issued until it's saved on the ledger, and a draft or a refused run writes nothing.
 
 ## Other rules
 - A return can use an invoice from the invoice's own day through its `return_by` day.
 - Of two lines on one day, the one that's listed first is the older, whatever their line numbers.
 - A copy's discounted price is rounded down to the cent, however its invoice was rounded. So 1,000 copies at 12.99 less 42.5% get 7,460.00.
-- Adding or changing a line that's dated before notes were issued can rematch those returns, and `--from` won't show that. A return that's entered late, with a date before `--from`, is left off without a warning.
+- Without a ledger, adding or changing a line that's dated before notes were issued can rematch those returns, and `--from` won't show that. A return that's entered late, with a date before `--from`, is left off without a warning.
 - A copy whose discounted price is under a cent is free, whatever its `terms` say.
 - Shops, titles and invoice and return numbers are tidied as they're read, and are matched and printed that way. Invisible characters are dropped, even joiners that shape a Persian word or an emoji. Spaces and line breaks of any kind become one space between words, and an accent is the same whether it's typed as one character or two. Anything else counts, so `owl books` isn't `Owl Books`, and `0042` isn't `42`.
 - Refused copies are put down to the shop's late, final-sale and free copies, oldest first, and any more to there being none left. A refusal uses up nothing.
@@ -28,6 +32,12 @@
 - Warnings are written after the notes, and only if the notes were written in full. One that can't be written is dropped.
 - One bad line refuses the whole run, and no notes are printed.
 - A column that's used has to be in the header just once. Others may share a name.
-- A file that isn't UTF-8 counts as one that can't be read, and exits with 2.
+- A file that isn't UTF-8, even the ledger, counts as one that can't be read, and exits with 2.
 - A repeated line, as README.md defines it, is a bad line. So is a returnable purchase whose `return_by` is before its date.
 - Shops are printed in the byte order of their names, and a shop with no returns to show isn't printed.
+- A ledger is malformed if its header or a cell isn't as README.md gives it, or a note's number is under 1. It's also malformed if a row's credit isn't its copies at its own price and discount, if a return has two notes or dates, or if a note has two shops or dates.
+- A ledger's rows may be in any order, and its names are tidied as they're read. It may have a byte-order mark, CR LF, blank lines or no last line break. New rows end in LF.
+- A return that's on the ledger is checked against it whatever its date, and gets no warning.
+- A return that waits gets just that warning, one for each of its titles, in order of date. It gets it even if there's nothing new to credit.
+- Where the ledger credits too many of a purchase's copies, the row that's named is the first that goes over.
+- If another run issues notes first, this one starts again from the new ledger.

@@ -45,6 +45,8 @@ A repeated line refuses the run, since its copies could be credited twice.
 - Without it, they're a repeat if they have the same invoice, shop and title, and either both are returnable and not free, or they have the same price, discount and terms. So an invoice with a split delivery needs the column.
 - Two returns are a repeat if they have the same number, shop and title.
 
+**Without a `line` column, a line that's listed again as free or final counts as another line.** So if it was meant as a correction, the first listing is still credited.
+
 **An invoice's number must be spelled one way:** `42` isn't `0042`, so a line that's listed under both is credited twice. Numbers that restart each year need the year in them, as in `2026-42`.
 
 ## Today's price
