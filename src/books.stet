@@ -9,12 +9,16 @@ pub type Copies = Int where 1 <= it <= 1_000_000, "must be from 1 to 1,000,000"
 pub type Price = Money where 0 <= it <= 1_000_000_000, "must be from 0 to 1,000,000,000"
 pub type Discount = Percent where 0 <= it <= 100, "must be a percentage from 0 to 100"
 
+// The invoicing system's number for a line, and not the row's place in a file.
+pub type InvoiceLine = Int where 1 <= it <= 1_000_000, "must be from 1 to 1,000,000"
+
 // Whether the copies may be sent back. `until` is the last day of the return period.
 pub type Terms = returnable(until: Date) | final_sale | free
 
 // One line of an invoice.
 pub data Purchase {
   invoice: Text,
+  line: InvoiceLine? = none,
   date: Date,
   shop: Text,
   title: Text,

@@ -3,17 +3,15 @@
 import csv
 import system
 import time { Date }
-import ./books { Copies, Discount, Price, Purchase, Return, Terms, net_price }
+import ./books { Copies, Discount, InvoiceLine, Price, Purchase, Return, Terms, net_price }
 import ./names { Name }
 
 pub data BadInput { message: Text }
 
 type TermsWord = returnable | final | free
-type InvoiceLine = Int where 1 <= it <= 1_000_000, "must be from 1 to 1,000,000"
 
 data PurchaseRow {
   invoice: Name,
-  // The invoicing system's number, and not the row's place in the file.
   invoice_line: InvoiceLine?,
   date: Date,
   shop: Name,
@@ -63,6 +61,7 @@ spec fn has_its_period(row: PurchaseRow) -> Bool {
 
 spec fn is_read_from(purchase: Purchase, row: PurchaseRow) -> Bool {
   purchase.invoice == row.invoice.spelling
+    and purchase.line == row.invoice_line
     and purchase.date == row.date
     and purchase.shop == row.shop.spelling
     and purchase.title == row.title.spelling
@@ -134,6 +133,7 @@ fn purchases_in(take numbered: List<(Int, PurchaseRow)>, has_line_column: Bool) 
 
     purchases.push(Purchase {
       invoice: row.invoice.spelling,
+      line: row.invoice_line,
       date: row.date,
       shop: row.shop.spelling,
       title: row.title.spelling,

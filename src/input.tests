@@ -151,7 +151,7 @@ test "numbered purchases are a repeat just when their invoice and line match" (
   purchases = purchases_of(drawn.map(each => each.0))
   var text = "line,{purchase_columns}", expected = List<Purchase>(), problem: Text? = none
   for at, (_, invoice, number) in drawn {
-    expected.push(Purchase { ..purchases[at], invoice: "I-{invoice}" })
+    expected.push(Purchase { ..purchases[at], invoice: "I-{invoice}", line: number })
     text.add("{"0".repeat(at % 3)}{number},{purchase_line(expected[at])}")
     first = drawn[..at].find_where(other => other.1 == invoice and other.2 == number)
     if problem is none and first is some(row) {
