@@ -230,7 +230,7 @@ fn repeated(line: Int, first_line: Int, columns: Str) -> BadInput {
   bad_line(line, "line {first_line}'s {columns} are repeated")
 }
 
-fn bad_line(line: Int, problem: Str) -> BadInput {
+pub fn bad_line(line: Int, problem: Str) -> BadInput {
   BadInput { message: "{problem}, on line {line}" }
 }
 
@@ -260,7 +260,10 @@ fn Header.check(self, columns: [Text], optional_columns: [Str]) {
 }
 
 // Returns each row with its line number.
-fn read_rows<Row: csv.Csv + Owned>(text: Str, optional_columns: [Str] = []) -> List<(Int, Row)> {
+pub fn read_rows<Row: csv.Csv + Owned>(
+  text: Str,
+  optional_columns: [Str] = [],
+) -> List<(Int, Row)> {
   read_header(text).check(csv.column_names<Row>(), optional_columns)
   options = csv.RecordOptions { allow_missing: optional_columns, trim_cells: true }
   var reader = csv.named_line_reader_with(csv.Options {

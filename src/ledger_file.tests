@@ -1,0 +1,93 @@
+import ./samples { day }
+
+const credited = "7,2026-01-31,R-1,2026-01-02,Owl,Salt,I-1,2,3,20.00,42.50,34.50"
+const refused = "7,2026-01-31,R-1,2026-01-02,Owl,Salt,,,1,,,0.00"
+
+fn problem_in(text: Str) -> Text {
+  _ = read_ledger(text) catch e { return e.message }
+  "none"
+}
+
+fn sample_rows() -> List<Row> {
+  row = Row {
+    note: 7,
+    issued: day(31),
+    reference: "R-1",
+    date: day(2),
+    shop: "Owl",
+    title: "Salt",
+    source: Source { invoice: "I-1", line: 2, list_price: 20, discount: 42.5 },
+    copies: 3,
+    credit: 34.50,
+  }
+
+  [row, Row { ..row, source: none, copies: 1, credit: 0 }]
+}
+
+expect read_ledger("").rows.is_empty()
+expect read_ledger("{header}\n").rows.is_empty()
+
+test "both kinds of row are read, however an editor saved them" {
+  ending = each("\n", "\r\n", "\n\n")
+  text = "{each("", "\u{feff}")}{header}{ending}{credited}{ending}{refused}{each("", ending)}"
+  expect read_ledger(text).rows == sample_rows()
+  expect read_ledger(text.replace("Owl", "O\u{200b}wl\u{a0}")).rows == sample_rows()
+}
+
+test "the header has to be exact" {
+  text = each(
+    "\n",
+    credited,
+    "{header},remark",
+    header.replace(",line", ""),
+    header.replace("shop,title", "title,shop"),
+    header.replace(",shop", ", shop"),
+    header.replace("note", "Note"),
+  )
+
+  expect problem_in(text) == "the header must be {header}"
+}
+
+test "a bad cell is refused, with its column and line" {
+  two_places = "must be a number with two decimal places"
+  no_invoice = "invoice: is needed with a line, a price or a discount"
+  wrong_credit = "credit: doesn't agree with the row's copies, price and discount"
+  (row, problem) = each(
+    (credited.replace("7,", "0,"), "note: must be 1 or more"),
+    (credited.replace("7,", "x,"), "note: must be a whole number"),
+    (credited.replace("2026-01-31", "31/01/2026"), "issued: must be a date, such as 2026-01-02"),
+    (credited.replace("R-1", ""), "return: can't be blank"),
+    (credited.replace("I-1,2", "I-1,0"), "line: must be from 1 to 1,000,000"),
+    (credited.replace("20.00", "20"), "list_price: {two_places}"),
+    (credited.replace("20.00", ""), "list_price: {two_places}"),
+    (credited.replace("20.00", "-20.00"), "list_price: must be from 0 to 1,000,000,000"),
+    (credited.replace("42.50", "42.5"), "discount: {two_places}"),
+    (credited.replace("42.50", "100.01"), "discount: must be a percentage from 0 to 100"),
+    (credited.replace("34.50", "34.5"), "credit: {two_places}"),
+    (credited.replace(",3,", ",2,"), wrong_credit),
+    (credited.replace("I-1", ""), no_invoice),
+    (refused.replace(",,1,", ",2,1,"), no_invoice),
+    (refused.replace(",1,", ",0,"), "copies: must be from 1 to 1,000,000"),
+    (refused.replace("0.00", "0.01"), wrong_credit),
+    (credited.replace("Salt", "\"Salt"), "a quote isn't closed"),
+  )
+
+  expect problem_in("{header}\n{credited}\n{row}\n") == "{problem}, on line 3"
+}
+
+test "a row that's cut off anywhere is refused" {
+  expect problem_in("{header}\n{credited[..each(1..credited.size)]}") != "none"
+}
+
+test "a return is on one note, and a number stands for one note" {
+  another_return = refused.replace("R-1", "R-2")
+  (row, problem) = each(
+    (refused.replace("7,", "8,"), "return R-1 has another note or date above"),
+    (refused.replace("01-02", "01-03"), "return R-1 has another note or date above"),
+    (another_return.replace("Owl", "Fox"), "note 7 has another shop or day of issue above"),
+    (another_return.replace("01-31", "01-30"), "note 7 has another shop or day of issue above"),
+  )
+
+  another_title = refused.replace("7,", "6,").replace("Salt", "Kim")
+  expect problem_in("{header}\n{credited}\n{another_title}\n{row}\n") == "{problem}, on line 4"
+}
