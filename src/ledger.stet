@@ -1,7 +1,8 @@
 // What the credit notes that were issued have settled, and which copies they've used up.
 import time { Date }
-import ./books { Copies, Discount, InvoiceLine, Money, Price }
-import ./input { bad_line }
+import ./books { Copies, Discount, InvoiceLine, Money, Price, Purchase, Return }
+import ./input { BadInput, bad_line }
+import ./tally { LineId, Tally, could_be_one }
 
 pub type NoteNumber = Int where it >= 1, "must be 1 or more"
 
@@ -58,4 +59,149 @@ pub fn Ledger.new(take rows: List<Row>, take places: List<Int>) -> Ledger {
   }
 
   Ledger { rows, places }
+}
+
+pub spec fn settles(row: Row, sent: Return) -> Bool {
+  row.reference == sent.reference and row.shop == sent.shop and row.title == sent.title
+}
+
+spec fn copies_settled(rows: [Row], sent: Return) -> Int {
+  rows.sum(row => if settles(row, sent) { Int(row.copies) } else { 0 })
+}
+
+// The ledger either doesn't have the return, or has its date and all of its copies.
+spec fn is_unchanged(sent: Return, rows: [Row]) -> Bool {
+  every row in rows {
+    if settles(row, sent) {
+      row.date == sent.date and copies_settled(rows, sent) == sent.copies
+    }
+  }
+}
+
+// What the ledger has for one return.
+data Settled { note: NoteNumber, date: Date, copies: Int }
+
+// Leaves out the returns that are on the ledger.
+pub fn Ledger.new_returns(self, sent_back: [Return]) -> List<Return> {
+  claim succeeds == every sent in sent_back { is_unchanged(sent, @rows) }
+  claim if succeeds {
+    result == sent_back.filter(sent => not @rows.any(row => settles(row, sent)))
+  }
+
+  var by_return = Map<(Str, Str, Str), Settled>()
+  for row in @rows {
+    empty = Settled { note: row.note, date: row.date, copies: 0 }
+    by_return.get_or_insert((row.reference, row.shop, row.title), empty).copies += row.copies
+  }
+
+  var unissued = List<Return>()
+  for sent in sent_back {
+    settled = by_return.get((sent.reference, sent.shop, sent.title)) else {
+      unissued.push(sent)
+      continue
+    }
+
+    if settled.date != sent.date or settled.copies != sent.copies {
+      fail already_issued(sent, settled)
+    }
+  }
+
+  unissued
+}
+
+fn already_issued(sent: Return, settled: Settled) -> BadInput {
+  copies = settled.copies.with_noun("copy", "copies")
+  problem = "return {sent.reference} was already issued on credit note {settled.note}"
+  BadInput { message: "{problem}, as {copies} of {sent.title} on {settled.date}" }
+}
+
+// The row's copies were credited against this purchase.
+pub spec fn belongs_to(row: Row, purchase: Purchase) -> Bool {
+  row.source is some(source)
+    and purchase.terms is :returnable(_)
+    and purchase.list_price.units * (10_000 - purchase.discount.units) >= 10_000
+    and source.invoice == purchase.invoice
+    and row.shop == purchase.shop
+    and row.title == purchase.title
+    and (source.line is none or purchase.line is none or source.line == purchase.line)
+}
+
+pub spec fn copies_used(rows: [Row], purchase: Purchase) -> Int {
+  rows.sum(row => if belongs_to(row, purchase) { Int(row.copies) } else { 0 })
+}
+
+// Each credited row has just one purchase, and no purchased copy is credited twice.
+pub spec fn fits(rows: [Row], purchases: [Purchase]) -> Bool {
+  (every row in rows {
+    row.source is none or purchases.count(purchase => belongs_to(row, purchase)) == 1
+  }) and every purchase in purchases { copies_used(rows, purchase) <= purchase.copies }
+}
+
+// Returns how many of each purchase's copies the ledger has credited.
+pub fn Ledger.used_copies(self, purchases: [Purchase]) -> List<Size> {
+  claim succeeds == fits(@rows, purchases)
+  claim if succeeds {
+    result.size == purchases.size
+      and every p in 0..result.size { result[p] == copies_used(@rows, purchases[p]) }
+  }
+
+  var lines = Tally()
+  for purchase in purchases {
+    if creditable_line(purchase) is some(id) { lines.add(id, 1) }
+  }
+
+  var credited = Tally()
+  for at, row in @rows {
+    id = row.credited_line() else continue
+    count = lines.total(id)
+    if count != 1 {
+      found = if count == 0 { "no" } else { "more than one" }
+      fail @mismatch(at, "{id.invoice} has {found} line of {id.title} that can be credited")
+    }
+
+    credited.add(id, row.copies)
+  }
+
+  var used = List<Size>()
+  for purchase in purchases {
+    copies = if creditable_line(purchase) is some(id) { credited.total(id) } else { 0 }
+    if copies > purchase.copies { fail @overdrawn(purchase) }
+    used.push(copies)
+  }
+
+  used
+}
+
+fn creditable_line(purchase: Purchase) -> LineId? {
+  if purchase.terms is not :returnable(_) or purchase.is_free() { return none }
+  LineId {
+    invoice: purchase.invoice,
+    shop: purchase.shop,
+    title: purchase.title,
+    line: purchase.line,
+  }
+}
+
+fn Row.credited_line(self) -> LineId? {
+  source = try @source
+  LineId { invoice: source.invoice, shop: @shop, title: @title, line: source.line }
+}
+
+// Names the first row that credits more copies than the purchase has.
+fn Ledger.overdrawn(self, purchase: Purchase) -> BadInput {
+  bought = creditable_line(purchase) else panic("some rows belong to it")
+  var copies = 0
+  for at, row in @rows {
+    if row.credited_line() is some(id) and could_be_one(id, bought) { copies += row.copies }
+    if copies > purchase.copies {
+      line = "{purchase.invoice} has {Int(purchase.copies).with_noun("copy", "copies")}"
+      return @mismatch(at, "{line} of {purchase.title}, and {copies} are credited")
+    }
+  }
+
+  panic("its rows add up to more than its copies")
+}
+
+fn Ledger.mismatch(self, at: Size, reason: Str) -> BadInput {
+  bad_line(@places[at], "return {@rows[at].reference} no longer matches the purchases: {reason}")
 }
