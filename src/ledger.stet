@@ -2,6 +2,7 @@
 import time { Date }
 import ./books { Copies, Discount, InvoiceLine, Money, Price, Purchase, Return }
 import ./input { BadInput, bad_line }
+import ./matching { History }
 import ./tally { LineId, Tally, could_be_one }
 
 pub type NoteNumber = Int where it >= 1, "must be 1 or more"
@@ -61,6 +62,28 @@ pub fn Ledger.new(take rows: List<Row>, take places: List<Int>) -> Ledger {
   Ledger { rows, places }
 }
 
+// Leaves out the returns that are on the ledger, and uses up the copies that it has credited.
+pub fn Ledger.outstanding(self, history: History) -> History {
+  claim succeeds
+    == (fits(@rows, history.purchases)
+      and every sent in history.returns { is_unchanged(sent, @rows) })
+
+  claim if succeeds {
+    result.purchases == history.purchases
+      and every p, purchase in result.purchases { result.used[p] == copies_used(@rows, purchase) }
+  }
+
+  claim if succeeds {
+    is_permutation(
+      result.returns,
+      history.returns.filter(sent => not @rows.any(row => settles(row, sent))),
+    )
+  }
+
+  unissued = @new_returns(history.returns)
+  history.resumed(@used_copies(history.purchases), unissued)
+}
+
 pub spec fn settles(row: Row, sent: Return) -> Bool {
   row.reference == sent.reference and row.shop == sent.shop and row.title == sent.title
 }
@@ -82,7 +105,7 @@ spec fn is_unchanged(sent: Return, rows: [Row]) -> Bool {
 data Settled { note: NoteNumber, date: Date, copies: Int }
 
 // Leaves out the returns that are on the ledger.
-pub fn Ledger.new_returns(self, sent_back: [Return]) -> List<Return> {
+fn Ledger.new_returns(self, sent_back: [Return]) -> List<Return> {
   claim succeeds == every sent in sent_back { is_unchanged(sent, @rows) }
   claim if succeeds {
     result == sent_back.filter(sent => not @rows.any(row => settles(row, sent)))
@@ -138,7 +161,7 @@ pub spec fn fits(rows: [Row], purchases: [Purchase]) -> Bool {
 }
 
 // Returns how many of each purchase's copies the ledger has credited.
-pub fn Ledger.used_copies(self, purchases: [Purchase]) -> List<Size> {
+fn Ledger.used_copies(self, purchases: [Purchase]) -> List<Size> {
   claim succeeds == fits(@rows, purchases)
   claim if succeeds {
     result.size == purchases.size

@@ -1,8 +1,13 @@
 // Matches returned copies to the invoices that they were bought on.
 import ./books { Copies, Money, Price, Purchase, Return, net_price }
 
-// Every purchase and return, oldest first.
-pub type History { pub readonly purchases: List<Purchase>, pub readonly returns: List<Return> }
+// Every purchase, and the returns that are to be matched, oldest first.
+pub type History {
+  pub readonly purchases: List<Purchase>,
+  pub readonly returns: List<Return>,
+  pub readonly used: List<Size>,  // Each purchase's copies that earlier runs credited.
+}
+  claim is_within(@used, @purchases)
   claim is_oldest_first(@purchases)
   claim every j in 0..@returns.size {
     every i in 0..j { @returns[i].date <= @returns[j].date }
@@ -13,11 +18,23 @@ pub fn History.new(purchases: [Purchase], sent_back: [Return]) -> History {
   claim is_permutation(result.purchases, purchases) and is_permutation(result.returns, sent_back)
   claim keeps_ties(result.purchases, purchases, (a, b) => a.date < b.date)
   claim keeps_ties(result.returns, sent_back, (a, b) => a.date < b.date)
+  claim every copies in result.used { copies == 0 }
 
   History {
     purchases: purchases.sorted_by(purchase => purchase.date),
     returns: sent_back.sorted_by(sent => sent.date),
+    used: List.filled(purchases.size, Size(0)),
   }
+}
+
+// Has these returns in place of its own, to be matched to the copies that aren't `used`.
+pub fn History.resumed(self, take used: List<Size>, sent_back: [Return]) -> History {
+  proved require is_within(used, @purchases)
+  claim result.purchases == @purchases and result.used == old used
+  claim is_permutation(result.returns, sent_back)
+  claim keeps_ties(result.returns, sent_back, (a, b) => a.date < b.date)
+
+  History { purchases: @purchases, returns: sent_back.sorted_by(sent => sent.date), used }
 }
 
 // Copies that are credited against one purchase, which is a position in the History's list.
@@ -103,6 +120,10 @@ spec fn is_truthful(refusal: Refusal, sent: Return, purchases: [Purchase]) -> Bo
   }
 }
 
+spec fn is_within(used: [Size], purchases: [Purchase]) -> Bool {
+  used.size == purchases.size and every p in 0..used.size { used[p] <= purchases[p].copies }
+}
+
 spec fn is_oldest_first(purchases: [Purchase]) -> Bool {
   every j in 0..purchases.size {
     every i in 0..j { purchases[i].date <= purchases[j].date }
@@ -114,7 +135,7 @@ pub fn History.settle(self) -> List<Settlement> {
   claim result.size == @returns.size
 
   // No purchased copy is credited twice.
-  claim every p in 0..@purchases.size { credited(result, p) <= @purchases[p].copies }
+  claim every p in 0..@purchases.size { @used[p] + credited(result, p) <= @purchases[p].copies }
 
   // Only eligible copies are credited, and none for more than the shop paid.
   claim every r in 0..result.size {
@@ -125,7 +146,7 @@ pub fn History.settle(self) -> List<Settlement> {
   claim every r in 0..result.size {
     every p in 0..@purchases.size {
       if is_eligible(@purchases[p], @returns[r]) and goes_past(result[r], p) {
-        credited(result[..r + 1], p) == @purchases[p].copies
+        @used[p] + credited(result[..r + 1], p) == @purchases[p].copies
       }
     }
   }
@@ -143,11 +164,13 @@ pub fn History.settle(self) -> List<Settlement> {
   }
 
   positions = positions_by_account(@purchases)
-  var left: List<Size> = @purchases.map(purchase => Size(purchase.copies))
+  var left = List.filled_by(@purchases.size, p => Size(@purchases[p].copies - @used[p]))
   var settlements = List<Settlement>()
   for done, sent in @returns {
     invariant settlements.size == done and left.size == @purchases.size
-    invariant every p in 0..left.size { credited(settlements, p) + left[p] == @purchases[p].copies }
+    invariant every p in 0..left.size {
+      @used[p] + credited(settlements, p) + left[p] == @purchases[p].copies
+    }
 
     candidates: [Size] = positions.get(Account { shop: sent.shop, title: sent.title }) else []
     settlements.push(take_back(sent, @purchases, candidates, edit left))

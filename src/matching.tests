@@ -48,6 +48,17 @@ test "an older invoice that isn't eligible is passed over" {
   expect outcome([older, bought(2, 1)], [sent_back(9, 2)]) == ["1 of I-2 at 6.00, 1 refused"]
 }
 
+test "copies that earlier runs used aren't credited, or blamed for a refusal" {
+  purchases = [bought(1, 3, terms: :returnable(day(5))), bought(2, 3), bought(3, 3)]
+  [settlement] = History(purchases, []).resumed([2, 3, 1], [sent_back(9, 5)]).settle()
+    else panic("there's one return")
+  expect settlement.credits == [Credit { purchase: 2, copies: 2, price_each: 6 }]
+  expect settlement.refusals == [
+    Refusal { reason: :barred(0, :too_late), copies: 1 },
+    Refusal { reason: :none_left, copies: 2 },
+  ]
+}
+
 expect outcome([], [sent_back(1, 2)]) == ["2 refused"]
 expect outcome([bought(1, 2)], []).is_empty()
 

@@ -49,11 +49,7 @@ spec fn is_shown(sent: Return, shop: Str, from: Date?) -> Bool {
 
 // `old_lines` has a line for each of the history's returns. Returns before `from` are left out, but
 // still use up their copies.
-pub fn entries_by_shop(
-  history: History,
-  old_lines: [OldLine],
-  from: Date?,
-) -> Map<Text, List<Entry>> {
+fn entries_by_shop(history: History, old_lines: [OldLine], from: Date?) -> Map<Text, List<Entry>> {
   require old_lines.size == history.returns.size
 
   // A shop gets each of its own returns once, in order, as the whole history settles it.
@@ -93,6 +89,25 @@ pub fn entries_by_shop(
   }
 
   entries
+}
+
+// A note is `unrecorded` in a run that has no ledger.
+pub type Status = unrecorded | draft
+
+// One shop's credit note, with the old one and the difference.
+pub data Note { shop: Text, status: Status, entries: List<Entry> }
+
+// Has a note for each shop that sent books back on or after `from`, in order of name.
+pub fn shop_notes(
+  history: History,
+  old_lines: [OldLine],
+  from: Date?,
+  status: Status,
+) -> List<Note> {
+  by_shop = entries_by_shop(history, old_lines, from)
+  by_shop.keys().sorted().map(shop => {
+    Note { shop, status, entries: by_shop.get(shop) else panic("the shop is one of the keys") }
+  })
 }
 
 // A line of the new credit note.

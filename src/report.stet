@@ -1,30 +1,27 @@
 // Lays out each shop's credit notes as text.
 import printf
-import time { Date }
 import unicode { format_table }
 import ./books { Discount, Money, Purchase, net_price }
-import ./matching { History, Reason }
-import ./notes { Entry, Totals, entries_by_shop, new_lines, totals_of }
-import ./old_credit { OldLine }
+import ./matching { Reason }
+import ./notes { Entry, Note, Totals, new_lines, totals_of }
 
-// Has a section for each shop that sent books back on or after `from`, in order of name.
-pub fn report(history: History, old_lines: [OldLine], from: Date?) -> Text {
-  by_shop = entries_by_shop(history, old_lines, from)
-  if by_shop.is_empty() { return "No books were sent back.\n" }
-  by_shop.keys()
-    .sorted()
-    .map(shop => {
-      entries = by_shop.get(shop) else panic("the shop is one of the keys")
-      shop_section(shop, entries, history.purchases)
-    })
-    .join("\n")
+pub fn report(notes: [Note], purchases: [Purchase]) -> Text {
+  notes.map(note => shop_section(note, purchases)).join("\n")
 }
 
-fn shop_section(shop: Str, entries: [Entry], purchases: [Purchase]) -> Text {
-  heading = "== {printf.replace_control_chars(shop)} ==\n"
+fn heading(note: Note) -> Text {
+  shop = printf.replace_control_chars(note.shop)
+  match note.status {
+    :unrecorded => "== {shop} ==\n"
+    :draft => "== {shop}: draft ==\n"
+  }
+}
+
+fn shop_section(note: Note, purchases: [Purchase]) -> Text {
+  entries = note.entries
   totals = totals_of(entries)
   [
-    heading,
+    heading(note),
     old_note(entries, totals),
     new_note(entries, totals, purchases),
     refused_copies(entries, totals, purchases),

@@ -1,0 +1,135 @@
+// These tests run the real main with a ledger, on a simulated machine.
+import server/scenarios { CommandResult, read_file, run_command, write_file }
+import ./main
+
+const header = "note,issued,return,date,shop,title,invoice,line,copies,list_price,discount,credit\n"
+const return_columns = "return,date,shop,title,copies\n"
+const draft = "p.csv r.csv --ledger ledger.csv"
+
+const purchases = """
+  invoice,date,shop,title,copies,list_price,discount,terms,return_by
+  I-2,2026-06-01,Owl,Salt,3,20.00,40,returnable,2026-12-01
+  I-3,2026-06-05,Fox,"Night, Ferry",200,12.99,42.5,returnable,2026-12-05
+  I-4,2026-06-20,Fox,"Night, Ferry",5,4.00,0,final,
+  """
+
+const july_returns = """
+  return,date,shop,title,copies
+  R-1,2026-07-01,Owl,Salt,3
+  R-2,2026-07-31,Fox,"Night, Ferry",202
+  R-9,2026-08-02,Owl,Salt,1
+  """
+
+const july_ledger = """
+  {header}1,2026-07-31,R-2,2026-07-31,Fox,"Night, Ferry",I-3,,200,12.99,42.50,1492.00
+  1,2026-07-31,R-2,2026-07-31,Fox,"Night, Ferry",,,2,,,0.00
+  2,2026-07-31,R-1,2026-07-01,Owl,Salt,I-2,,3,20.00,40.00,36.00
+
+  """
+
+fn with_ledger(ledger: Str, scene: fn()) {
+  files = [("p.csv", purchases.bytes), ("r.csv", july_returns.bytes), ("ledger.csv", ledger.bytes)]
+  scenarios.run(main.main, autostart: false, files: files, scene)
+}
+
+test "drafts are printed for returns of any date, and nothing is written" with scenarios {
+  notes = """
+    == Fox: draft ==
+
+    Old credit note, at today's prices
+    Return  Date        Title         Copies   List  Discount  Each    Credit
+    R-2     2026-07-31  Night, Ferry     202  12.99     42.5%  7.46  1,506.92
+    Total                                202                         1,506.92
+
+    New credit note, at the invoices' prices
+    Return  Title         Invoice  Copies   List  Discount  Each    Credit
+    R-2     Night, Ferry  I-3         200  12.99     42.5%  7.46  1,492.00
+    Total                             200                         1,492.00
+
+    Copies: 202 sent back, 200 accepted, 2 refused
+    Return  Title         Refused  Reason
+    R-2     Night, Ferry        2  final sale on I-4
+
+    From the old credit to the new
+    Return  Title              Old  Price  Discount  Ineligible       New  Difference
+    R-2     Night, Ferry  1,506.92   0.00      0.00      -14.92  1,492.00      -14.92
+    Total                 1,506.92   0.00      0.00      -14.92  1,492.00      -14.92
+
+    == Owl: draft ==
+
+    Old credit note, at today's prices
+    Return  Date        Title  Copies   List  Discount   Each  Credit
+    R-1     2026-07-01  Salt        3  20.00       40%  12.00   36.00
+    R-9     2026-08-02  Salt        1  20.00       40%  12.00   12.00
+    Total                           4                           48.00
+
+    New credit note, at the invoices' prices
+    Return  Title  Invoice  Copies   List  Discount   Each  Credit
+    R-1     Salt   I-2           3  20.00       40%  12.00   36.00
+    Total                        3                           36.00
+
+    Copies: 4 sent back, 3 accepted, 1 refused
+    Return  Title  Refused  Reason
+    R-9     Salt         1  no uncredited copies left
+
+    From the old credit to the new
+    Return  Title    Old  Price  Discount  Ineligible    New  Difference
+    R-1     Salt   36.00   0.00      0.00        0.00  36.00        0.00
+    R-9     Salt   12.00   0.00      0.00      -12.00   0.00      -12.00
+    Total          48.00   0.00      0.00      -12.00  36.00      -12.00
+    """
+
+  with_ledger("", () => {
+    expect run_command(draft) == CommandResult { stdout: "{notes}\n" }
+    expect read_file("ledger.csv") == ""
+  })
+}
+
+test "a draft leaves out what's on the ledger, and its copies stay used up" with scenarios {
+  with_ledger(july_ledger, () => {
+    write_file("r.csv", "{return_columns}R-2,2026-07-31,Fox,\"Night, Ferry\",202\n")
+    expect run_command(draft) == CommandResult { stdout: "Nothing new to credit.\n" }
+
+    write_file("r.csv", "{return_columns}R-5,2026-06-25,Owl,Salt,3\n")
+    expect run_command(draft).stdout.contains("R-5     Salt         3  no uncredited copies left")
+  })
+}
+
+test "a wrong option or a ledger that can't be read exits with 2" with scenarios {
+  (options, message) = each(
+    ("--ledger legder.csv", "legder.csv: no such file or folder"),
+    ("--ledger latin.csv", "latin.csv: it isn't UTF-8 text"),
+    ("--ledger ledger.csv --from 2026-07-01", "--from can't be used with --ledger (see --help)"),
+  )
+
+  with_ledger("", () => {
+    write_file("latin.csv", concat([header, [0xe9]]))
+    expect run_command("p.csv r.csv {options}")
+      == CommandResult { exit_code: 2, stderr: "bookcredit: {message}\n" }
+    expect read_file("legder.csv") is none and read_file("ledger.csv") == ""
+  })
+}
+
+test "a refused run prints and issues nothing" with scenarios {
+  (file, text, message) = each(
+    (
+      "r.csv",
+      "{return_columns}R-1,2026-07-01,Owl,Salt,4\nR-10,2026-09-02,Owl,Salt,1\n",
+      "return R-1 was already issued on credit note 2, as 3 copies of Salt on 2026-07-01",
+    ),
+    (
+      "p.csv",
+      purchases.replace("I-2", "I-02"),
+      "return R-1 no longer matches the purchases: I-2 has no line of Salt that can be credited, on line 4",
+    ),
+    ("ledger.csv", july_ledger.replace(",3,", ",x,"), "copies: must be a whole number, on line 4"),
+  )
+
+  with_ledger(july_ledger, () => {
+    write_file(file, text)
+    before = read_file("ledger.csv")
+    expect run_command(draft)
+      == CommandResult { exit_code: 1, stderr: "bookcredit: ledger.csv: {message}\n" }
+    expect read_file("ledger.csv") == before
+  })
+}
