@@ -139,7 +139,7 @@ fn already_issued(sent: Return, settled: Settled) -> BadInput {
 }
 
 // The row's copies were credited against this purchase.
-pub spec fn belongs_to(row: Row, purchase: Purchase) -> Bool {
+spec fn belongs_to(row: Row, purchase: Purchase) -> Bool {
   row.source is some(source)
     and purchase.terms is :returnable(_)
     and purchase.list_price.units * (10_000 - purchase.discount.units) >= 10_000
@@ -149,19 +149,19 @@ pub spec fn belongs_to(row: Row, purchase: Purchase) -> Bool {
     and (source.line is none or purchase.line is none or source.line == purchase.line)
 }
 
-pub spec fn copies_used(rows: [Row], purchase: Purchase) -> Int {
+spec fn copies_used(rows: [Row], purchase: Purchase) -> Int {
   rows.sum(row => if belongs_to(row, purchase) { Int(row.copies) } else { 0 })
 }
 
 // Each credited row has just one purchase, and no purchased copy is credited twice.
-pub spec fn fits(rows: [Row], purchases: [Purchase]) -> Bool {
+spec fn fits(rows: [Row], purchases: [Purchase]) -> Bool {
   (every row in rows {
     row.source is none or purchases.count(purchase => belongs_to(row, purchase)) == 1
   }) and every purchase in purchases { copies_used(rows, purchase) <= purchase.copies }
 }
 
 // Returns how many of each purchase's copies the ledger has credited.
-fn Ledger.used_copies(self, purchases: [Purchase]) -> List<Size> {
+pub fn Ledger.used_copies(self, purchases: [Purchase]) -> List<Size> {
   claim succeeds == fits(@rows, purchases)
   claim if succeeds {
     result.size == purchases.size

@@ -89,3 +89,39 @@ fn amount_in(column: Str, cell: Str, place: Int) -> Money {
   if Money.read(cell) is some(amount) and amount.text() == cell { return amount }
   fail bad_line(place, "{column}: must be a number with two decimal places")
 }
+
+// Returns the text of a ledger with these rows added.
+pub fn with_rows(text: Str, rows: [Row]) -> Text {
+  claim result.starts_with(text)
+
+  var added: Text = if text.is_empty() {
+    "{header}\n"
+  } else if text.ends_with("\n") {
+    ""
+  } else {
+    "\n"
+  }
+
+  for row in rows {
+    csv.add_exact_row(edit added, cells_of(row), ',', line_ending: :lf)
+  }
+
+  text + added
+}
+
+fn cells_of(row: Row) -> List<Text> {
+  [
+    "{row.note}",
+    "{row.issued}",
+    row.reference,
+    "{row.date}",
+    row.shop,
+    row.title,
+    row.source?.invoice else "",
+    row.source?.line.map(number => "{number}") else "",
+    "{row.copies}",
+    row.source.map(source => source.list_price.text()) else "",
+    row.source.map(source => source.discount.text()) else "",
+    row.credit.text(),
+  ]
+}

@@ -91,3 +91,36 @@ test "a return is on one note, and a number stands for one note" {
   another_title = refused.replace("7,", "6,").replace("Salt", "Kim")
   expect problem_in("{header}\n{credited}\n{another_title}\n{row}\n") == "{problem}, on line 4"
 }
+
+test "rows are added after the old text, which is kept as it was" {
+  added = "{credited}\n{refused}\n"
+  expect with_rows("", sample_rows()) == "{header}\n{added}"
+  expect with_rows(header, sample_rows()) == "{header}\n{added}"
+
+  old_text = "\u{feff}{header}\r\n\r\n\"6\",2026-01-09,R-0,2026-01-02,Elm ,Salt,,,1,,,0.00\r\n"
+  expect with_rows(old_text, sample_rows()) == "{old_text}{added}"
+}
+
+test "any row reads back as it was written" (
+  typed: Text,
+  note: NoteNumber,
+  line: InvoiceLine?,
+  copies: Copies,
+  list_price: Price,
+  discount: Discount,
+) {
+  awkward = each("", "=1", "\"a\", b\n", "e\u{200d}\u{301}", "\u{a0}\u{301}", "\u{2000}\u{37e}")
+  name = Name.read("{awkward}{typed}")?.spelling else return
+  row = Row {
+    ..sample_rows()[0],
+    note,
+    reference: name,
+    shop: name,
+    title: name,
+    source: Source { invoice: name, line, list_price, discount },
+    copies,
+    credit: net_price(list_price, discount) * copies,
+  }
+
+  expect read_ledger(with_rows("", [row])).rows == [row]
+}

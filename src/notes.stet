@@ -2,6 +2,7 @@
 import time { Date }
 import ./books { Money, Purchase, Return, net_price }
 import ./difference { Difference, explain }
+import ./ledger { NoteNumber }
 import ./matching { Credit, History, Settlement }
 import ./old_credit { OldLine }
 
@@ -20,7 +21,7 @@ pub type Entry {
 
 spec fn copies_in(credits: [Credit]) -> Int { credits.sum(credit => credit.copies) }
 
-spec fn cents_in(credits: [Credit]) -> Int {
+pub spec fn cents_in(credits: [Credit]) -> Int {
   credits.sum(credit => credit.price_each.units * credit.copies)
 }
 
@@ -92,7 +93,7 @@ fn entries_by_shop(history: History, old_lines: [OldLine], from: Date?) -> Map<T
 }
 
 // A note is `unrecorded` in a run that has no ledger.
-pub type Status = unrecorded | draft
+pub type Status = unrecorded | draft | issued(NoteNumber, Date)
 
 // One shop's credit note, with the old one and the difference.
 pub data Note { shop: Text, status: Status, entries: List<Entry> }

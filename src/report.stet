@@ -14,6 +14,7 @@ fn heading(note: Note) -> Text {
   match note.status {
     :unrecorded => "== {shop} ==\n"
     :draft => "== {shop}: draft ==\n"
+    :issued(number, day) => "== {shop}: credit note {number}, {day} ==\n"
   }
 }
 

@@ -1,0 +1,142 @@
+// Numbers the notes, and works out what the ledger has to say once they're issued.
+import time { Date }
+import ./books { Purchase }
+import ./input { BadInput }
+import ./ledger { Ledger, NoteNumber, Row, Source, settles }
+import ./ledger_file { read_ledger, with_rows }
+import ./notes { Entry, Note, cents_in, totals_of }
+
+// Notes that may be printed once `ledger_text` has been saved. They're numbered from `first`.
+pub data Issue { notes: List<Note>, first: NoteNumber, ledger_text: Text }
+
+// `ledger` is what `text` holds, and `drafts` are for returns that aren't on it.
+pub fn issue(
+  take drafts: List<Note>,
+  issued: Date,
+  purchases: [Purchase],
+  ledger: Ledger,
+  text: Str,
+) -> Issue {
+  require drafts.size > 0
+  claim if succeeds { result.ledger_text.starts_with(text) }
+
+  // Each note in turn takes the number after the highest so far, and keeps its figures.
+  claim if succeeds { follows(result.first, ledger.rows) }
+  claim if succeeds {
+    result.notes.size == (old drafts).size and every at, note in result.notes {
+      note.status is :issued(number, day)
+        and number == result.first + at
+        and day == issued
+        and note.shop == (old drafts)[at].shop
+        and note.entries == (old drafts)[at].entries
+    }
+  }
+
+  first = first_number(ledger.rows, drafts.size)
+  var notes = List<Note>(), rows = List<Row>()
+  for at, draft in take drafts {
+    rows.append(note_rows(draft.entries, first + at, issued, purchases))
+    notes.push(Note { ..draft, status: :issued(first + at, issued) })
+  }
+
+  ledger_text = with_rows(text, rows)
+  check_read_back(ledger_text, ledger.rows, rows, purchases)
+  Issue { notes, first, ledger_text }
+}
+
+spec fn follows(number: Int, rows: [Row]) -> Bool {
+  (every row in rows { row.note < number })
+    and (number == 1 or any row in rows { row.note == number - 1 })
+}
+
+fn first_number(rows: [Row], count: Size) -> NoteNumber {
+  require count > 0
+  claim if succeeds { follows(result, rows) }
+
+  var highest: Int = 0
+  for row in rows { highest = max(highest, row.note) }
+  if highest.checked_add(count) is none {
+    fail BadInput { message: "there are too few note numbers after {highest}" }
+  }
+
+  highest + 1
+}
+
+fn note_rows(entries: [Entry], note: NoteNumber, issued: Date, purchases: [Purchase]) -> List<Row> {
+  // The rows add up to the note's credit, and to the copies sent back.
+  claim result.sum(row => row.credit.units) == totals_of(entries).new_credit
+  claim result.sum(row => row.copies) == totals_of(entries).sent
+  claim every row in result { row.note == note and row.issued == issued }
+
+  var rows = List<Row>()
+  for entry in entries { rows.append(return_rows(entry, note, issued, purchases)) }
+  rows
+}
+
+fn return_rows(entry: Entry, note: NoteNumber, issued: Date, purchases: [Purchase]) -> List<Row> {
+  claim result.sum(row => row.credit.units) == cents_in(entry.settlement.credits)
+  claim result.sum(row => row.copies) == entry.sent.copies
+  claim every row in result {
+    row.note == note
+      and row.issued == issued
+      and settles(row, entry.sent)
+      and row.date == entry.sent.date
+  }
+
+  // Each credit's row names its purchase, so that later runs find those copies used up.
+  spec credits = entry.settlement.credits
+  claim result.size >= credits.size and every at, row in result {
+    if at < credits.size {
+      row.copies == credits[at].copies
+        and row.source is some(source)
+        and purchases.get(credits[at].purchase) is some(purchase)
+        and source.invoice == purchase.invoice
+        and source.line == purchase.line
+    } else {
+      row.source is none
+    }
+  }
+
+  sent = entry.sent
+  all_refused = Row {
+    note,
+    issued,
+    reference: sent.reference,
+    date: sent.date,
+    shop: sent.shop,
+    title: sent.title,
+    source: none,
+    copies: sent.copies,
+    credit: 0,
+  }
+
+  var rows = entry.settlement.credits.map(credit => Row {
+    ..all_refused,
+    source: source_of(purchases[credit.purchase]),
+    copies: credit.copies,
+    credit: credit.price_each * credit.copies,
+  })
+
+  refused = entry.settlement.refused()
+  if refused > 0 { rows.push(Row { ..all_refused, copies: refused }) }
+  rows
+}
+
+fn source_of(purchase: Purchase) -> Source {
+  Source {
+    invoice: purchase.invoice,
+    line: purchase.line,
+    list_price: purchase.list_price,
+    discount: purchase.discount,
+  }
+}
+
+// A row can't be taken back, so this reads the text as the next run will, before it's saved.
+fn check_read_back(text: Str, earlier: [Row], added: [Row], purchases: [Purchase]) {
+  ledger = read_ledger(text) catch e { panic("the new ledger is malformed: {e.message}") }
+  is_as_meant = ledger.rows.size == earlier.size + added.size
+    and ledger.rows[..earlier.size] == earlier
+    and ledger.rows[earlier.size..] == added
+  if not is_as_meant { panic("the new ledger doesn't read back") }
+  _ = ledger.used_copies(purchases) catch e { panic("the new ledger doesn't fit: {e.message}") }
+}
