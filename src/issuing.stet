@@ -9,6 +9,11 @@ import ./notes { Entry, Note, cents_in, totals_of }
 // Notes that may be printed once `ledger_text` has been saved. They're numbered from `first`.
 pub data Issue { notes: List<Note>, first: NoteNumber, ledger_text: Text }
 
+pub fn Issue.numbers(self) -> Text {
+  last = @first + (@notes.size - 1)
+  if last == @first { "credit note {last}" } else { "credit notes {@first} to {last}" }
+}
+
 // `ledger` is what `text` holds, and `drafts` are for returns that aren't on it.
 pub fn issue(
   take drafts: List<Note>,

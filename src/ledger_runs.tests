@@ -1,10 +1,13 @@
 // These tests run the real main with a ledger, on a simulated machine.
-import server/scenarios { CommandResult, read_file, run_command, write_file }
+import server/scenarios { CommandResult, read_file, run_command, start_command, write_file }
 import ./main
 
 const header = "note,issued,return,date,shop,title,invoice,line,copies,list_price,discount,credit\n"
 const return_columns = "return,date,shop,title,copies\n"
 const draft = "p.csv r.csv --ledger ledger.csv"
+const issue_july = "{draft} --issue 2026-07-31"
+const issue_august = "{draft} --issue 2026-08-31"
+const r9_waits = "bookcredit: warning: return R-9: waits until 2026-08-02\n"
 
 const purchases = """
   invoice,date,shop,title,copies,list_price,discount,terms,return_by
@@ -98,6 +101,8 @@ test "a draft leaves out what's on the ledger, and its copies stay used up" with
 test "a wrong option or a ledger that can't be read exits with 2" with scenarios {
   (options, message) = each(
     ("--ledger legder.csv", "legder.csv: no such file or folder"),
+    ("--ledger legder.csv --issue 2026-07-31", "legder.csv: no such file or folder"),
+    ("--issue 2026-07-31", "--issue needs --ledger (see --help)"),
     ("--ledger latin.csv", "latin.csv: it isn't UTF-8 text"),
     ("--ledger ledger.csv --from 2026-07-01", "--from can't be used with --ledger (see --help)"),
   )
@@ -128,8 +133,181 @@ test "a refused run prints and issues nothing" with scenarios {
   with_ledger(july_ledger, () => {
     write_file(file, text)
     before = read_file("ledger.csv")
-    expect run_command(draft)
+    expect run_command(each(draft, issue_july, "{draft} --issue 2026-09-30"))
       == CommandResult { exit_code: 1, stderr: "bookcredit: ledger.csv: {message}\n" }
     expect read_file("ledger.csv") == before
+  })
+}
+
+test "notes are issued up to the date, and only once" with scenarios {
+  notes = """
+    == Fox: credit note 1, 2026-07-31 ==
+
+    Old credit note, at today's prices
+    Return  Date        Title         Copies   List  Discount  Each    Credit
+    R-2     2026-07-31  Night, Ferry     202  12.99     42.5%  7.46  1,506.92
+    Total                                202                         1,506.92
+
+    New credit note, at the invoices' prices
+    Return  Title         Invoice  Copies   List  Discount  Each    Credit
+    R-2     Night, Ferry  I-3         200  12.99     42.5%  7.46  1,492.00
+    Total                             200                         1,492.00
+
+    Copies: 202 sent back, 200 accepted, 2 refused
+    Return  Title         Refused  Reason
+    R-2     Night, Ferry        2  final sale on I-4
+
+    From the old credit to the new
+    Return  Title              Old  Price  Discount  Ineligible       New  Difference
+    R-2     Night, Ferry  1,506.92   0.00      0.00      -14.92  1,492.00      -14.92
+    Total                 1,506.92   0.00      0.00      -14.92  1,492.00      -14.92
+
+    == Owl: credit note 2, 2026-07-31 ==
+
+    Old credit note, at today's prices
+    Return  Date        Title  Copies   List  Discount   Each  Credit
+    R-1     2026-07-01  Salt        3  20.00       40%  12.00   36.00
+    Total                           3                           36.00
+
+    New credit note, at the invoices' prices
+    Return  Title  Invoice  Copies   List  Discount   Each  Credit
+    R-1     Salt   I-2           3  20.00       40%  12.00   36.00
+    Total                        3                           36.00
+
+    Copies: 3 sent back, 3 accepted, 0 refused
+
+    From the old credit to the new
+    Return  Title    Old  Price  Discount  Ineligible    New  Difference
+    R-1     Salt   36.00   0.00      0.00        0.00  36.00        0.00
+    Total          36.00   0.00      0.00        0.00  36.00        0.00
+    """
+
+  with_ledger(each("", header), () => {
+    expect run_command(issue_july) == CommandResult { stdout: "{notes}\n", stderr: r9_waits }
+    expect read_file("ledger.csv") == july_ledger
+    expect run_command(issue_july)
+      == CommandResult { stdout: "Nothing new to credit.\n", stderr: r9_waits }
+    expect read_file("ledger.csv") == july_ledger
+  })
+}
+
+test "an invoice and a return that are keyed in late are matched to what's left" with scenarios {
+  late_invoice = "I-1,2026-05-01,Owl,Salt,3,18.00,50,returnable,2026-11-01"
+  returns = """
+    return,date,shop,title,copies
+    R-2,2026-07-31,Fox,"Night, Ferry",202
+    R-9,2026-08-02,Owl,Salt,1
+    R-5,2026-06-25,Owl,Salt,3
+    """
+
+  notes = """
+    == Owl: credit note 3, 2026-08-31 ==
+
+    Old credit note, at today's prices
+    Return  Date        Title  Copies   List  Discount   Each  Credit
+    R-5     2026-06-25  Salt        3  20.00       40%  12.00   36.00
+    R-9     2026-08-02  Salt        1  20.00       40%  12.00   12.00
+    Total                           4                           48.00
+
+    New credit note, at the invoices' prices
+    Return  Title  Invoice  Copies   List  Discount  Each  Credit
+    R-5     Salt   I-1           3  18.00       50%  9.00   27.00
+    Total                        3                          27.00
+
+    Copies: 4 sent back, 3 accepted, 1 refused
+    Return  Title  Refused  Reason
+    R-9     Salt         1  no uncredited copies left
+
+    From the old credit to the new
+    Return  Title    Old  Price  Discount  Ineligible    New  Difference
+    R-5     Salt   36.00  -3.60     -5.40        0.00  27.00       -9.00
+    R-9     Salt   12.00   0.00      0.00      -12.00   0.00      -12.00
+    Total          48.00  -3.60     -5.40      -12.00  27.00      -21.00
+    """
+
+  with_ledger(july_ledger, () => {
+    write_file("p.csv", "{purchases}\n{late_invoice}\n")
+    write_file("r.csv", returns)
+    expect run_command(issue_august) == CommandResult { stdout: "{notes}\n" }
+  })
+}
+
+test "a ledger goes on after the purchases gain line numbers and a corrected discount"
+    with scenarios {
+  ledger = """
+    note,issued,return,date,shop,title,invoice,line,copies,list_price,discount,credit
+    41,2026-07-31,R-1,2026-07-01,Owl,Salt,I-1,,3,20.00,40.00,36.00
+    40,2026-06-30,R-0,2026-06-15,Elm,Salt,,,2,,,0.00
+    """
+
+  numbered = """
+    invoice,line,date,shop,title,copies,list_price,discount,terms,return_by
+    I-1,1,2026-06-01,Owl,Salt,5,20.00,45,returnable,2026-12-01
+    I-1,2,2026-06-01,Owl,Salt,1,20.00,0,free,
+    I-7,1,2026-06-10,Elm,Salt,2,20.00,40,returnable,2026-12-10
+    """
+
+  notes = """
+    == Owl: credit note 42, 2026-08-31 ==
+
+    Old credit note, at today's prices
+    Return  Date        Title  Copies   List  Discount   Each  Credit
+    R-2     2026-08-10  Salt        3  20.00       45%  11.00   33.00
+    Total                           3                           33.00
+
+    New credit note, at the invoices' prices
+    Return  Title  Invoice  Copies   List  Discount   Each  Credit
+    R-2     Salt   I-1           2  20.00       45%  11.00   22.00
+    Total                        2                           22.00
+
+    Copies: 3 sent back, 2 accepted, 1 refused
+    Return  Title  Refused  Reason
+    R-2     Salt         1  free on I-1
+
+    From the old credit to the new
+    Return  Title    Old  Price  Discount  Ineligible    New  Difference
+    R-2     Salt   33.00   0.00      0.00      -11.00  22.00      -11.00
+    Total          33.00   0.00      0.00      -11.00  22.00      -11.00
+    """
+
+  with_ledger(ledger, () => {
+    write_file("r.csv", "{return_columns}R-0,2026-06-15,Elm,Salt,2\nR-2,2026-08-10,Owl,Salt,3\n")
+    write_file("p.csv", numbered.replace("I-1", "I-01"))
+    refused = run_command(issue_august)
+    expect refused.exit_code == 1 and refused.stdout == ""
+    expect refused.stderr.contains("no longer matches")
+
+    write_file("p.csv", numbered)
+    expect run_command(issue_august) == CommandResult { stdout: "{notes}\n" }
+    expect read_file("ledger.csv") == """
+      {ledger}
+      42,2026-08-31,R-2,2026-08-10,Owl,Salt,I-1,1,2,20.00,45.00,22.00
+      42,2026-08-31,R-2,2026-08-10,Owl,Salt,,,1,,,0.00
+
+      """
+  })
+}
+
+test "the returns that wait are named after the other warnings" with scenarios {
+  returns = "R-7,2026-09-01,owl,Salt,1\nR-9,2026-08-02,Owl,Salt,1\nR-3,2026-07-02,Owl,Slat,1\n"
+  with_ledger("", () => {
+    write_file("r.csv", "{return_columns}{returns}")
+    expect run_command(issue_july).stderr.lines() == [
+      "bookcredit: warning: return R-3: no purchase has the title Slat",
+      "bookcredit: warning: return R-9: waits until 2026-08-02",
+      "bookcredit: warning: return R-7: waits until 2026-09-01",
+    ]
+  })
+}
+
+test "if the notes can't be printed, the message has their numbers" with scenarios {
+  (ledger, numbers) = each(("", "credit notes 1 to 2"), (july_ledger, "credit note 3"))
+  with_ledger(ledger, () => {
+    process = start_command(issue_august)
+    process.close_output()
+    expect process.wait_for_exit(1m) == 3
+    expect process.stderr()
+      .starts_with("bookcredit: issued {numbers}, but the output is incomplete")
+    expect run_command(draft).stdout == "Nothing new to credit.\n"
   })
 }

@@ -1,11 +1,13 @@
-// bookcredit PURCHASES RETURNS [--from DATE | --ledger FILE]
+// bookcredit PURCHASES RETURNS [--from DATE | --ledger FILE [--issue DATE]]
 //
 // Reads the two files, and prints each shop's credit notes.
 import cli
+import file_changes { Snapshot }
 import io
 import system
 import time { Date }
 import ./input { BadInput }
+import ./issuing { Issue, issue }
 import ./ledger_file { read_ledger }
 import ./matching { History }
 import ./notes { Status, shop_notes }
@@ -21,10 +23,17 @@ data Options {
   returns: cli.File,  // a CSV of return,date,shop,title,copies; with no ledger, earlier ones too
   from: Date?,        // leave earlier returns off the notes, as already credited
   ledger: cli.File?,  // print drafts for the returns that aren't on this ledger
-} where from is none or ledger is none, "--from can't be used with --ledger"
+  issue: Date?,       // issue those dated DATE or earlier, and add them to the ledger
+}
+  where from is none or ledger is none, "--from can't be used with --ledger",
+    issue is none or ledger is not none, "--issue needs --ledger"
 
 Options is cli.Cli {
-  purchases as "PURCHASES", returns as "RETURNS", from as "--from DATE", ledger as "--ledger FILE"
+  purchases as "PURCHASES",
+  returns as "RETURNS",
+  from as "--from DATE",
+  ledger as "--ledger FILE",
+  issue as "--issue DATE"
 }
 
 const nothing_new = "Nothing new to credit.\n"
@@ -59,6 +68,49 @@ fn print_notes(history: History, from: Date?, status: Status, if_none: Str) {
   for warning in warnings(history, from) { warn(warning.message()) }
 }
 
+// A run is overtaken if another changes the ledger first. It has then saved and printed nothing.
+type Attempt = done | overtaken
+
+fn try_to_issue(history: History, file: cli.File, day: Date) -> Attempt {
+  text = io.read_text(file.path()) catch e { fail unreadable(e) }
+  ledger = read_ledger(text) catch e { fail refusal(file, e) }
+  var due = ledger.outstanding(history) catch e { fail refusal(file, e) }
+  waiting = due.hold_back_after(day)
+  drafts = shop_notes(due, old_lines(due.purchases, due.returns), none, :draft)
+  if drafts.is_empty() {
+    print(nothing_new)
+  } else {
+    issued = issue(drafts, day, due.purchases, ledger, text) catch e { fail refusal(file, e) }
+    notes = report(issued.notes, due.purchases)
+    if save(file, text, issued) is :overtaken { return :overtaken }
+
+    // Unlike `print`, this leaves the exit code to us if the reader has gone away.
+    io.write_stdout(notes) catch e {
+      fail Failure {
+        exit_code: 3,
+        message: "issued {issued.numbers()}, but the output is incomplete: {e}",
+      }
+    }
+  }
+
+  for warning in warnings(due, none) { warn(warning.message()) }
+  for sent in waiting { warn("return {sent.reference}: waits until {sent.date}") }
+  :done
+}
+
+// Replaces the ledger as a whole, if it still holds `old_text`.
+fn save(file: cli.File, old_text: Str, issued: Issue) -> Attempt {
+  Snapshot { bytes: copy old_text.bytes }.replace_if_unchanged(
+    file.path(),
+    issued.ledger_text,
+  ) catch e {
+    if e.reason is :changed { return :overtaken }
+    fail Failure { exit_code: 3, message: "the ledger can't be saved: {e.unquoted()}" }
+  }
+
+  :done
+}
+
 fn run(options: Options) {
   history = History(
     read_file(options.purchases, input.read_purchases),
@@ -67,6 +119,11 @@ fn run(options: Options) {
 
   file = options.ledger
     else return print_notes(history, options.from, :unrecorded, "No books were sent back.\n")
+
+  if options.issue is some(day) {
+    while try_to_issue(history, file, day) is :overtaken {}
+    return
+  }
 
   ledger = read_file(file, read_ledger)
   unissued = ledger.outstanding(history) catch e { fail refusal(file, e) }

@@ -1,4 +1,5 @@
 // Matches returned copies to the invoices that they were bought on.
+import time { Date }
 import ./books { Copies, Money, Price, Purchase, Return, net_price }
 
 // Every purchase, and the returns that are to be matched, oldest first.
@@ -35,6 +36,17 @@ pub fn History.resumed(self, take used: List<Size>, sent_back: [Return]) -> Hist
   claim keeps_ties(result.returns, sent_back, (a, b) => a.date < b.date)
 
   History { purchases: @purchases, returns: sent_back.sorted_by(sent => sent.date), used }
+}
+
+// Removes the returns that are dated after `last_day`, and gives them back.
+pub fn History.hold_back_after(edit self, last_day: Date) -> List<Return> {
+  claim @returns == (old @returns).filter(sent => sent.date <= last_day)
+  claim result == (old @returns).filter(sent => sent.date > last_day)
+  claim @purchases == old @purchases and @used == old @used
+
+  later = @returns.filter(sent => sent.date > last_day)
+  @returns.retain(sent => sent.date <= last_day)
+  later
 }
 
 // Copies that are credited against one purchase, which is a position in the History's list.
