@@ -40,4 +40,6 @@ None.
 - A return that's on the ledger is checked against it whatever its date, and gets no warning.
 - A return that waits gets just that warning, one for each of its titles, in order of date. It gets it even if there's nothing new to credit.
 - Where the ledger credits too many of a purchase's copies, the row that's named is the first that goes over.
+- If the disk fails at the very end of a save, the new ledger may be in place though nothing was printed. The message then gives the notes' numbers.
+- With nothing new to credit, `--issue` still syncs the ledger's folder, and exits with 3 if it can't.
 - If another run issues notes first, this one starts again from the new ledger.

@@ -1,5 +1,9 @@
 // These tests run the real main with a ledger, on a simulated machine.
-import server/scenarios { CommandResult, read_file, run_command, start_command, write_file }
+import server/scenarios {
+  CommandResult, check_all_or_nothing, check_concurrent, power_loss, read_file, run_command,
+  set_disk_fault, start_command, write_file,
+}
+import ./ledger_file
 import ./main
 
 const header = "note,issued,return,date,shop,title,invoice,line,copies,list_price,discount,credit\n"
@@ -309,5 +313,55 @@ test "if the notes can't be printed, the message has their numbers" with scenari
     expect process.stderr()
       .starts_with("bookcredit: issued {numbers}, but the output is incomplete")
     expect run_command(draft).stdout == "Nothing new to credit.\n"
+  })
+}
+
+test "two runs at once issue what they would one after the other" with scenarios {
+  with_ledger("", () => check_concurrent(issue_july, each(issue_july, issue_august, draft)))
+}
+
+test "a run that's cut short issues all of its notes or none" with scenarios {
+  with_ledger(each("", july_ledger), () => check_all_or_nothing(issue_august))
+}
+
+test "whatever fails, runs at once never print a note that the ledger doesn't keep" with scenarios {
+  with_ledger("", () => {
+    runs = simulate(() => {
+      started = [issue_july, issue_august, issue_august].map(command => start_command(command))
+      for process in started { _ = process.wait_for_exit(10m) }
+      started
+    })
+
+    power_loss()
+    printed = runs.map(process => process.stdout()).join("") + run_command(issue_august).stdout
+    headings = printed.lines().filter(line => line.starts_with("== "))
+    expect Set.of(headings).size == headings.size
+
+    rows = ledger_file.read_ledger(read_file("ledger.csv") else panic("it's never removed")).rows
+    expect rows.map(row => (row.reference, Int(row.copies)))
+      == [("R-2", 200), ("R-2", 2), ("R-1", 3), ("R-9", 1)]
+    for heading in headings {
+      expect rows.any(row => heading == "== {row.shop}: credit note {row.note}, {row.issued} ==")
+    }
+  })
+}
+
+test "if the ledger can't be saved, nothing is printed" with scenarios {
+  with_ledger(july_ledger, () => {
+    set_disk_fault(each(:full, :error))
+    output = run_command(issue_august)
+    expect output.exit_code == 3 and output.stdout == ""
+    expect output.stderr.starts_with("bookcredit: the ledger can't be saved: ledger.csv: ")
+    expect read_file("ledger.csv") == july_ledger
+  })
+}
+
+test "a save that fails at its last sync says which notes reached the ledger" with scenarios {
+  with_ledger("", () => {
+    set_disk_fault(:error_after(1))
+    output = run_command(issue_july)
+    expect output.exit_code == 3 and output.stdout == ""
+    expect read_file("ledger.csv") == july_ledger
+    expect output.stderr.contains("credit notes 1 to 2")
   })
 }

@@ -44,6 +44,10 @@ fn unreadable(problem: io.Error) -> Failure {
   Failure { exit_code: 2, message: "{problem.unquoted()}" }
 }
 
+fn unsaved(problem: io.Error) -> Failure {
+  Failure { exit_code: 3, message: "the ledger can't be saved: {problem.unquoted()}" }
+}
+
 fn refusal(file: cli.File, problem: BadInput) -> Failure {
   Failure { exit_code: 1, message: "{file}: {problem.message}" }
 }
@@ -78,6 +82,8 @@ fn try_to_issue(history: History, file: cli.File, day: Date) -> Attempt {
   waiting = due.hold_back_after(day)
   drafts = shop_notes(due, old_lines(due.purchases, due.returns), none, :draft)
   if drafts.is_empty() {
+    // An earlier run may have been cut short before its last sync.
+    io.sync_parent(file.path()) catch e { fail unsaved(e) }
     print(nothing_new)
   } else {
     issued = issue(drafts, day, due.purchases, ledger, text) catch e { fail refusal(file, e) }
@@ -100,12 +106,18 @@ fn try_to_issue(history: History, file: cli.File, day: Date) -> Attempt {
 
 // Replaces the ledger as a whole, if it still holds `old_text`.
 fn save(file: cli.File, old_text: Str, issued: Issue) -> Attempt {
-  Snapshot { bytes: copy old_text.bytes }.replace_if_unchanged(
-    file.path(),
-    issued.ledger_text,
-  ) catch e {
+  seen = Snapshot { bytes: copy old_text.bytes }
+  seen.replace_if_unchanged(file.path(), issued.ledger_text) catch e {
     if e.reason is :changed { return :overtaken }
-    fail Failure { exit_code: 3, message: "the ledger can't be saved: {e.unquoted()}" }
+
+    // The last step of a save is a sync, and the new file is in place even if that fails.
+    var failure = unsaved(e)
+    is_in_place = (io.read_text(file.path()).starts_with(issued.ledger_text)) catch _ { false }
+    if is_in_place {
+      failure.message.add("; it has {issued.numbers()} all the same, which a power cut could undo")
+    }
+
+    fail failure
   }
 
   :done
