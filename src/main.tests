@@ -57,6 +57,10 @@ fn purchases_file(purchases: [Purchase], line_numbers: [Int]?) -> Text {
   "line,{purchase_columns}{List.filled_by(lines.size, at => "{numbers[at]},{lines[at]}").join("")}"
 }
 
+fn words_of(notes: Str) -> List<Text> {
+  notes.lines().filter(line => not line.is_blank()).map(line => line.words().list().join(" "))
+}
+
 // Runs the command on these lines, and compares all that it prints, apart from the spacing.
 fn expect_the_models_notes(
   purchases: [Purchase],
@@ -69,10 +73,8 @@ fn expect_the_models_notes(
     write_file("sent", "{return_columns}{returns.map(return_line).join("")}")
     option: Text = if from is some(first_day) { " --from {first_day}" } else { "" }
     output = run_command("bought sent{option}")
-    printed = output.stdout.lines().filter(line => not line.is_blank())
     expect output.exit_code == 0 and output.stderr == model.warnings(purchases, returns, from)
-    expect printed.map(line => line.words().list().join(" "))
-      == model.notes(purchases, returns, from)
+    expect words_of(output.stdout) == model.notes(purchases, returns, from)
   })
 }
 
@@ -95,8 +97,7 @@ test "lines of one invoice are all credited, whatever their numbers" (
 
 // Generated lists are short, and their lines have few copies. Here each return can meet many
 // invoices, at ordinary prices.
-test "the printed notes of a busy week are the model's" (seed: u64) with scenarios {
-  var rng = random.new(seed)
+fn busy_week(edit rng: random.Rng) -> (List<Purchase>, List<Return>) {
   lines = List.filled_by(40, _ => Bought {
     on: 1 + rng.below(6),
     copies: 1,
@@ -118,11 +119,46 @@ test "the printed notes of a busy week are the model's" (seed: u64) with scenari
     is_kim: rng.below(2) == 0,
   })
 
-  expect_the_models_notes(
+  (
     purchases_of(lines).map(line => Purchase { ..line, copies: 1 + rng.below(12) }),
     returns_of(sendings).map(sent => Return { ..sent, copies: 1 + rng.below(30) }),
-    day(rng.below(5)),
   )
+}
+
+test "the printed notes of a busy week are the model's" (seed: u64) with scenarios {
+  var rng = random.new(seed)
+  (purchases, returns) = busy_week(edit rng)
+  expect_the_models_notes(purchases, returns, day(rng.below(5)))
+}
+
+// Each run has more invoices than the last, of any date, and any half of the returns.
+test "run after run, the notes and the ledger are the model's" (seed: u64, has_lines: Bool)
+    with scenarios {
+  set_time_limit(120s)
+  var rng = random.new(seed), ledger = model.Ledger {}
+  (week, all_returns) = busy_week(edit rng)
+  all_purchases = List.filled_by(week.size, at => if has_lines {
+    Purchase { ..week[at], invoice: "I-1", line: at + 1 }
+  } else {
+    week[at]
+  })
+
+  with_tool(() => {
+    write_file("ledger", "")
+    for count in [2, 20, 30, 40] {
+      purchases = all_purchases[..count]
+      numbers = List.filled_by(count, at => at + 1)
+      returns = all_returns.filter(_ => rng.below(2) == 0)
+      issue: Date? = if rng.below(5) == 0 { none } else { day(1 + rng.below(6)) }
+      write_file("bought", purchases_file(purchases, if has_lines { numbers[..] } else { none }))
+      write_file("sent", "{return_columns}{returns.map(return_line).join("")}")
+      option: Text = if issue is some(today) { " --issue {today}" } else { "" }
+      output = run_command("bought sent --ledger ledger{option}")
+      expect output.exit_code == 0
+      expect (words_of(output.stdout), output.stderr) == ledger.run(purchases, returns, issue)
+      expect scenarios.read_file("ledger") == ledger.text
+    }
+  })
 }
 
 test "shops are matched exactly, and printed in byte order" with scenarios {

@@ -41,9 +41,14 @@ fn obstacle(line: Purchase, today: Date) -> Text? {
 // rest, each with its number of copies.
 data Outcome { sent: Return, credits: List<(Purchase, Int)>, refusals: List<(Text, Int)> }
 
-fn outcomes(purchases: [Purchase], returns: [Return]) -> List<Outcome> {
+// `used` has a purchase for each of its copies that an earlier run credited.
+fn outcomes(purchases: [Purchase], returns: [Return], used: [Purchase] = []) -> List<Outcome> {
   var shelf = List<Int>()  // Each uncredited copy, oldest first, as the position of its line.
-  for at, line in purchases { shelf.grow_by(line.copies, at) }
+  for at, line in purchases {
+    gone = used.count(other => other.invoice == line.invoice and other.line == line.line)
+    shelf.grow_by(line.copies - gone, at)
+  }
+
   shelf.sort_by(at => (purchases[at].date, at))
 
   returns.sorted_by(sent => sent.date).map(sent => {
@@ -87,12 +92,79 @@ pub fn notes(purchases: [Purchase], returns: [Return], from: Date?) -> List<Text
     .filter(outcome => { outcome.sent.date >= (from else outcome.sent.date) })
 
   if shown.is_empty() { return ["No books were sent back."] }
-  Set.of(shown.map(outcome => outcome.sent.shop)).keys().sorted().flat_map(shop => {
-    own = shown.filter(outcome => outcome.sent.shop == shop)
-    var lines: List<Text> = ["== {shop} =="]
-    lines += old_note(own, purchases) + new_note(own) + refusals(own)
-    lines + differences(own, purchases)
-  })
+  by_shop(shown).flat_map(own => section(own[0].sent.shop, own, purchases))
+}
+
+fn by_shop(shown: [Outcome]) -> List<List<Outcome>> {
+  shops = Set.of(shown.map(outcome => outcome.sent.shop)).keys().sorted()
+  shops.map(shop => shown.filter(outcome => outcome.sent.shop == shop))
+}
+
+fn section(heading: Str, own: [Outcome], purchases: [Purchase]) -> List<Text> {
+  var lines: List<Text> = ["== {heading} =="]
+  lines += old_note(own, purchases) + new_note(own) + refusals(own)
+  lines + differences(own, purchases)
+}
+
+// What's remembered between runs. `text` is what the file should hold, and is never read back.
+pub data Ledger {
+  text: Text = "",
+  last_note: Int = 0,
+  settled: List<Return> = [],
+  used: List<Purchase> = [],
+}
+
+// Returns the words that a run with this ledger should print, and its standard error.
+pub fn Ledger.run(
+  edit self,
+  purchases: [Purchase],
+  returns: [Return],
+  issue: Date?,
+) -> (List<Text>, Text) {
+  unissued = returns.filter(sent => not @settled.has(sent)).sorted_by(sent => sent.date)
+  due = unissued.filter(sent => sent.date <= (issue else sent.date))
+  var stderr = warnings(purchases, due, none)
+  for sent in unissued.filter(later => not due.has(later)) {
+    stderr.add("bookcredit: warning: return {sent.reference}: waits until {sent.date}\n")
+  }
+
+  if due.is_empty() { return (["Nothing new to credit."], stderr) }
+
+  var lines = List<Text>()
+  shops = by_shop(outcomes(purchases, due, @used))
+  for own in shops {
+    var status: Text = "draft"
+    if issue is some(today) {
+      @last_note += 1
+      status = "credit note {@last_note}, {today}"
+      for outcome in own { @record(outcome, today) }
+    }
+
+    lines += section("{own[0].sent.shop}: {status}", own, purchases)
+  }
+
+  (lines, stderr)
+}
+
+fn Ledger.record(edit self, outcome: Outcome, today: Date) {
+  if @text.is_empty() {
+    @text = "note,issued,return,date,shop,title,invoice,line,copies,list_price,discount,credit\n"
+  }
+
+  sent = outcome.sent
+  start = "{@last_note},{today},{sent.reference},{sent.date},{sent.shop},{sent.title}"
+  for (bought, copies) in outcome.credits {
+    line = bought.line.map(number => "{number}") else ""
+    credit = Money.units(copies * cents_each(bought.list_price, bought.discount))
+    @text.add(
+      "{start},{bought.invoice},{line},{copies},{bought.list_price},{bought.discount},{credit}\n"
+    )
+    @used.grow_by(copies, bought)
+  }
+
+  refused = outcome.refusals.sum(((_, copies)) => copies)
+  if refused > 0 { @text.add("{start},,,{refused},,,0.00\n") }
+  @settled.push(sent)
 }
 
 // All that the command should write on standard error.
