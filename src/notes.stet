@@ -106,9 +106,10 @@ pub fn shop_notes(
   status: Status,
 ) -> List<Note> {
   by_shop = entries_by_shop(history, old_lines, from)
-  by_shop.keys().sorted().map(shop => {
-    Note { shop, status, entries: by_shop.get(shop) else panic("the shop is one of the keys") }
-  })
+  var notes = List<Note>()
+  for shop, entries in take by_shop { notes.push(Note { shop, status, entries }) }
+  notes.sort_by(note => note.shop[..])
+  notes
 }
 
 // A line of the new credit note.
