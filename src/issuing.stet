@@ -74,7 +74,14 @@ fn note_rows(entries: [Entry], note: NoteNumber, issued: Date, purchases: [Purch
   claim every row in result { row.note == note and row.issued == issued }
 
   var rows = List<Row>()
-  for entry in entries { rows.append(return_rows(entry, note, issued, purchases)) }
+  for at, entry in entries {
+    invariant rows.sum(row => row.credit.units)
+      == entries[..at].sum(above => cents_in(above.settlement.credits))
+    invariant rows.sum(row => row.copies) == entries[..at].sum(above => above.sent.copies)
+
+    rows.append(return_rows(entry, note, issued, purchases))
+  }
+
   rows
 }
 

@@ -48,6 +48,16 @@ pub fn Ledger.new(take rows: List<Row>, take places: List<Int>) -> Ledger {
 
   var return_starts = Map<(Text, Text, Text), Size>(), note_starts = Map<Int, Size>()
   for at, row in rows {
+    invariant is_consistent(rows[..at])
+    invariant every key, i in return_starts {
+      i < at and key == (rows[i].reference, rows[i].shop, rows[i].title)
+    }
+
+    invariant every note, i in note_starts { i < at and note == rows[i].note }
+    invariant every above in rows[..at] {
+      return_starts.has((above.reference, above.shop, above.title)) and note_starts.has(above.note)
+    }
+
     first = rows[return_starts.get_or_insert((row.reference, row.shop, row.title), at)]
     if first.note != row.note or first.date != row.date {
       fail bad_line(places[at], "return {row.reference} has another note or date above")
@@ -74,10 +84,7 @@ pub fn Ledger.outstanding(self, history: History) -> History {
   }
 
   claim if succeeds {
-    is_permutation(
-      result.returns,
-      history.returns.filter(sent => not @rows.any(row => settles(row, sent))),
-    )
+    is_permutation(result.returns, history.returns.filter(sent => not is_on(@rows, sent)))
   }
 
   unissued = @new_returns(history.returns)
@@ -86,6 +93,10 @@ pub fn Ledger.outstanding(self, history: History) -> History {
 
 pub spec fn settles(row: Row, sent: Return) -> Bool {
   row.reference == sent.reference and row.shop == sent.shop and row.title == sent.title
+}
+
+spec fn is_on(rows: [Row], sent: Return) -> Bool {
+  any row in rows { settles(row, sent) }
 }
 
 spec fn copies_settled(rows: [Row], sent: Return) -> Int {
@@ -107,18 +118,29 @@ data Settled { note: NoteNumber, date: Date, copies: Int }
 // Leaves out the returns that are on the ledger.
 fn Ledger.new_returns(self, sent_back: [Return]) -> List<Return> {
   claim succeeds == every sent in sent_back { is_unchanged(sent, @rows) }
-  claim if succeeds {
-    result == sent_back.filter(sent => not @rows.any(row => settles(row, sent)))
-  }
+  claim if succeeds { result == sent_back.filter(sent => not is_on(@rows, sent)) }
 
   var by_return = Map<(Str, Str, Str), Settled>()
-  for row in @rows {
+  for at, row in @rows {
+    invariant every sent: Return {
+      if by_return.get((sent.reference, sent.shop, sent.title)) is some(settled) {
+        settled.copies == copies_settled(@rows[..at], sent)
+          and any above in @rows[..at] { settles(above, sent) and above.date == settled.date }
+      } else {
+        copies_settled(@rows[..at], sent) == 0
+          and every above in @rows[..at] { not settles(above, sent) }
+      }
+    }
+
     empty = Settled { note: row.note, date: row.date, copies: 0 }
     by_return.get_or_insert((row.reference, row.shop, row.title), empty).copies += row.copies
   }
 
   var unissued = List<Return>()
-  for sent in sent_back {
+  for at, sent in sent_back {
+    invariant every earlier in sent_back[..at] { is_unchanged(earlier, @rows) }
+    invariant unissued == sent_back[..at].filter(earlier => not is_on(@rows, earlier))
+
     settled = by_return.get((sent.reference, sent.shop, sent.title)) else {
       unissued.push(sent)
       continue
@@ -169,12 +191,27 @@ pub fn Ledger.used_copies(self, purchases: [Purchase]) -> List<Size> {
   }
 
   var lines = Tally()
-  for purchase in purchases {
+  for at, purchase in purchases {
+    invariant every row: Row {
+      if row.credited_line() is some(id) {
+        lines.added(id) == purchases[..at].count(above => belongs_to(row, above))
+      }
+    }
+
     if creditable_line(purchase) is some(id) { lines.add(id, 1) }
   }
 
   var credited = Tally()
   for at, row in @rows {
+    invariant every above in @rows[..at] {
+      above.source is none or purchases.count(purchase => belongs_to(above, purchase)) == 1
+    }
+
+    invariant every purchase: Purchase {
+      copies_used(@rows[..at], purchase)
+        == if creditable_line(purchase) is some(id) { credited.added(id) } else { 0 }
+    }
+
     id = row.credited_line() else continue
     count = lines.total(id)
     if count != 1 {

@@ -36,6 +36,13 @@ Options is cli.Cli {
   issue as "--issue DATE"
 }
 
+// Nothing on the ledger is ever changed or lost, and no other file is written.
+claim before Snapshot.replace_if_unchanged(seen, _, bytes, _) {
+  seen.bytes is some(saved) and bytes.starts_with(saved)
+}
+
+claim never uses files except [files.read, Snapshot.replace_if_unchanged, io.sync_parent]
+
 const nothing_new = "Nothing new to credit.\n"
 
 data Failure { exit_code: u8, message: Text }
@@ -76,6 +83,9 @@ fn print_notes(history: History, from: Date?, status: Status, if_none: Str) {
 type Attempt = done | overtaken
 
 fn try_to_issue(history: History, file: cli.File, day: Date) -> Attempt {
+  // Issued notes are only printed once they're saved.
+  claim before io.write_stdout(_) { Snapshot.replace_if_unchanged returned _ }
+
   text = io.read_text(file.path()) catch e { fail unreadable(e) }
   ledger = read_ledger(text) catch e { fail refusal(file, e) }
   var due = ledger.outstanding(history) catch e { fail refusal(file, e) }
@@ -124,6 +134,8 @@ fn save(file: cli.File, old_text: Str, issued: Issue) -> Attempt {
 }
 
 fn run(options: Options) {
+  claim if options.issue is none { Snapshot.replace_if_unchanged never called }
+
   history = History(
     read_file(options.purchases, input.read_purchases),
     read_file(options.returns, input.read_returns),

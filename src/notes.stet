@@ -105,6 +105,13 @@ pub fn shop_notes(
   from: Date?,
   status: Status,
 ) -> List<Note> {
+  claim if entries_by_shop(history, old_lines, from) returns by_shop {
+    is_permutation(
+      result.map(note => (note.shop, note.entries)),
+      by_shop.entry_list().map(own => (own.key, own.value)),
+    )
+  }
+
   by_shop = entries_by_shop(history, old_lines, from)
   var notes = List<Note>()
   for shop, entries in take by_shop { notes.push(Note { shop, status, entries }) }

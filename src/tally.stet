@@ -15,7 +15,7 @@ pub fn could_be_one(a: LineId, b: LineId) -> Bool {
 pub type Tally { by_line: Map<LineId, Size>, by_title: Map<LineId, Size> }
 
 pub fn Tally.new() -> Tally {
-  claim every id: LineId { result.total(id) == 0 }
+  claim every id: LineId { result.added(id) == 0 }
 
   Tally { by_line: Map(), by_title: Map() }
 }
@@ -24,7 +24,7 @@ pub fn Tally.add(edit self, id: LineId, count: Size) {
   from id
 
   claim every other: LineId {
-    @total(other) == (old self).total(other) + if could_be_one(id, other) { count } else { 0 }
+    @added(other) == (old self).added(other) + if could_be_one(id, other) { count } else { 0 }
   }
 
   @by_line.get_or_insert(id, 0) += count
@@ -32,7 +32,14 @@ pub fn Tally.add(edit self, id: LineId, count: Size) {
 }
 
 // All that was added for lines that could be this one.
+pub spec fn Tally.added(self, id: LineId) -> Int {
+  if id.line is none { return @by_title.get(id) else 0 }
+  (@by_line.get(id) else 0) + (@by_line.get(LineId { ..id, line: none }) else 0)
+}
+
 pub fn Tally.total(self, id: LineId) -> Size {
+  claim result == @added(id)
+
   if id.line is none { return @by_title.get(id) else 0 }
   (@by_line.get(id) else 0) + (@by_line.get(LineId { ..id, line: none }) else 0)
 }
