@@ -85,6 +85,7 @@ type Attempt = done | overtaken
 fn try_to_issue(history: History, file: cli.File, day: Date) -> Attempt {
   // Issued notes are only printed once they're saved.
   claim before io.write_stdout(_) { Snapshot.replace_if_unchanged returned _ }
+  claim before print(output) { output == nothing_new }
 
   text = io.read_text(file.path()) catch e { fail unreadable(e) }
   ledger = read_ledger(text) catch e { fail refusal(file, e) }
