@@ -11,7 +11,7 @@ from decimal import Decimal
 def start_over(purchases, returns):
     with open("p.csv", "w") as file:
         file.write("invoice,line,date,shop,title,copies,list_price,discount,terms,return_by\n")
-        file.writelines(f"{','.join(map(str, cells))},returnable,2026-12-31\n" for cells in purchases)
+        file.writelines(f"{','.join(map(str, row))},returnable,2026-12-31\n" for row in purchases)
     with open("r.csv", "w") as file:
         file.write("return,date,shop,title,copies\n")
         file.writelines(f"{','.join(map(str, cells))}\n" for cells in returns)
@@ -44,7 +44,8 @@ def check_ledger(printed, purchases, returns):
         notes.append((section.split(" ==")[0], Decimal(totals[1].split()[-1].replace(",", ""))))
 
     assert sorted(notes) == sorted(credits.items())
-    assert sorted(int(heading.split()[-2][:-1]) for heading in credits) == [*range(1, len(notes) + 1)]
+    numbers = sorted(int(heading.split()[-2][:-1]) for heading in credits)
+    assert numbers == list(range(1, len(notes) + 1))
     assert sent == {reference: copies for reference, *_, copies in returns}
     assert all(used[invoice, str(line)] <= copies for invoice, line, *_, copies, _, _ in purchases)
 
