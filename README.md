@@ -14,18 +14,63 @@ That prints [example/notes.txt](example/notes.txt), which ends:
     R-8     Salt Roads  120.00  -4.80     -7.20      -36.00  72.00      -48.00
     Total               120.00  -4.80     -7.20      -36.00  72.00      -48.00
 
-**The command remembers nothing between runs.** Keep the earlier purchases and returns in the files, and give the first day that hasn't been credited yet. Earlier returns still use up their copies, but aren't printed.
+**Without a ledger, the command remembers nothing between runs.** Keep the earlier purchases and returns in the files, and give the first day that hasn't been credited yet. Earlier returns still use up their copies, but aren't printed.
 
     tmp/main example/purchases.csv example/returns.csv --from 2026-12-01
 
-It exits with 1 for a mistake in a file, with 2 for a wrong option or a file that can't be read, and with 3 if it can't write the notes.
+It exits with 1 for a mistake in a file, with 2 for a wrong option or a file that can't be read, and with 3 if it can't write the notes or save the ledger.
 
 A misspelled name gets no credit. So for each printed return whose shop, or else whose title, is on no purchase of any date, there's a warning on standard error. The notes and the exit code stay the same.
 
     bookcredit: warning: return R-1: no purchase has the shop owl
 
+## A month's run
+A ledger numbers the notes and remembers them, so that nothing is credited twice, and a return that's keyed in late is still credited. A new ledger is an empty file. A missing one exits with 2, and so does `--from` with a ledger, or `--issue` without one.
+
+    touch ledger.csv
+
+First look over the drafts, for all the returns that aren't on the ledger. That writes nothing.
+
+    tmp/main example/purchases.csv example/returns.csv --ledger ledger.csv
+
+Then issue those that are dated up to the month's end. Keep what's printed, since a note is only printed once.
+
+    tmp/main example/purchases.csv example/returns.csv --ledger ledger.csv --issue 2026-11-30 > november.txt
+
+Each shop in turn takes the next number, even if it gets 0.00, as in `== Owl Books: credit note 2, 2026-11-30 ==`. Each later return gets a warning, such as `return R-9: waits until 2026-12-10`. If there's no return to print, either command prints `Nothing new to credit.` The ledger now has a row for each line of the new notes, and one for each return's refused copies:
+
+    note,issued,return,date,shop,title,invoice,line,copies,list_price,discount,credit
+    1,2026-11-30,R-7,2026-10-20,Fox & Page,Night Ferry,I-180,,3,12.99,42.50,22.38
+    2,2026-11-30,R-8,2026-11-05,Owl Books,Salt Roads,I-140,,4,18.00,50.00,36.00
+    2,2026-11-30,R-8,2026-11-05,Owl Books,Salt Roads,I-171,,3,20.00,40.00,36.00
+    2,2026-11-30,R-8,2026-11-05,Owl Books,Salt Roads,,,3,,,0.00
+
+The header is exactly that, `line` is empty if the purchases have none, and money and discounts have two decimal places. Give accounts a copy, since a spreadsheet that saves the file may rewrite its numbers.
+
+The ledger is saved whole or not at all, before any note is printed, and it's safe to start two runs at once. If it can't be saved, nothing is printed. If printing then fails, the message gives the numbers that were issued. If a run is killed, look at the ledger's last rows to see whether it issued its notes.
+
+### What a ledger settles
+- A return is on the ledger if a row has its number, shop and title. It's settled for good, refusals included, and may be taken out of the returns file. If it's there with another date or number of copies, the run is refused with "already issued".
+- Credited copies stay used up, so their purchases have to stay in the file. A credited row belongs to the returnable, non-free purchase with its invoice, shop and title, and its line if both have one. If there isn't exactly one, or it has fewer copies than were credited, the run is refused with "no longer matches".
+- Correcting a purchase's price, discount or dates only affects later credits, unless it makes credited copies free.
+
+A refused run exits with 1, and prints and issues nothing. So does a malformed ledger.
+
+**A respelled return counts as new.** If `R-7` becomes `R-07`, or its shop or title is corrected, it's issued again, and is credited with any copies that are left.
+
+### Starting a ledger when earlier returns were already credited
+Those returns have to be on the ledger, or their copies can be credited again. Say that they were credited up to 31 October.
+
+1. Make a returns file with all of the returns that were credited, and no others. Leave out any that were keyed in late and missed, so that the next run credits them.
+2. Issue them onto an empty ledger. Don't send these notes, or give their rows to accounts.
+
+       touch ledger.csv
+       tmp/main purchases.csv credited.csv --ledger ledger.csv --issue 2026-10-31 > opening.txt
+
+3. Compare opening.txt with the notes that were sent. It matches the returns to today's purchases, so it may name other invoices if one was keyed in late. If so, start again with an empty ledger and the purchases as they were.
+
 ## The files
-Both are CSV in UTF-8, with a header row. Columns and lines can be in any order, and other columns are ignored.
+The purchases and the returns are CSV in UTF-8, with a header row. Columns and lines can be in any order, and other columns are ignored.
 
 | Column | File | Holds |
 |-|-|-|
@@ -58,7 +103,7 @@ The old note uses the title's latest list price up to the day of the return, les
 - **Discount** then moves it from today's discount to its invoice's.
 
 ## What's proved
-The proofs are about one run, and say nothing of a run that stops with a panic. They can't stop a copy being credited again if an earlier return is left out of the file, or if its invoice line is listed again with another invoice number or line number, or, where there's no `line` column, another shop or title.
+The proofs are about one run, and say nothing of a run that stops with a panic. They can't stop a copy being credited again if there's no ledger and an earlier return is left out of the file, or if its invoice line is listed again with another invoice number or line number, or, where there's no `line` column, another shop or title.
 
 **Reading,** once the CSV has been parsed into rows and their names tidied:
 - No shop, title, or invoice or return number is blank: empty, or only spaces and zero-width spaces. That other invisible characters count as blank is only tested.
@@ -68,7 +113,7 @@ The proofs are about one run, and say nothing of a run that stops with a panic. 
 - Purchases with different line numbers are never taken for repeats.
 
 **Matching,** for any purchases and returns:
-- No invoice line has more copies credited than were bought on it.
+- No invoice line has more copies credited than were bought on it, counting those that the ledger has used up.
 - A copy is only credited against that shop's invoice for that title, within its return period, and never if it was free or a final sale.
 - It's credited at that invoice's list price less its discount, rounded down to the cent.
 - Returns are taken in order of date. Each one only uses a newer invoice, or has copies refused, once the older eligible invoices are used up. Lines of one day keep the order that they're listed in.
@@ -82,14 +127,28 @@ The proofs are about one run, and say nothing of a run that stops with a panic. 
 - Given the old function's price and discount, each part has the size that's described above, and is zero if its cause is absent.
 - For each return and each shop, the three parts add up to the new credit less the old.
 
-**Warnings,** before they're turned into text, are for just the printed returns whose shop or title is on no purchase, once each, in the order that returns are matched. One names the title only if the shop is known.
+**The ledger,** once its CSV has been parsed into rows:
+- It's refused if a return has two notes or dates, or if a note has two shops or days of issue.
+- The returns that are left to match are just those that aren't on it, and `--issue` holds back just those after its date.
+- Each purchase starts with just the copies that its rows haven't credited.
+- The purchases and returns are refused just when an issued return has another date or number of copies, a credited row hasn't exactly one purchase, or a purchase has too few copies.
+- Notes are numbered in turn, from the one after its highest, or from 1.
+- The rows that are made for a note add up to its credit, and to the copies sent back. Each credit's row has its copies, invoice and line.
+
+**Saving** only asks to replace the ledger with text that starts with every byte that it's expected to hold. Nothing is saved without `--issue`, and no other file is written. With `--issue`, notes are only printed after a save has succeeded.
+
+**Warnings** of unknown names, before they're turned into text, are for just the printed returns whose shop or title is on no purchase, once each, in the order that returns are matched. One names the title only if the shop is known.
 
 **The Go function** is told that a line is free just when it's marked so, or a copy cost under a cent, and that it's a final sale just when it's marked so. Nothing is proved of the Go code.
 
 ## What's checked on every run
 The Go function gives one line for each return. Each line's amount agrees with its price, discount and copies, and is zero if the line says that the title wasn't ordered.
 
+Before a ledger is saved, its text is read back. It has to give the old rows and then the new ones, with no return on two notes, one purchase for each credited row, and no purchased copy credited twice.
+
 ## What's only tested
+- That the ledger's rules hold over many runs: one after another, two or three at once, and through a kill, a power cut or a failing disk.
+- The ledger's CSV, which of its cells are malformed, the prices and discounts on new rows, and the warnings for returns that wait.
 - Tidying names, so that a character that nobody can see doesn't hide a repeated line or a shop's invoice.
 - Parsing the CSV and finding its columns, the options, the messages and the exit codes, and that main passes each step's results to the next.
 - The warnings' words, and that writing them leaves the notes and the exit code alone.
@@ -97,10 +156,10 @@ The Go function gives one line for each return. Each line's amount agrees with i
 - How many refused copies are put down to each reason and to which invoice, and that "no uncredited copies left" is only said when no other reason is left.
 - Printing the figures: which goes in which column, the order of shops, and the few that are worked out as they're printed (the old note's Copies and Each, and the Difference column).
 
-For generated files, every word that the command prints is compared with a slow model in src/model.tests. Matching and the Go function are each compared with a model too. test/large.py runs the built program on 300,000 purchases, and checks each line of the new notes against them. It also runs an invoice of 1,000,000 numbered lines, with 100,000 returns that nearly all get a warning.
+For generated files, every word that the command prints is compared with a slow model in src/model.tests, and so is the ledger after each of several runs. Matching and the Go function are each compared with a model too. test/large.py runs the built program on 300,000 purchases, and checks each line of the new notes against them. It also runs an invoice of 1,000,000 numbered lines, with 100,000 returns that nearly all get a warning. test/ledger.py starts twelve real runs at once on one ledger, and issues a year of 100,000 returns.
 
 ## Size
-300,000 purchases and 100,000 returns take about 2 seconds and 200 to 300 MB. Each return looks through its shop's invoices for that title, so for a single shop and title, 5,000 of each take under a second, but 50,000 can take half a minute.
+300,000 purchases and 100,000 returns take about 2 seconds and 200 to 300 MB. Each return looks through its shop's invoices for that title, so for a single shop and title, 5,000 of each take under a second, but 50,000 can take half a minute. Issuing them takes about 3 seconds and 350 MB. Each run reads the whole ledger, and issuing onto one of 1,000,000 rows takes about 9 seconds and 1.4 GB.
 
 ## Where things are
-The matching rules and their claims are in src/matching.stet, and the difference is in src/difference.stet. src/notes.stet works out each shop's figures, and src/report.stet lays them out. src/warnings.stet finds the unknown names. The old function is oldcredit/credit.go, which src/old_credit.stet calls in a sandbox. NOTES.md has the open questions and the smaller rules.
+The matching rules and their claims are in src/matching.stet, and the difference is in src/difference.stet. src/notes.stet works out each shop's figures, and src/report.stet lays them out. src/warnings.stet finds the unknown names. src/ledger.stet says what a ledger has settled, src/ledger_file.stet reads and writes its CSV, and src/issuing.stet numbers the notes and makes their rows. The old function is oldcredit/credit.go, which src/old_credit.stet calls in a sandbox. NOTES.md has the open questions and the smaller rules.
