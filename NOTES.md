@@ -1,11 +1,11 @@
 # Notes
 
 ## Open questions about the spec
-None.
+- **Should an agreed discount ever raise a credit?** The ticket puts it in place of the invoice's discount, so 30 agreed on a copy bought at 20.00 less 40% would get 14.00, though the shop paid 12.00. SPEC.md forbids that (rule 2), so the copy gets 12.00, and the note and the ledger show 40%. There's no warning, and the run isn't refused.
 
 ## Rules that must always hold
 1. No purchased copy is credited twice, even if its invoice line is listed again with another price or discount.
-2. No copy is credited for more than the shop paid for it.
+2. No copy is credited for more than the shop paid for it, whatever discount was agreed.
 3. A copy is only credited against that shop's invoice for that title, within its return period, and never if it was free or a final sale.
 4. Returns use the oldest eligible invoice first, and no copy is refused while an eligible one is left.
 5. Accepted and refused copies add up to the number sent back.
@@ -18,13 +18,17 @@ None.
 12. A row on the ledger is never changed or lost.
 13. An issued note's rows add up to its printed credit, and to the copies sent back.
 14. No note is printed as issued until it's saved on the ledger, and a draft or a refused run writes nothing.
+15. An agreed discount never changes which copies are accepted, or which invoices they use.
+16. A return with no agreed discount is credited at its invoices' own discounts.
 
 ## Other rules
 - A return can use an invoice from the invoice's own day through its `return_by` day.
 - Of two lines on one day, the one that's listed first is the older, whatever their line numbers.
 - A copy's discounted price is rounded down to the cent, however its invoice was rounded. So 1,000 copies at 12.99 less 42.5% get 7,460.00.
 - Without a ledger, adding or changing a line that's dated before notes were issued can rematch those returns, and `--from` won't show that. A return that's entered late, with a date before `--from`, is left off without a warning.
-- A copy whose discounted price is under a cent is free, whatever its `terms` say.
+- A copy whose price is under a cent after its invoice's discount is free, whatever its `terms` say. An agreed discount never makes a copy free.
+- An agreed discount is weighed against each invoice line that the return uses, by one copy's price in whole cents. Where it gives the same price as the invoice's, the agreed one is shown.
+- A bad `agreed_discount` cell is a bad line even if its return is on the ledger, waits or is before `--from`.
 - Shops, titles and invoice and return numbers are tidied as they're read, and are matched and printed that way. Invisible characters are dropped, even joiners that shape a Persian word or an emoji. Spaces and line breaks of any kind become one space between words, and an accent is the same whether it's typed as one character or two. Anything else counts, so `owl books` isn't `Owl Books`, and `0042` isn't `42`.
 - Refused copies are put down to the shop's late, final-sale and free copies, oldest first, and any more to there being none left. A refusal uses up nothing.
 - A returnable purchase sets today's price even after its return period has ended.
