@@ -29,7 +29,14 @@ pub data Purchase {
 }
 
 // Copies of one title that a shop sent back.
-pub data Return { reference: Text, date: Date, shop: Text, title: Text, copies: Copies }
+pub data Return {
+  reference: Text,
+  date: Date,
+  shop: Text,
+  title: Text,
+  copies: Copies,
+  agreed_discount: Discount? = none,  // Off the list price, for shop-worn copies.
+}
 
 // The price of one copy after its discount. Rounding down keeps a credit within what the shop
 // paid, whether its invoice rounded each copy or the whole line.

@@ -23,7 +23,14 @@ data PurchaseRow {
   return_by: Date?,
 }
 
-data ReturnRow { reference: Name, date: Date, shop: Name, title: Name, copies: Copies }
+data ReturnRow {
+  reference: Name,
+  date: Date,
+  shop: Name,
+  title: Name,
+  copies: Copies,
+  agreed_discount: Discount?,
+}
 
 PurchaseRow is csv.Csv { invoice_line as "line" }
 ReturnRow is csv.Csv { reference as "return" }
@@ -33,7 +40,9 @@ pub fn read_purchases(text: Str) -> List<Purchase> {
   purchases_in(rows, has_line_column: read_header(text).names.has("line"))
 }
 
-pub fn read_returns(text: Str) -> List<Return> { returns_in(read_rows<ReturnRow>(text)) }
+pub fn read_returns(text: Str) -> List<Return> {
+  returns_in(read_rows<ReturnRow>(text, optional_columns: ["agreed_discount"]))
+}
 
 spec fn is_returnable_and_paid(row: PurchaseRow) -> Bool {
   row.terms is :returnable and row.list_price.units * (10_000 - row.discount.units) >= 10_000
@@ -190,6 +199,10 @@ fn returns_in(take numbered: List<(Int, ReturnRow)>) -> List<Return> {
       })
   }
 
+  claim if succeeds {
+    result.map(sent => sent.agreed_discount) == rows.map(((_, row)) => row.agreed_discount)
+  }
+
   var returns = List<Return>(), first_lines = Map<(Name, Name, Name), Int>()
   for at, (line, row) in take numbered {
     invariant first_lines.keys() == rows[..at].map(each => return_key(each.1))
@@ -203,6 +216,7 @@ fn returns_in(take numbered: List<(Int, ReturnRow)>) -> List<Return> {
       shop: row.shop.spelling,
       title: row.title.spelling,
       copies: row.copies,
+      agreed_discount: row.agreed_discount,
     })
   }
 

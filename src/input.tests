@@ -96,6 +96,53 @@ test "one bad return refuses the file, though the lines around it are good" {
   expect return_problem("{return_columns}{lines}") == "{problem}, on line 3"
 }
 
+test "each row has its own agreed discount, and an empty cell has none" {
+  text = """
+    agreed_discount,return,date,shop,title,copies
+    62.25,R-1,2026-01-01,Owl,Emma,1
+    ,R-1,2026-01-01,Owl,Kim,1
+    0,R-2,2026-01-02,Owl,Emma,1
+    100.00,R-3,2026-01-03,Owl,Emma,1
+    " ",R-4,2026-01-04,Owl,Emma,1
+    " 7.5 ",R-5,2026-01-05,Owl,Emma,1
+    """
+
+  expect read_returns(text) == [
+    sent_back(1, 1, agreed: 62.25),
+    sent_back(1, 1, title: "Kim"),
+    sent_back(2, 1, agreed: 0),
+    sent_back(3, 1, agreed: 100),
+    sent_back(4, 1),
+    sent_back(5, 1, agreed: 7.5),
+  ]
+}
+
+test "an agreed discount that isn't a percentage is refused, with its column and line" {
+  out_of_range = "must be a percentage from 0 to 100"
+  not_a_number = "must be a number with at most 2 decimal places"
+  (cell, problem) = each(
+    ("100.01", out_of_range),
+    ("-0.01", out_of_range),
+    ("60.001", not_a_number),
+    ("60%", not_a_number),
+    ("\"60,5\"", not_a_number),
+    ("worn", not_a_number),
+    ("null", not_a_number),
+    ("-", not_a_number),
+  )
+
+  expect return_problem("agreed_discount,{return_columns}{cell},R-1,2026-01-01,Owl,Emma,1")
+    == "agreed_discount: {problem}, on line 2"
+}
+
+test "a return has just one agreed discount" {
+  row = "R-1,2026-01-01,Owl,Emma,1\n"
+  expect return_problem("agreed_discount,{return_columns}60,{row},{row}")
+    == "line 2's return, shop and title are repeated, on line 3"
+  expect return_problem("agreed_discount,agreed_discount,{return_columns}60,70,{row}")
+    == "two columns have the same name, on line 1"
+}
+
 test "a line that's listed twice is refused" {
   line = "I-1,2026-01-01,Owl,Emma,3,10,40,returnable,2026-06-30\n"
   expect purchase_problem("{line}\n{line}")

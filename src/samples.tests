@@ -19,8 +19,14 @@ pub fn bought(
   Purchase { invoice: "I-{on}", date: day(on), shop, title, copies, list_price, discount, terms }
 }
 
-pub fn sent_back(on: Int, copies: Copies, shop: Str = "Owl", title: Str = "Emma") -> Return {
-  Return { reference: "R-{on}", date: day(on), shop, title, copies }
+pub fn sent_back(
+  on: Int,
+  copies: Copies,
+  shop: Str = "Owl",
+  title: Str = "Emma",
+  agreed: Discount? = none,
+) -> Return {
+  Return { reference: "R-{on}", date: day(on), shop, title, copies, agreed_discount: agreed }
 }
 
 // The purchase as a row of the CSV file.
