@@ -21,7 +21,7 @@ spec fn repriced_at(discount: Discount, credits: [Credit], purchases: [Purchase]
 
 // Starts from the old credit, and changes one thing at a time. The refused copies are taken out at
 // today's price. Each accepted copy moves to its invoice's list price, still at today's discount,
-// and then to its invoice's discount.
+// and then to the discount that it's credited at.
 pub fn explain(
   sent: Return,
   old_line: OldLine,

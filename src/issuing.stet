@@ -1,6 +1,6 @@
 // Numbers the notes, and works out what the ledger has to say once they're issued.
 import time { Date }
-import ./books { Purchase }
+import ./books { Discount, Purchase }
 import ./input { BadInput }
 import ./ledger { Ledger, NoteNumber, Row, Source, settles }
 import ./ledger_file { read_ledger, with_rows }
@@ -109,6 +109,13 @@ fn return_rows(entry: Entry, note: NoteNumber, issued: Date, purchases: [Purchas
     }
   }
 
+  // It shows what was credited.
+  claim result.size >= credits.size and every at, credit in credits {
+    result[at].source?.list_price == purchases.get(credit.purchase)?.list_price
+      and result[at].source?.discount == credit.discount
+      and result[at].credit.units == credit.price_each.units * credit.copies
+  }
+
   sent = entry.sent
   all_refused = Row {
     note,
@@ -124,7 +131,7 @@ fn return_rows(entry: Entry, note: NoteNumber, issued: Date, purchases: [Purchas
 
   var rows = entry.settlement.credits.map(credit => Row {
     ..all_refused,
-    source: source_of(purchases[credit.purchase]),
+    source: source_of(purchases[credit.purchase], credit.discount),
     copies: credit.copies,
     credit: credit.price_each * credit.copies,
   })
@@ -134,12 +141,12 @@ fn return_rows(entry: Entry, note: NoteNumber, issued: Date, purchases: [Purchas
   rows
 }
 
-fn source_of(purchase: Purchase) -> Source {
+fn source_of(purchase: Purchase, discount: Discount) -> Source {
   Source {
     invoice: purchase.invoice,
     line: purchase.line,
     list_price: purchase.list_price,
-    discount: purchase.discount,
+    discount,
   }
 }
 

@@ -7,7 +7,8 @@ import ./tally { LineId, Tally, could_be_one }
 
 pub type NoteNumber = Int where it >= 1, "must be 1 or more"
 
-// The invoice line that copies were credited against, as it stood on the day.
+// The invoice line that copies were credited against, as it stood on the day. `discount` is the one
+// that they were credited at, which may have been agreed.
 pub data Source { invoice: Text, line: InvoiceLine?, list_price: Price, discount: Discount }
 
 // One line of a credit note, or all of a return's refused copies, which have no source.

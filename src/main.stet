@@ -20,7 +20,8 @@ import ./warnings { warnings }
 data Options {
   // a CSV of invoice,[line,]date,shop,title,copies,list_price,discount,terms,return_by
   purchases: cli.File,
-  returns: cli.File,  // a CSV of return,date,shop,title,copies; with no ledger, earlier ones too
+  // a CSV of return,date,shop,title,copies[,agreed_discount]; with no ledger, earlier ones too
+  returns: cli.File,
   from: Date?,        // leave earlier returns off the notes, as already credited
   ledger: cli.File?,  // print drafts for the returns that aren't on this ledger
   issue: Date?,       // issue those dated DATE or earlier, and add them to the ledger

@@ -51,6 +51,19 @@ fn return_line(sent: Return) -> Text {
   "{sent.reference},{sent.date},{sent.shop},{sent.title},{sent.copies}\n"
 }
 
+// It only has the optional column if some return needs it.
+fn returns_file(returns: [Return]) -> Text {
+  if returns.all(sent => sent.agreed_discount is none) {
+    return "{return_columns}{returns.map(return_line).join("")}"
+  }
+
+  lines = returns.map(sent => {
+    "{sent.agreed_discount.map(agreed => agreed.text()) else ""},{return_line(sent)}"
+  })
+
+  "agreed_discount,{return_columns}{lines.join("")}"
+}
+
 fn purchases_file(purchases: [Purchase], line_numbers: [Int]?) -> Text {
   lines = purchases.map(purchase_line)
   numbers = line_numbers else return "{purchase_columns}{lines.join("")}"
@@ -70,7 +83,7 @@ fn expect_the_models_notes(
 ) {
   with_tool(() => {
     write_file("bought", purchases_file(purchases, line_numbers))
-    write_file("sent", "{return_columns}{returns.map(return_line).join("")}")
+    write_file("sent", returns_file(returns))
     option: Text = if from is some(first_day) { " --from {first_day}" } else { "" }
     output = run_command("bought sent{option}")
     expect output.exit_code == 0 and output.stderr == model.warnings(purchases, returns, from)
@@ -125,13 +138,23 @@ fn busy_week(edit rng: random.Rng) -> (List<Purchase>, List<Return>) {
   )
 }
 
+// Agrees a discount on about a third of the returns, which may be more or less than an invoice's.
+fn with_some_worn(edit rng: random.Rng, returns: [Return]) -> List<Return> {
+  returns.map(sent => if rng.below(3) == 0 {
+    Return { ..sent, agreed_discount: Percent.units(rng.below(41) * 250) }
+  } else {
+    sent
+  })
+}
+
 test "the printed notes of a busy week are the model's" (seed: u64) with scenarios {
   var rng = random.new(seed)
   (purchases, returns) = busy_week(edit rng)
-  expect_the_models_notes(purchases, returns, day(rng.below(5)))
+  expect_the_models_notes(purchases, with_some_worn(edit rng, returns), day(rng.below(5)))
 }
 
-// Each run has more invoices than the last, of any date, and any half of the returns.
+// Each run has more invoices than the last, of any date, and any half of the returns. Their agreed
+// discounts are drawn afresh, so those of issued returns come, change and go.
 test "run after run, the notes and the ledger are the model's" (seed: u64, has_lines: Bool)
     with scenarios {
   set_time_limit(120s)
@@ -148,10 +171,11 @@ test "run after run, the notes and the ledger are the model's" (seed: u64, has_l
     for count in [2, 20, 30, 40] {
       purchases = all_purchases[..count]
       numbers = List.filled_by(count, at => at + 1)
-      returns = all_returns.filter(_ => rng.below(2) == 0)
+      listed = all_returns.filter(_ => rng.below(2) == 0)
+      returns = with_some_worn(edit rng, listed)
       issue: Date? = if rng.below(5) == 0 { none } else { day(1 + rng.below(6)) }
       write_file("bought", purchases_file(purchases, if has_lines { numbers[..] } else { none }))
-      write_file("sent", "{return_columns}{returns.map(return_line).join("")}")
+      write_file("sent", returns_file(returns))
       option: Text = if issue is some(today) { " --issue {today}" } else { "" }
       output = run_command("bought sent --ledger ledger{option}")
       expect output.exit_code == 0
@@ -325,7 +349,7 @@ test "warnings are in order of date, skip earlier returns, and count any purchas
 
   with_tool(() => {
     write_file("bought", purchases_file(purchases, none))
-    write_file("sent", "{return_columns}{returns.map(return_line).join("")}")
+    write_file("sent", returns_file(returns))
     expect run_command("bought sent --from 2026-01-03").stderr.lines() == [
       "bookcredit: warning: return R-5: no purchase has the shop Yak",
       "bookcredit: warning: return R-5: no purchase has the title Slat",

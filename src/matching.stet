@@ -1,6 +1,6 @@
 // Matches returned copies to the invoices that they were bought on.
 import time { Date }
-import ./books { Copies, Money, Price, Purchase, Return, net_price }
+import ./books { Copies, Discount, Money, Price, Purchase, Return, net_price }
 
 // Every purchase, and the returns that are to be matched, oldest first.
 pub type History {
@@ -50,7 +50,8 @@ pub fn History.hold_back_after(edit self, last_day: Date) -> List<Return> {
 }
 
 // Copies that are credited against one purchase, which is a position in the History's list.
-pub data Credit { purchase: Size, copies: Copies, price_each: Price }
+// `discount` is the one that they're credited at, which may not be their invoice's.
+pub data Credit { purchase: Size, copies: Copies, discount: Discount, price_each: Price }
 
 // Why a purchase's copies can't be returned.
 pub type Bar = too_late | final_sale | free
@@ -87,11 +88,28 @@ spec fn is_eligible(purchase: Purchase, sent: Return) -> Bool {
     and exact_price(purchase) >= 10_000
 }
 
-// The credit is for eligible copies, at what the shop paid, less only any part of a cent.
+// The credit is for eligible copies, at no more than the shop paid.
 spec fn is_fair(credit: Credit, sent: Return, purchases: [Purchase]) -> Bool {
   credit.purchase < purchases.size
     and is_eligible(purchases[credit.purchase], sent)
-    and 0 <= exact_price(purchases[credit.purchase]) - credit.price_each.units * 10_000 < 10_000
+    and credit.price_each.units * 10_000 <= exact_price(purchases[credit.purchase])
+}
+
+// The whole cents in a copy's list price less this discount.
+spec fn cents_at(discount: Discount, purchase: Purchase) -> Int {
+  purchase.list_price.units * (10_000 - discount.units) / 10_000
+}
+
+// The credit is at the agreed discount, if there's one that doesn't give more than the shop paid,
+// and otherwise at its invoice's.
+spec fn is_priced_right(credit: Credit, sent: Return, purchase: Purchase) -> Bool {
+  is_at_right_discount = match sent.agreed_discount {
+    some(agreed) if cents_at(agreed, purchase) * 10_000 <= exact_price(purchase) =>
+      credit.discount == agreed
+    else => credit.discount == purchase.discount
+  }
+
+  is_at_right_discount and credit.price_each.units == cents_at(credit.discount, purchase)
 }
 
 spec fn copies_from(credits: [Credit], purchase: Int) -> Int {
@@ -152,6 +170,14 @@ pub fn History.settle(self) -> List<Settlement> {
   // Only eligible copies are credited, and none for more than the shop paid.
   claim every r in 0..result.size {
     every credit in result[r].credits { is_fair(credit, @returns[r], @purchases) }
+  }
+
+  // Each is credited at its invoice's list price less one discount, rounded down to the cent.
+  claim every r in 0..result.size {
+    every credit in result[r].credits {
+      credit.purchase < @purchases.size
+        and is_priced_right(credit, @returns[r], @purchases[credit.purchase])
+    }
   }
 
   // A return only goes past an eligible purchase once all of its copies are credited.
@@ -235,6 +261,13 @@ fn bar_to_return(purchase: Purchase, sent: Return) -> Bar? {
   }
 }
 
+// An agreed discount stands in for the invoice's, unless it would credit more than the shop paid.
+fn discount_to_credit(purchase: Purchase, sent: Return) -> Discount {
+  agreed = sent.agreed_discount else return purchase.discount
+  paid = net_price(purchase.list_price, purchase.discount)
+  if net_price(purchase.list_price, agreed) <= paid { agreed } else { purchase.discount }
+}
+
 // `candidates` are the positions of the account's purchases, and `left` has each purchase's
 // uncredited copies.
 fn take_back(
@@ -247,6 +280,10 @@ fn take_back(
   proved require is_oldest_first(purchases)
   claim every p in 0..left.size { left[p] == (old left)[p] - copies_from(result.credits, p) }
   claim every credit in result.credits { is_fair(credit, sent, purchases) }
+  claim every credit in result.credits {
+    credit.purchase < purchases.size and is_priced_right(credit, sent, purchases[credit.purchase])
+  }
+
   claim every refusal in result.refusals { is_truthful(refusal, sent, purchases) }
   claim every p in 0..left.size {
     if is_eligible(purchases[p], sent) and goes_past(result, p) { left[p] == 0 }
@@ -264,8 +301,9 @@ fn take_back(
     purchase = purchases[at]
     copies = min(unmatched, left[at])
     if copies > 0 and purchase.date <= sent.date and bar_to_return(purchase, sent) is none {
-      price_each = net_price(purchase.list_price, purchase.discount)
-      credits.push(Credit { purchase: at, copies, price_each })
+      discount = discount_to_credit(purchase, sent)
+      price_each = net_price(purchase.list_price, discount)
+      credits.push(Credit { purchase: at, copies, discount, price_each })
       left[at] -= copies
       unmatched -= copies
     }

@@ -52,11 +52,55 @@ test "copies that earlier runs used aren't credited, or blamed for a refusal" {
   purchases = [bought(1, 3, terms: :returnable(day(5))), bought(2, 3), bought(3, 3)]
   [settlement] = History(purchases, []).resumed([2, 3, 1], [sent_back(9, 5)]).settle()
     else panic("there's one return")
-  expect settlement.credits == [Credit { purchase: 2, copies: 2, price_each: 6 }]
+  expect settlement.credits == [Credit { purchase: 2, copies: 2, discount: 40, price_each: 6 }]
   expect settlement.refusals == [
     Refusal { reason: :barred(0, :too_late), copies: 1 },
     Refusal { reason: :none_left, copies: 2 },
   ]
+}
+
+test "an agreed discount replaces each invoice's, and each copy is rounded down" {
+  expect outcome([bought(1, 2, 12.99, 50), bought(2, 3, 20, 40)], [sent_back(9, 6, agreed: 62.25)])
+    == ["2 of I-1 at 4.90, 3 of I-2 at 7.55, 1 refused"]
+}
+
+test "copies that an agreed discount brings down to nothing are accepted, and used up" {
+  returns = [sent_back(8, 4, agreed: each(100, 99.99)), sent_back(9, 2)]
+  expect outcome([bought(1, 5)], returns)
+    == ["4 of I-1 at 0.00, 0 refused", "1 of I-1 at 6.00, 1 refused"]
+}
+
+test "an agreed discount doesn't make a free copy worth crediting" {
+  expect outcome([bought(1, 5, discount: 100)], [sent_back(9, 2, agreed: 60)]) == ["2 refused"]
+}
+
+test "the invoice's discount stays just where the agreed one would credit more than was paid" {
+  // The shop paid 59.5 cents.
+  (agreed, discount, price_each): (Discount, Discount, Price) = each(
+    (0, 40.5, 0.59),
+    (40, 40.5, 0.59),
+    (40.01, 40.01, 0.59),
+    (40.5, 40.5, 0.59),
+    (41.01, 41.01, 0.58),
+  )
+
+  history = History([bought(1, 2, 1, 40.5)], [sent_back(9, 2, agreed: agreed)])
+  expect history.settle()[0].credits == [Credit { purchase: 0, copies: 2, discount, price_each }]
+}
+
+test "agreed discounts change no copy's fate" (lines: List<Bought>, sendings: List<Sent>) {
+  returns = returns_of(sendings)
+  plain = returns.map(sent => Return { ..sent, agreed_discount: none })
+  expect copies_settled(purchases_of(lines), returns) == copies_settled(purchases_of(lines), plain)
+}
+
+fn copies_settled(
+  purchases: [Purchase],
+  returns: [Return],
+) -> List<(List<(Size, Copies)>, List<Refusal>)> {
+  History(purchases, returns).settle().map(settlement => {
+    (settlement.credits.map(credit => (credit.purchase, credit.copies)), settlement.refusals)
+  })
 }
 
 expect outcome([], [sent_back(1, 2)]) == ["2 refused"]
@@ -105,7 +149,7 @@ fn model(lines: [Bought], sendings: [Sent]) -> List<(Text, Int)?> {
         eligible = shelf.filter(at => can_go_back(lines[at], sent))
         if eligible.min_by(at => (lines[at].on, at)) is some(oldest) {
           _ = shelf.remove(shelf.find(oldest) else panic("it came from the shelf"))
-          fates.push(("I-{oldest}", cents_paid(lines[oldest])))
+          fates.push(("I-{oldest}", cents_credited(lines[oldest], sent)))
         } else {
           fates.push(none)
         }
@@ -117,6 +161,10 @@ fn model(lines: [Bought], sendings: [Sent]) -> List<(Text, Int)?> {
 }
 
 fn cents_paid(line: Bought) -> Int { line.price.units * (10_000 - line.discount.units) / 10_000 }
+
+fn cents_credited(line: Bought, sent: Sent) -> Int {
+  min(cents_paid(line), cents_paid(Bought { ..line, discount: sent.agreed else line.discount }))
+}
 
 fn can_go_back(line: Bought, sent: Sent) -> Bool {
   line.is_fox == sent.is_fox

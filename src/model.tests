@@ -37,8 +37,15 @@ fn obstacle(line: Purchase, today: Date) -> Text? {
   if today > until { "past the return period of {line.invoice}" } else { none }
 }
 
-// A return, with the invoice lines that it's credited against and the reasons for refusing the
-// rest, each with its number of copies.
+// The line with the discount that was agreed in place of its own, unless it's then worth more.
+fn as_agreed(line: Purchase, sent: Return) -> Purchase {
+  worn = Purchase { ..line, discount: sent.agreed_discount else line.discount }
+  gain = cents_each(worn.list_price, worn.discount) - cents_each(line.list_price, line.discount)
+  if gain > 0 { line } else { worn }
+}
+
+// A return, with the invoice lines that it's credited against, as agreed, and the reasons for
+// refusing the rest, each with its number of copies.
 data Outcome { sent: Return, credits: List<(Purchase, Int)>, refusals: List<(Text, Int)> }
 
 // `used` has a purchase for each of its copies that an earlier run credited.
@@ -72,7 +79,8 @@ fn outcomes(purchases: [Purchase], returns: [Return], used: [Purchase] = []) -> 
       refusals.push(("not bought before this return", rest))
     }
 
-    Outcome { sent, credits: tally(purchases, accepted), refusals }
+    credits = tally(purchases, accepted).map(((line, copies)) => (as_agreed(line, sent), copies))
+    Outcome { sent, credits, refusals }
   })
 }
 
@@ -110,7 +118,7 @@ fn section(heading: Str, own: [Outcome], purchases: [Purchase]) -> List<Text> {
 pub data Ledger {
   text: Text = "",
   last_note: Int = 0,
-  settled: List<Return> = [],
+  settled: List<(Text, Text, Text)> = [],
   used: List<Purchase> = [],
 }
 
@@ -121,7 +129,9 @@ pub fn Ledger.run(
   returns: [Return],
   issue: Date?,
 ) -> (List<Text>, Text) {
-  unissued = returns.filter(sent => not @settled.has(sent)).sorted_by(sent => sent.date)
+  unissued = returns
+    .filter(sent => not @settled.has((sent.reference, sent.shop, sent.title)))
+    .sorted_by(sent => sent.date)
   due = unissued.filter(sent => sent.date <= (issue else sent.date))
   var stderr = warnings(purchases, due, none)
   for sent in unissued.filter(later => not due.has(later)) {
@@ -164,7 +174,7 @@ fn Ledger.record(edit self, outcome: Outcome, today: Date) {
 
   refused = outcome.refusals.sum(((_, copies)) => copies)
   if refused > 0 { @text.add("{start},,,{refused},,,0.00\n") }
-  @settled.push(sent)
+  @settled.push((sent.reference, sent.shop, sent.title))
 }
 
 // All that the command should write on standard error.

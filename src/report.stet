@@ -71,7 +71,7 @@ fn new_note(entries: [Entry], totals: Totals, purchases: [Purchase]) -> Text {
       purchase.invoice,
       "{line.credit.copies}",
       money(purchase.list_price),
-      percent(purchase.discount),
+      percent(line.credit.discount),
       money(line.credit.price_each),
       money(line.amount),
     ])

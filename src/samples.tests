@@ -56,7 +56,7 @@ pub data Bought {
   is_kim: Bool,
 }
 
-pub data Sent { on: Day, copies: Few, is_fox: Bool, is_kim: Bool }
+pub data Sent { on: Day, copies: Few, is_fox: Bool, is_kim: Bool, agreed: Discount? = none }
 
 fn shop_name(is_fox: Bool) -> Text {
   if is_fox { "Fox" } else { "Owl" }
@@ -97,6 +97,7 @@ pub fn returns_of(sendings: [Sent]) -> List<Return> {
       shop: shop_name(sent.is_fox),
       title: title_name(sent.is_kim),
       copies: sent.copies,
+      agreed_discount: sent.agreed,
     }
   })
 }
