@@ -1,0 +1,261 @@
+// These tests run the real main on returns that have an agreed discount.
+import server/scenarios { CommandResult, read_file, run_command, write_file }
+import ./main
+
+const purchase_columns = "invoice,date,shop,title,copies,list_price,discount,terms,return_by\n"
+const return_columns = "return,date,shop,title,copies,agreed_discount\n"
+const five_salt = "I-1,2026-03-01,Owl,Salt,5,20.00,40,returnable,2026-12-31"
+const draft = "p.csv r.csv --ledger l.csv"
+
+const july_ledger = """
+  note,issued,return,date,shop,title,invoice,line,copies,list_price,discount,credit
+  1,2026-07-31,R-1,2026-07-01,Owl,Salt,I-1,,2,20.00,60.00,16.00
+  1,2026-07-31,R-2,2026-07-02,Owl,Salt,I-1,,1,20.00,100.00,0.00
+  """
+
+// Starts with these lines under their headers, and an empty ledger.
+fn with_lines(purchases: Str, returns: Str, scene: fn()) {
+  scenarios.run(main.main, autostart: false, () => {
+    write_file("p.csv", "{purchase_columns}{purchases}")
+    write_file("r.csv", "{return_columns}{returns}")
+    write_file("l.csv", "")
+    scene()
+  })
+}
+
+fn expect_notes(command: Str, notes: Str) {
+  expect run_command(command) == CommandResult { stdout: "{notes}\n" }
+}
+
+test "two titles on one return each have their own discount" with scenarios {
+  purchases = """
+    I-1,2026-03-01,Owl,Salt,5,20.00,40,returnable,2026-12-31
+    I-1,2026-03-01,Owl,Ferry,4,12.99,42.5,returnable,2026-12-31
+    """
+
+  notes = """
+    == Owl ==
+
+    Old credit note, at today's prices
+    Return  Date        Title  Copies   List  Discount   Each  Credit
+    R-1     2026-07-01  Salt        3  20.00       40%  12.00   36.00
+    R-1     2026-07-01  Ferry       2  12.99     42.5%   7.46   14.92
+    Total                           5                           50.92
+
+    New credit note, at the invoices' prices
+    Return  Title  Invoice  Copies   List  Discount  Each  Credit
+    R-1     Salt   I-1           3  20.00       60%  8.00   24.00
+    R-1     Ferry  I-1           2  12.99     42.5%  7.46   14.92
+    Total                        5                          38.92
+
+    Copies: 5 sent back, 5 accepted, 0 refused
+
+    From the old credit to the new
+    Return  Title    Old  Price  Discount  Ineligible    New  Difference
+    R-1     Salt   36.00   0.00    -12.00        0.00  24.00      -12.00
+    R-1     Ferry  14.92   0.00      0.00        0.00  14.92        0.00
+    Total          50.92   0.00    -12.00        0.00  38.92      -12.00
+    """
+
+  returns = "R-1,2026-07-01,Owl,Salt,3,60\nR-1,2026-07-01,Owl,Ferry,2,"
+  with_lines(purchases, returns, () => expect_notes("p.csv r.csv", notes))
+}
+
+test "it comes off each invoice's list price, and leaves refused copies alone" with scenarios {
+  purchases = """
+    I-1,2026-03-01,Owl,Salt,2,12.99,50,returnable,2026-12-31
+    I-2,2026-04-01,Owl,Salt,3,14.99,40,returnable,2026-12-31
+    I-3,2026-05-01,Owl,Salt,1,14.99,55,final,
+    """
+
+  notes = """
+    == Owl ==
+
+    Old credit note, at today's prices
+    Return  Date        Title  Copies   List  Discount  Each  Credit
+    R-1     2026-07-01  Salt        6  14.99       40%  8.99   53.94
+    Total                           6                          53.94
+
+    New credit note, at the invoices' prices
+    Return  Title  Invoice  Copies   List  Discount  Each  Credit
+    R-1     Salt   I-1           2  12.99    62.25%  4.90    9.80
+    R-1     Salt   I-2           3  14.99    62.25%  5.65   16.95
+    Total                        5                          26.75
+
+    Copies: 6 sent back, 5 accepted, 1 refused
+    Return  Title  Refused  Reason
+    R-1     Salt         1  final sale on I-3
+
+    From the old credit to the new
+    Return  Title    Old  Price  Discount  Ineligible    New  Difference
+    R-1     Salt   53.94  -2.40    -15.80       -8.99  26.75      -27.19
+    Total          53.94  -2.40    -15.80       -8.99  26.75      -27.19
+    """
+
+  returns = "R-1,2026-07-01,Owl,Salt,6,62.25"
+  with_lines(purchases, returns, () => expect_notes("p.csv r.csv", notes))
+}
+
+test "copies that are credited at 0.00 are used up" with scenarios {
+  notes = """
+    == Owl ==
+
+    Old credit note, at today's prices
+    Return  Date        Title  Copies   List  Discount   Each  Credit
+    R-1     2026-07-01  Salt        4  20.00       40%  12.00   48.00
+    R-2     2026-07-02  Salt        2  20.00       40%  12.00   24.00
+    Total                           6                           72.00
+
+    New credit note, at the invoices' prices
+    Return  Title  Invoice  Copies   List  Discount   Each  Credit
+    R-1     Salt   I-1           4  20.00      100%   0.00    0.00
+    R-2     Salt   I-1           1  20.00       40%  12.00   12.00
+    Total                        5                           12.00
+
+    Copies: 6 sent back, 5 accepted, 1 refused
+    Return  Title  Refused  Reason
+    R-2     Salt         1  no uncredited copies left
+
+    From the old credit to the new
+    Return  Title    Old  Price  Discount  Ineligible    New  Difference
+    R-1     Salt   48.00   0.00    -48.00        0.00   0.00      -48.00
+    R-2     Salt   24.00   0.00      0.00      -12.00  12.00      -12.00
+    Total          72.00   0.00    -48.00      -12.00  12.00      -60.00
+    """
+
+  returns = "R-1,2026-07-01,Owl,Salt,4,100\nR-2,2026-07-02,Owl,Salt,2,"
+  with_lines(five_salt, returns, () => expect_notes("p.csv r.csv", notes))
+}
+
+test "the ledger has what was credited, and a later change to it doesn't count" with scenarios {
+  july_notes = """
+    == Owl: credit note 1, 2026-07-31 ==
+
+    Old credit note, at today's prices
+    Return  Date        Title  Copies   List  Discount   Each  Credit
+    R-1     2026-07-01  Salt        2  20.00       40%  12.00   24.00
+    R-2     2026-07-02  Salt        1  20.00       40%  12.00   12.00
+    Total                           3                           36.00
+
+    New credit note, at the invoices' prices
+    Return  Title  Invoice  Copies   List  Discount  Each  Credit
+    R-1     Salt   I-1           2  20.00       60%  8.00   16.00
+    R-2     Salt   I-1           1  20.00      100%  0.00    0.00
+    Total                        3                          16.00
+
+    Copies: 3 sent back, 3 accepted, 0 refused
+
+    From the old credit to the new
+    Return  Title    Old  Price  Discount  Ineligible    New  Difference
+    R-1     Salt   24.00   0.00     -8.00        0.00  16.00       -8.00
+    R-2     Salt   12.00   0.00    -12.00        0.00   0.00      -12.00
+    Total          36.00   0.00    -20.00        0.00  16.00      -20.00
+    """
+
+  august_returns = """
+    R-1,2026-07-01,Owl,Salt,2,75
+    R-2,2026-07-02,Owl,Salt,1,
+    R-3,2026-08-03,Owl,Salt,3,
+    """
+
+  august_notes = """
+    == Owl: credit note 2, 2026-08-31 ==
+
+    Old credit note, at today's prices
+    Return  Date        Title  Copies   List  Discount   Each  Credit
+    R-3     2026-08-03  Salt        3  20.00       40%  12.00   36.00
+    Total                           3                           36.00
+
+    New credit note, at the invoices' prices
+    Return  Title  Invoice  Copies   List  Discount   Each  Credit
+    R-3     Salt   I-1           2  20.00       40%  12.00   24.00
+    Total                        2                           24.00
+
+    Copies: 3 sent back, 2 accepted, 1 refused
+    Return  Title  Refused  Reason
+    R-3     Salt         1  no uncredited copies left
+
+    From the old credit to the new
+    Return  Title    Old  Price  Discount  Ineligible    New  Difference
+    R-3     Salt   36.00   0.00      0.00      -12.00  24.00      -12.00
+    Total          36.00   0.00      0.00      -12.00  24.00      -12.00
+    """
+
+  with_lines(five_salt, "R-1,2026-07-01,Owl,Salt,2,60\nR-2,2026-07-02,Owl,Salt,1,100", () => {
+    expect_notes("{draft} --issue 2026-07-31", july_notes)
+    expect read_file("l.csv") == "{july_ledger}\n"
+
+    write_file("r.csv", "{return_columns}{august_returns}")
+    expect_notes("{draft} --issue 2026-08-31", august_notes)
+    expect read_file("l.csv") == """
+      {july_ledger}
+      2,2026-08-31,R-3,2026-08-03,Owl,Salt,I-1,,2,20.00,40.00,24.00
+      2,2026-08-31,R-3,2026-08-03,Owl,Salt,,,1,,,0.00
+
+      """
+  })
+}
+
+test "a draft has its agreed discount, and a ledger's rows at 0.00 stay used up" with scenarios {
+  notes = """
+    == Owl: draft ==
+
+    Old credit note, at today's prices
+    Return  Date        Title  Copies   List  Discount   Each  Credit
+    R-3     2026-08-03  Salt        3  20.00       40%  12.00   36.00
+    Total                           3                           36.00
+
+    New credit note, at the invoices' prices
+    Return  Title  Invoice  Copies   List  Discount   Each  Credit
+    R-3     Salt   I-1           2  20.00     47.5%  10.50   21.00
+    Total                        2                           21.00
+
+    Copies: 3 sent back, 2 accepted, 1 refused
+    Return  Title  Refused  Reason
+    R-3     Salt         1  no uncredited copies left
+
+    From the old credit to the new
+    Return  Title    Old  Price  Discount  Ineligible    New  Difference
+    R-3     Salt   36.00   0.00     -3.00      -12.00  21.00      -15.00
+    Total          36.00   0.00     -3.00      -12.00  21.00      -15.00
+    """
+
+  with_lines(five_salt, "R-3,2026-08-03,Owl,Salt,3,47.5", () => {
+    write_file("l.csv", "{july_ledger}\n")
+    expect_notes(draft, notes)
+  })
+}
+
+test "no invoice's copies get more than was paid, on the note or on the ledger" with scenarios {
+  purchases = "I-0,2026-02-01,Owl,Salt,2,20.00,50,returnable,2026-12-31\n{five_salt}"
+  with_lines(purchases, "R-1,2026-07-01,Owl,Salt,3,45", () => {
+    output = run_command("{draft} --issue 2026-07-31")
+    expect output.exit_code == 0 and output.stderr == ""
+    expect output.stdout.lines().filter(line => line.starts_with("R-")) == [
+      "R-1     2026-07-01  Salt        3  20.00       40%  12.00   36.00",
+      "R-1     Salt   I-0           2  20.00       50%  10.00   20.00",
+      "R-1     Salt   I-1           1  20.00       45%  11.00   11.00",
+      "R-1     Salt   36.00   0.00     -5.00        0.00  31.00       -5.00",
+    ]
+
+    expect (read_file("l.csv") else panic("it's never removed")).lines()[1..] == [
+      "1,2026-07-31,R-1,2026-07-01,Owl,Salt,I-0,,2,20.00,50.00,20.00",
+      "1,2026-07-31,R-1,2026-07-01,Owl,Salt,I-1,,1,20.00,45.00,11.00",
+    ]
+  })
+}
+
+test "a bad agreed discount prints no notes, even if its return was issued" with scenarios {
+  (cell, problem) = each(
+    ("100.01", "must be a percentage from 0 to 100"),
+    ("worn", "must be a number with at most 2 decimal places"),
+  )
+
+  with_lines(five_salt, "R-1,2026-07-01,Owl,Salt,{each(2, 3)},{cell}", () => {
+    write_file("l.csv", july_ledger)
+    expect run_command(each("p.csv r.csv", draft)) == CommandResult {
+      exit_code: 1,
+      stderr: "bookcredit: r.csv: agreed_discount: {problem}, on line 2\n",
+    }
+  })
+}
