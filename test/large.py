@@ -7,13 +7,16 @@ from collections import Counter, defaultdict, namedtuple
 from decimal import Decimal
 
 
-def run(id_columns, purchases, returns):
+RETURN_COLUMNS = "date,shop,title,copies"
+
+
+def run(id_columns, purchases, returns, return_columns=RETURN_COLUMNS):
     """Each purchase starts with its cells for id_columns."""
     with open("purchases.csv", "w") as file:
         file.write(f"{id_columns},date,shop,title,copies,list_price,discount,terms,return_by\n")
         file.writelines(f"{line}\n" for line in purchases)
     with open("returns.csv", "w") as file:
-        file.write("return,date,shop,title,copies\n")
+        file.write(f"return,{return_columns}\n")
         file.writelines(f"R-{n},{line}\n" for n, line in enumerate(returns))
     command = [os.environ["PROGRAM"], "purchases.csv", "returns.csv"]
     output = subprocess.run(command, capture_output=True, text=True)
@@ -21,8 +24,9 @@ def run(id_columns, purchases, returns):
     return output
 
 
-def shop_sections(purchases, returns):
-    output = run("invoice", (f"I-{n},{line}" for n, line in enumerate(purchases)), returns)
+def shop_sections(purchases, returns, return_columns=RETURN_COLUMNS):
+    numbered = (f"I-{n},{line}" for n, line in enumerate(purchases))
+    output = run("invoice", numbered, returns, return_columns)
     assert output.stderr == "", output.stderr
     return ("\n" + output.stdout).split("\n== ")[1:]
 
@@ -58,7 +62,7 @@ def check_columns(section):
 
 
 Purchase = namedtuple("Purchase", "date shop title copies price discount terms return_by")
-Return = namedtuple("Return", "date shop title copies")
+Return = namedtuple("Return", "date shop title copies agreed", defaults=[""])
 
 
 def check_rules(sections, purchases, returns):
@@ -93,9 +97,11 @@ def check_rules(sections, purchases, returns):
             unmatched -= int(copies)
 
             bought = purchases[oldest]
-            assert Decimal(price) == Decimal(bought.price) and discount == f"{bought.discount}%", row
-            paid = Decimal(bought.price) * (100 - Decimal(bought.discount)) / 100
-            assert 0 <= paid - Decimal(each) < Decimal("0.01"), row
+            # These discounts are far enough apart that the larger always gives fewer cents.
+            due = max(bought.discount, sent.agreed or "0", key=Decimal)
+            assert Decimal(price) == Decimal(bought.price) and discount == f"{due}%", row
+            exact = Decimal(bought.price) * (100 - Decimal(due)) / 100
+            assert 0 <= exact - Decimal(each) < Decimal("0.01"), row
             assert Decimal(amount) == Decimal(each) * int(copies), row
         assert unmatched == 0 or next(eligible, None) is None, sent
     assert not credits
@@ -127,12 +133,16 @@ returns = [account() for _ in range(100_000)]
 sent_by_shop = Counter()
 for _, shop, _, copies in returns:
     sent_by_shop[shop] += copies
-sections = shop_sections(purchases, map(line, returns))
-assert len(sections) == len(sent_by_shop)
-for section in sections:
-    check_totals(section, sent_by_shop[section.split()[0]])
-    check_columns(section)
-check_rules(sections, purchases, map(line, returns))
+
+# It's run as it is, and then with discounts agreed that are above, among and below the invoices'.
+worn = [(*cells, rng.choice(["", 0, 37.5, 40, 62.25, 100])) for cells in returns]
+for rows, columns in (returns, RETURN_COLUMNS), (worn, f"{RETURN_COLUMNS},agreed_discount"):
+    sections = shop_sections(purchases, map(line, rows), columns)
+    assert len(sections) == len(sent_by_shop)
+    for section in sections:
+        check_totals(section, sent_by_shop[section.split()[0]])
+        check_columns(section)
+    check_rules(sections, purchases, map(line, rows))
 
 # The largest lines, all of one shop and title, with twice as many copies sent back as bought.
 [section] = shop_sections(
