@@ -1,4 +1,6 @@
 // Matches returned copies to the invoices that they were bought on.
+part same_copies
+
 import time { Date }
 import ./books { Copies, Discount, Money, Price, Purchase, Return, net_price }
 
