@@ -78,8 +78,10 @@ proof fn same_for_first_purchases(
 
   if n > 0 {
     same_for_first_purchases(a, b, x, y, r, n - 1)
+
+    // If one took fewer of this purchase's copies, it stopped there with all of its own accepted.
     one_more_purchase(x[r], n - 1)
-    one_more_purchase(y[r], n - 1)
+    one_more_purchase(y[r], n - 1)  // So the other can't have taken more.
   }
 }
 
