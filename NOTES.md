@@ -28,6 +28,7 @@
 - Without a ledger, adding or changing a line that's dated before notes were issued can rematch those returns, and `--from` won't show that. A return that's entered late, with a date before `--from`, is left off without a warning.
 - A copy whose price is under a cent after its invoice's discount is free, whatever its `terms` say. An agreed discount never makes a copy free.
 - An agreed discount is weighed against each invoice line that the return uses, by one copy's price in whole cents. Where it gives the same price as the invoice's, the agreed one is shown.
+- `agreed_discount` is read as `discount` is, so `60.000` is 60, and `60%` is a bad line.
 - A bad `agreed_discount` cell is a bad line even if its return is on the ledger, waits or is before `--from`.
 - Shops, titles and invoice and return numbers are tidied as they're read, and are matched and printed that way. Invisible characters are dropped, even joiners that shape a Persian word or an emoji. Spaces and line breaks of any kind become one space between words, and an accent is the same whether it's typed as one character or two. Anything else counts, so `owl books` isn't `Owl Books`, and `0042` isn't `42`.
 - Refused copies are put down to the shop's late, final-sale and free copies, oldest first, and any more to there being none left. A refusal uses up nothing.

@@ -24,6 +24,17 @@ A misspelled name gets no credit. So for each printed return whose shop, or else
 
     bookcredit: warning: return R-1: no purchase has the shop owl
 
+## Shop-worn copies
+To credit stickered or faded copies at a discount that you've agreed with the shop, put it in the returns' `agreed_discount` column. Each row has its own. An empty cell, or no such column, means that nothing was agreed.
+
+    return,date,shop,title,copies,agreed_discount
+    R-1,2026-07-01,Owl Books,Salt Roads,3,60
+    R-1,2026-07-01,Owl Books,Night Ferry,2,
+
+It comes off the invoice's list price, in place of the invoice's discount, and each copy is rounded down to the cent. So a copy bought at 20.00 less 40%, with 60 agreed, gets 8.00. The new note and the ledger show the discount that was credited, and the old note doesn't change. The same copies are accepted, from the same invoices, and they're used up even if they get 0.00.
+
+**A copy never gets more than the shop paid for it.** With 30 agreed, that copy gets 12.00 and not 14.00, and its line shows the invoice's 40%. There's no warning. So `0` gives the invoice's price, and not the list price.
+
 ## A month's run
 A ledger numbers the notes and remembers them, so that nothing is credited twice, and a return that's keyed in late is still credited. A new ledger is an empty file. A missing one exits with 2, and so does `--from` with a ledger, or `--issue` without one.
 
@@ -50,7 +61,7 @@ The header is exactly that, `line` is empty if the purchases have none, and mone
 The ledger is saved whole or not at all, before any note is printed, and it's safe to start two runs at once. If it can't be saved, nothing is printed. If printing then fails, the message gives the numbers that were issued. If a run is killed, look at the ledger's last rows to see whether it issued its notes.
 
 ### What a ledger settles
-- A return is on the ledger if a row has its number, shop and title. It's settled for good, refusals included, and may be taken out of the returns file. If it's there with another date or number of copies, the run is refused with "already issued".
+- A return is on the ledger if a row has its number, shop and title. It's settled for good, refusals included, and may be taken out of the returns file. If it's there with another date or number of copies, the run is refused with "already issued". Adding, changing or removing its agreed discount changes nothing.
 - Credited copies stay used up, so their purchases have to stay in the file. A credited row belongs to the returnable, non-free purchase with its invoice, shop and title, and its line if both have one. If there isn't exactly one, or it has fewer copies than were credited, the run is refused with "no longer matches".
 - Correcting a purchase's price, discount or dates only affects later credits, unless it makes credited copies free.
 
@@ -61,7 +72,7 @@ A refused run exits with 1, and prints and issues nothing. So does a malformed l
 ### Starting a ledger when earlier returns were already credited
 Those returns have to be on the ledger, or their copies can be credited again. Say that they were credited up to 31 October.
 
-1. Make a returns file with all of the returns that were credited, and no others. Leave out any that were keyed in late and missed, so that the next run credits them.
+1. Make a returns file with all of the returns that were credited, and no others. Leave out any that were keyed in late and missed, so that the next run credits them. Give any that were credited as shop-worn their agreed discounts.
 2. Issue them onto an empty ledger. Don't send these notes, or give their rows to accounts.
 
        touch ledger.csv
@@ -84,6 +95,7 @@ The purchases and the returns are CSV in UTF-8, with a header row. Columns and l
 | `discount` | purchases | a percentage such as 42.5, with up to two decimal places |
 | `terms` | purchases | `returnable`, `final` or `free` |
 | `return_by` | purchases | the last day of the return period, which may be empty unless the copies are returnable |
+| `agreed_discount` | returns | optional: empty, or a percentage from 0 to 100, with up to two decimal places |
 
 A repeated line refuses the run, since its copies could be credited twice.
 - With a `line` column, two purchases are a repeat just when they have the same invoice and line.
@@ -100,7 +112,7 @@ The old note uses the title's latest list price up to the day of the return, les
 ## The difference
 - **Ineligible** takes out the refused copies, at what the old note paid for them.
 - **Price** moves each accepted copy from today's list price to its invoice's, at today's discount.
-- **Discount** then moves it from today's discount to its invoice's.
+- **Discount** then moves it from today's discount to the one that it's credited at: its invoice's, or the agreed one.
 
 ## What's proved
 The proofs are about one run, and say nothing of a run that stops with a panic. They can't stop a copy being credited again if there's no ledger and an earlier return is left out of the file, or if its invoice line is listed again with another invoice number or line number, or, where there's no `line` column, another shop or title.
@@ -115,7 +127,9 @@ The proofs are about one run, and say nothing of a run that stops with a panic. 
 **Matching,** for any purchases and returns:
 - No invoice line has more copies credited than were bought on it, counting those that the ledger has used up.
 - A copy is only credited against that shop's invoice for that title, within its return period, and never if it was free or a final sale.
-- It's credited at that invoice's list price less its discount, rounded down to the cent.
+- It's never credited for more than the shop paid, whatever was agreed.
+- It's credited at that invoice's list price less the agreed discount, rounded down to the cent. If nothing was agreed, or that would be more than the shop paid, the invoice's discount is used.
+- Adding, changing or removing agreed discounts never changes how many copies a return takes from each invoice line.
 - Returns are taken in order of date. Each one only uses a newer invoice, or has copies refused, once the older eligible invoices are used up. Lines of one day keep the order that they're listed in.
 - Accepted and refused copies add up to the number sent back.
 - If a refusal names an invoice as late, a final sale or free, that's true of the shop's line for that title. A title is only called "not bought" if the shop hadn't bought it by that day.
@@ -133,7 +147,7 @@ The proofs are about one run, and say nothing of a run that stops with a panic. 
 - Each purchase starts with just the copies that its rows haven't credited.
 - The purchases and returns are refused just when an issued return has another date or number of copies, a credited row hasn't exactly one purchase, or a purchase has too few copies.
 - Notes are numbered in turn, from the one after its highest, or from 1.
-- The rows that are made for a note add up to its credit, and to the copies sent back. Each credit's row has its copies, invoice and line.
+- The rows that are made for a note add up to its credit, and to the copies sent back. Each credit's row has its copies, invoice, line and list price, and the discount and amount that were credited.
 
 **Saving** only asks to replace the ledger with text that starts with every byte that it's expected to hold. Nothing is saved without `--issue`, and no other file is written. With `--issue`, notes are only printed after a save has succeeded.
 
@@ -148,18 +162,18 @@ Before a ledger is saved, its text is read back. It has to give the old rows and
 
 ## What's only tested
 - That the ledger's rules hold over many runs: one after another, two or three at once, and through a kill, a power cut or a failing disk.
-- The ledger's CSV, which of its cells are malformed, the prices and discounts on new rows, and the warnings for returns that wait.
+- The ledger's CSV, which of its cells are malformed, and the warnings for returns that wait.
 - Tidying names, so that a character that nobody can see doesn't hide a repeated line or a shop's invoice.
 - Parsing the CSV and finding its columns, the options, the messages and the exit codes, and that main passes each step's results to the next.
 - The warnings' words, and that writing them leaves the notes and the exit code alone.
-- The rest of what's passed to the Go function, and its choice of today's price and discount.
+- The rest of what's passed to the Go function, its choice of today's price and discount, and that it ignores an agreed discount.
 - How many refused copies are put down to each reason and to which invoice, and that "no uncredited copies left" is only said when no other reason is left.
 - Printing the figures: which goes in which column, the order of shops, and the few that are worked out as they're printed (the old note's Copies and Each, and the Difference column).
 
-For generated files, every word that the command prints is compared with a slow model in src/model.tests, and so is the ledger after each of several runs. Matching and the Go function are each compared with a model too. test/large.py runs the built program on 300,000 purchases, and checks each line of the new notes against them. It also runs an invoice of 1,000,000 numbered lines, with 100,000 returns that nearly all get a warning. test/ledger.py starts twelve real runs at once on one ledger, and issues a year of 100,000 returns.
+For generated files, every word that the command prints is compared with a slow model in src/model.tests, and so is the ledger after each of several runs. Matching and the Go function are each compared with a model too. test/large.py runs the built program on 300,000 purchases, with and without agreed discounts, and checks each line of the new notes against them. It also runs an invoice of 1,000,000 numbered lines, with 100,000 returns that nearly all get a warning. test/ledger.py starts twelve real runs at once on one ledger, and issues a year of 100,000 returns.
 
 ## Size
 300,000 purchases and 100,000 returns take about 2 seconds and 200 to 300 MB. Each return looks through its shop's invoices for that title, so for a single shop and title, 5,000 of each take under a second, but 50,000 can take half a minute. Issuing them takes about 3 seconds and 350 MB. Each run reads the whole ledger, and issuing onto one of 1,000,000 rows takes about 9 seconds and 1.4 GB.
 
 ## Where things are
-The matching rules and their claims are in src/matching.stet, and the difference is in src/difference.stet. src/notes.stet works out each shop's figures, and src/report.stet lays them out. src/warnings.stet finds the unknown names. src/ledger.stet says what a ledger has settled, src/ledger_file.stet reads and writes its CSV, and src/issuing.stet numbers the notes and makes their rows. The old function is oldcredit/credit.go, which src/old_credit.stet calls in a sandbox. NOTES.md has the open questions and the smaller rules.
+The matching rules and their claims are in src/matching.stet, with one long proof in src/same_copies.stet, and the difference is in src/difference.stet. src/notes.stet works out each shop's figures, and src/report.stet lays them out. src/warnings.stet finds the unknown names. src/ledger.stet says what a ledger has settled, src/ledger_file.stet reads and writes its CSV, and src/issuing.stet numbers the notes and makes their rows. The old function is oldcredit/credit.go, which src/old_credit.stet calls in a sandbox. NOTES.md has the open questions and the smaller rules.
