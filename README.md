@@ -115,12 +115,17 @@ The old note uses the title's latest list price up to the day of the return, les
 - **Discount** then moves it from today's discount to the one that it's credited at: its invoice's, or the agreed one.
 
 ## What's proved
-The proofs are about one run, and say nothing of a run that stops with a panic. They can't stop a copy being credited again if there's no ledger and an earlier return is left out of the file, or if its invoice line is listed again with another invoice number or line number, or, where there's no `line` column, another shop or title.
+The proofs are about the steps of one run, and say nothing of a run that stops with a panic. That each step is handed the right results from the one before is only tested.
+
+They take the files as they're given, so a copy can still be credited again if:
+- there's no ledger, and an earlier return is left out of the returns file
+- the ledger has lost rows, or notes are issued on two copies of it. A hard link becomes a copy at the next save
+- its invoice line is listed again with another invoice number or line number, or, where there's no `line` column, another shop or title
 
 **Reading,** once the CSV has been parsed into rows and their names tidied:
 - No shop, title, or invoice or return number is blank: empty, or only spaces and zero-width spaces. That other invisible characters count as blank is only tested.
 - Each row becomes one purchase or return, with the row's own values.
-- The rows are refused if one repeats another, if a returnable purchase's `return_by` is missing or before its date, or if there's a `line` column and a row has no number in it, and for no other reason.
+- The rows are refused for just three reasons: one repeats another, a returnable purchase's `return_by` is missing or before its date, or there's a `line` column and a row has no number in it.
 - Two purchases that can be credited only share an invoice, shop and title if their line numbers differ, whatever their prices and discounts.
 - Purchases with different line numbers are never taken for repeats.
 
@@ -130,7 +135,8 @@ The proofs are about one run, and say nothing of a run that stops with a panic. 
 - It's never credited for more than the shop paid, whatever was agreed.
 - It's credited at that invoice's list price less the agreed discount, rounded down to the cent. If nothing was agreed, or that would be more than the shop paid, the invoice's discount is used.
 - Adding, changing or removing agreed discounts never changes how many copies a return takes from each invoice line.
-- Returns are taken in order of date. Each one only uses a newer invoice, or has copies refused, once the older eligible invoices are used up. Lines of one day keep the order that they're listed in.
+- Returns are taken in order of date. Each one only uses a newer invoice, or has copies refused, once the older eligible invoices are used up.
+- Purchases of one day keep the order that they're listed in. So do returns, though with a ledger that's only tested.
 - Accepted and refused copies add up to the number sent back.
 - If a refusal names an invoice as late, a final sale or free, that's true of the shop's line for that title. A title is only called "not bought" if the shop hadn't bought it by that day.
 
@@ -138,20 +144,23 @@ The proofs are about one run, and say nothing of a run that stops with a panic. 
 - A shop gets each of its own returns once, and nobody else's. `--from` leaves out just the earlier ones, and changes no credit.
 - The new note has one line for each credit, worth its copies times its price. Those lines add up to the note's total, in money and in copies.
 - The old note's total credit, and the total of each part of the difference, are the sums over the shop's returns.
-- Given the old function's price and discount, each part has the size that's described above, and is zero if its cause is absent.
+- Given the old function's price and discount, each part is as "The difference" describes it, and is zero if its cause is absent.
 - For each return and each shop, the three parts add up to the new credit less the old.
 
 **The ledger,** once its CSV has been parsed into rows:
 - It's refused if a return has two notes or dates, or if a note has two shops or days of issue.
 - The returns that are left to match are just those that aren't on it, and `--issue` holds back just those after its date.
 - Each purchase starts with just the copies that its rows haven't credited.
-- The purchases and returns are refused just when an issued return has another date or number of copies, a credited row hasn't exactly one purchase, or a purchase has too few copies.
-- Notes are numbered in turn, from the one after its highest, or from 1.
-- The rows that are made for a note add up to its credit, and to the copies sent back. Each credit's row has its copies, invoice, line and list price, and the discount and amount that were credited.
+- The purchases and returns are refused as not fitting it for just three reasons: an issued return has another date or number of copies, a credited row doesn't have exactly one purchase, or a purchase has fewer copies than were credited.
+- Notes are numbered in turn, starting after the ledger's highest number, or from 1.
+- The rows that are worked out for a note add up to its credit, and to the copies sent back. Each credit's row has its copies, invoice, line and list price, and the discount and amount that were credited.
 
-**Saving** only asks to replace the ledger with text that starts with every byte that it's expected to hold. Nothing is saved without `--issue`, and no other file is written. With `--issue`, notes are only printed after a save has succeeded.
+**Saving the ledger:**
+- Nothing is saved without `--issue`.
+- With `--issue`, notes are only printed after a save has succeeded. That the saved ledger has every printed note's rows, under that note's number, is only tested.
+- A save only adds to the end of the ledger. That it keeps what another run has just added is only tested.
 
-**Warnings** of unknown names, before they're turned into text, are for just the printed returns whose shop or title is on no purchase, once each, in the order that returns are matched. One names the title only if the shop is known.
+**Warnings** of unknown names, before they're turned into text: each printed return whose shop or title is on no purchase gets one, and no other return does. They come in the order that returns are matched, and name the title only if the shop is known.
 
 **The Go function** is told that a line is free just when it's marked so, or a copy cost under a cent, and that it's a final sale just when it's marked so. Nothing is proved of the Go code.
 
@@ -160,11 +169,13 @@ The Go function gives one line for each return. Each line's amount agrees with i
 
 Before a ledger is saved, its text is read back. It has to give the old rows and then the new ones, with no return on two notes, one purchase for each credited row, and no purchased copy credited twice.
 
+The limits in package.stet let the command write no file but the ledger.
+
 ## What's only tested
 - That the ledger's rules hold over many runs: one after another, two or three at once, and through a kill, a power cut or a failing disk.
 - The ledger's CSV, which of its cells are malformed, and the warnings for returns that wait.
 - Tidying names, so that a character that nobody can see doesn't hide a repeated line or a shop's invoice.
-- Parsing the CSV and finding its columns, the options, the messages and the exit codes, and that main passes each step's results to the next.
+- Parsing the CSV and finding its columns, the options, the messages and the exit codes.
 - The warnings' words, and that writing them leaves the notes and the exit code alone.
 - The rest of what's passed to the Go function, its choice of today's price and discount, and that it ignores an agreed discount.
 - How many refused copies are put down to each reason and to which invoice, and that "no uncredited copies left" is only said when no other reason is left.
