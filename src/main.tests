@@ -4,14 +4,13 @@ import server/scenarios { CommandResult, run_command, start_command, write_file 
 import ./books { Money, Percent, Purchase, Return }
 import ./model
 import ./samples {
-  Bought, Day, Sent, bought, day, purchase_line, purchases_of, returns_of, sent_back,
+  Bought, Day, Sent, bought, day, purchase_columns, purchases_file, purchases_of, return_columns,
+  returns_file, returns_of, sent_back,
 }
 
 const example_purchases: Str = embed "../example/purchases.csv"
 const example_returns: Str = embed "../example/returns.csv"
 const example_notes: Str = embed "../example/notes.txt"
-const purchase_columns = "invoice,date,shop,title,copies,list_price,discount,terms,return_by\n"
-const return_columns = "return,date,shop,title,copies\n"
 const hint = "a `line` column tells real lines apart"
 
 fn with_tool(scene: fn()) {
@@ -45,29 +44,6 @@ test "--from leaves out an earlier return, whose copies aren't credited again" w
     expect run_command("bought sent --from 2026-12-11").stdout == "No books were sent back.\n"
     expect run_command("bought sent --from 2026-13-01").exit_code == 2
   })
-}
-
-fn return_line(sent: Return) -> Text {
-  "{sent.reference},{sent.date},{sent.shop},{sent.title},{sent.copies}\n"
-}
-
-// It only has the optional column if some return needs it.
-fn returns_file(returns: [Return]) -> Text {
-  if returns.all(sent => sent.agreed_discount is none) {
-    return "{return_columns}{returns.map(return_line).join("")}"
-  }
-
-  lines = returns.map(sent => {
-    "{sent.agreed_discount.map(agreed => agreed.text()) else ""},{return_line(sent)}"
-  })
-
-  "agreed_discount,{return_columns}{lines.join("")}"
-}
-
-fn purchases_file(purchases: [Purchase], line_numbers: [Int]?) -> Text {
-  lines = purchases.map(purchase_line)
-  numbers = line_numbers else return "{purchase_columns}{lines.join("")}"
-  "line,{purchase_columns}{List.filled_by(lines.size, at => "{numbers[at]},{lines[at]}").join("")}"
 }
 
 fn words_of(notes: Str) -> List<Text> {

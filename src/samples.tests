@@ -2,6 +2,9 @@
 import time { Date }
 import ./books { Copies, Discount, Price, Purchase, Return, Terms }
 
+pub const purchase_columns = "invoice,date,shop,title,copies,list_price,discount,terms,return_by\n"
+pub const return_columns = "return,date,shop,title,copies\n"
+
 // Day 1 is 1 January 2026.
 pub fn day(number: Int) -> Date {
   Date { year: 2025, month: 12, day: 31 }.plus_days(number) else panic("no such day")
@@ -39,6 +42,29 @@ pub fn purchase_line(line: Purchase) -> Text {
 
   start = "{line.invoice},{line.date},{line.shop},{line.title}"
   "{start},{line.copies},{line.list_price},{line.discount},{terms}\n"
+}
+
+fn return_line(sent: Return) -> Text {
+  "{sent.reference},{sent.date},{sent.shop},{sent.title},{sent.copies}\n"
+}
+
+// It only has the optional column if some return needs it.
+pub fn returns_file(returns: [Return]) -> Text {
+  if returns.all(sent => sent.agreed_discount is none) {
+    return "{return_columns}{returns.map(return_line).join("")}"
+  }
+
+  lines = returns.map(sent => {
+    "{sent.agreed_discount.map(agreed => agreed.text()) else ""},{return_line(sent)}"
+  })
+
+  "agreed_discount,{return_columns}{lines.join("")}"
+}
+
+pub fn purchases_file(purchases: [Purchase], line_numbers: [Int]?) -> Text {
+  lines = purchases.map(purchase_line)
+  numbers = line_numbers else return "{purchase_columns}{lines.join("")}"
+  "line,{purchase_columns}{List.filled_by(lines.size, at => "{numbers[at]},{lines[at]}").join("")}"
 }
 
 // Generated lines have few shops, titles and days, so that they often meet and dates often tie.
