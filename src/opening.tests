@@ -1,8 +1,13 @@
 // These tests follow README.md's steps for starting a ledger, by running the command that it gives.
 import time { Date }
 import server/scenarios { CommandResult, read_file, run_command, write_file }
+import ./books { Return }
 import ./main
-import ./samples { purchase_columns, return_columns }
+import ./model
+import ./samples {
+  Bought, Day, Sent, day, purchase_columns, purchases_file, purchases_of, return_columns,
+  returns_file, returns_of,
+}
 
 const readme: Str = embed "../README.md"
 const next_run = "purchases.csv returns.csv --ledger ledger.csv --issue 2026-11-30"
@@ -63,5 +68,30 @@ test "a return that was missed gets the copies that it would have had" with scen
     opening = run_command(opening_run(Date { year: 2026, month: 10, day: 31 }))
     expect run_command(next_run) == CommandResult { stdout: "Nothing new to credit.\n" }
     expect opening == CommandResult { stdout: "{notes}\n" }
+  })
+}
+
+// The ledger's rows, without their notes' numbers and days of issue.
+fn credits_on(ledger: Str) -> List<Text> {
+  ledger.lines().map(row => row.split(',').list()[2..].join(",")).sorted()
+}
+
+test "whichever returns were missed, each ends up with what one run on them all would give" (
+  lines: List<Bought>,
+  sendings: List<(Sent, Bool)>,
+  last_day: Day,
+) with scenarios {
+  purchases = purchases_of(lines)
+  returns = returns_of(sendings.map(((sent, _)) => sent))
+  var credited = List<Return>(), at_once = model.Ledger {}
+  for at, (sent, was_missed) in sendings {
+    if sent.on <= last_day and not was_missed { credited.push(returns[at]) }
+  }
+
+  _ = at_once.run(purchases, returns, day(31))
+  with_files(purchases_file(purchases, none), returns_file(returns), returns_file(credited), () => {
+    expect run_command(opening_run(day(last_day))).exit_code == 0
+    expect run_command(next_run).exit_code == 0
+    expect read_file("ledger.csv").map(text => credits_on(text)) == credits_on(at_once.text)
   })
 }
