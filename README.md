@@ -70,15 +70,17 @@ A refused run exits with 1, and prints and issues nothing. So does a malformed l
 **A respelled return counts as new.** If `R-7` becomes `R-07`, or its shop or title is corrected, it's issued again, and is credited with any copies that are left.
 
 ### Starting a ledger when earlier returns were already credited
-Those returns have to be on the ledger, or their copies can be credited again. Say that they were credited up to 31 October.
+Those returns have to be on the ledger, or their copies can be credited again. The files can't say what was sent, so there's one rule: **the opening run takes every return dated up to the last day credited, even missed ones.** That day is the date of the latest return on any note that was sent, or later. Say that it's 31 October.
 
-1. Make a returns file with all of the returns that were credited, and no others. Leave out any that were keyed in late and missed, so that the next run credits them. Give any that were credited as shop-worn their agreed discounts.
-2. Issue them onto an empty ledger. Don't send these notes, or give their rows to accounts.
+1. Check that the returns file has every return up to that day, including any that were keyed in late and missed. Give any shop-worn ones their agreed discounts. Later returns can stay in the file, and will wait.
+2. Issue them onto an empty ledger. Don't send these notes, or give their rows to accounts, but leave the rows on the ledger.
 
        touch ledger.csv
-       tmp/main purchases.csv credited.csv --ledger ledger.csv --issue 2026-10-31 > opening.txt
+       tmp/main purchases.csv returns.csv --ledger ledger.csv --issue 2026-10-31 > opening.txt
 
-3. Compare opening.txt with the notes that were sent. It matches the returns to today's purchases, so it may name other invoices if one was keyed in late. If so, start again with an empty ledger and the purchases as they were.
+3. For each shop, compare the total of its new credit note in opening.txt with the total of the notes that it was sent. **Settle any difference once, by hand,** whichever way it goes. No later run credits those returns, even the missed ones.
+
+So a shop that was sent 36.00, and whose opening total is 60.00, is owed 24.00. Compare only the totals, since a missed return or a late invoice can move the other returns to other invoices.
 
 ## The files
 The purchases and the returns are CSV in UTF-8, with a header row. Columns and lines can be in any order, and other columns are ignored.
@@ -173,6 +175,7 @@ The limits in package.stet let the command write no file but the ledger.
 
 ## What's only tested
 - That the ledger's rules hold over many runs: one after another, two or three at once, and through a kill, a power cut or a failing disk.
+- That the steps for starting a ledger record each return as one run on them all would.
 - The ledger's CSV, which of its cells are malformed, and the warnings for returns that wait.
 - Tidying names, so that a character that nobody can see doesn't hide a repeated line or a shop's invoice.
 - Parsing the CSV and finding its columns, the options, the messages and the exit codes.
