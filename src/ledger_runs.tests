@@ -5,9 +5,9 @@ import server/scenarios {
 }
 import ./ledger_file
 import ./main
+import ./samples { purchase_columns, return_columns }
 
 const header = "note,issued,return,date,shop,title,invoice,line,copies,list_price,discount,credit\n"
-const return_columns = "return,date,shop,title,copies\n"
 const draft = "p.csv r.csv --ledger ledger.csv"
 const issue_july = "{draft} --issue 2026-07-31"
 const issue_august = "{draft} --issue 2026-08-31"
@@ -140,6 +140,24 @@ test "a refused run prints and issues nothing" with scenarios {
     expect run_command(each(draft, issue_july, "{draft} --issue 2026-09-30"))
       == CommandResult { exit_code: 1, stderr: "bookcredit: ledger.csv: {message}\n" }
     expect read_file("ledger.csv") == before
+  })
+}
+
+test "a ledger that has lost a note doesn't pay it again" with scenarios {
+  ledger = "{header}2,2026-08-31,R-2,2026-08-01,Owl,Salt,I-1,,3,20.00,40.00,36.00\n"
+  with_ledger(ledger, () => {
+    write_file(
+      "p.csv",
+      "{purchase_columns}I-1,2026-03-01,Owl,Salt,10,20.00,40,returnable,2026-12-31",
+    )
+    write_file("r.csv", "{return_columns}R-1,2026-07-01,Owl,Salt,3\nR-2,2026-08-01,Owl,Salt,3\n")
+    expect run_command(each("{draft} --issue 2026-09-30", "{draft} --issue 2026-06-30", draft))
+      == CommandResult {
+        exit_code: 1,
+        stderr: "bookcredit: ledger.csv: credit note 1 is missing\n",
+      }
+
+    expect read_file("ledger.csv") == ledger
   })
 }
 
