@@ -28,6 +28,7 @@ pub data Row {
 pub type Ledger { pub readonly rows: List<Row>, places: List<Int> }
   claim @places.size == @rows.size
   claim is_consistent(@rows)
+  claim has_no_gap(@rows)
 
 // No return is on two notes, and no number stands for two notes.
 spec fn is_consistent(rows: [Row]) -> Bool {
@@ -40,6 +41,17 @@ spec fn agree(a: Row, b: Row) -> Bool {
   is_one_return = a.reference == b.reference and a.shop == b.shop and a.title == b.title
   (not is_one_return or (a.note == b.note and a.date == b.date))
     and (a.note != b.note or (a.shop == b.shop and a.issued == b.issued))
+}
+
+spec fn has_note(rows: [Row], number: Int) -> Bool {
+  any row in rows { row.note == number }
+}
+
+// A number that's skipped is a note that was lost, whose returns would be paid again.
+spec fn has_no_gap(rows: [Row]) -> Bool {
+  every row in rows {
+    every number in 1..row.note { has_note(rows, number) }
+  }
 }
 
 pub fn Ledger.new(take rows: List<Row>, take places: List<Int>) -> Ledger {
