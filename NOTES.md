@@ -20,6 +20,7 @@
 14. No note is printed as issued until it's saved on the ledger, and a draft or a refused run writes nothing.
 15. An agreed discount never changes which copies are accepted, or which invoices they use.
 16. A return with no agreed discount is credited at its invoices' own discounts.
+17. A ledger with a gap in its numbers never gives a note.
 
 ## Other rules
 - A return can use an invoice from the invoice's own day through its `return_by` day.
@@ -41,6 +42,7 @@
 - A repeated line, as README.md defines it, is a bad line. So is a returnable purchase whose `return_by` is before its date.
 - Shops are printed in the byte order of their names, and a shop with no returns to show isn't printed.
 - A ledger is malformed if its header or a cell isn't as README.md gives it, or a note's number is under 1. It's also malformed if a row's credit isn't its copies at its own price and discount, if a return has two notes or dates, or if a note has two shops or dates.
+- A gap in a ledger's numbers refuses the run even if there's nothing new to credit. It's reported after any malformed row, and before "already issued" or "no longer matches".
 - A ledger's rows may be in any order, and its names are tidied as they're read. It may have a byte-order mark, CR LF, blank lines or no last line break. New rows end in LF.
 - A return that's on the ledger is checked against it whatever its date, and gets no warning.
 - A return that waits gets just that warning, one for each of its titles, in order of date. It gets it even if there's nothing new to credit.

@@ -64,8 +64,11 @@ The ledger is saved whole or not at all, before any note is printed, and it's sa
 - A return is on the ledger if a row has its number, shop and title. It's settled for good, refusals included, and may be taken out of the returns file. If it's there with another date or number of copies, the run is refused with "already issued". Adding, changing or removing its agreed discount changes nothing.
 - Credited copies stay used up, so their purchases have to stay in the file. A credited row belongs to the returnable, non-free purchase with its invoice, shop and title, and its line if both have one. If there isn't exactly one, or it has fewer copies than were credited, the run is refused with "no longer matches".
 - Correcting a purchase's price, discount or dates only affects later credits, unless it makes credited copies free.
+- Every number from 1 to the ledger's highest must have a row. If not, drafts and issues are refused, naming the lowest, as in "credit note 1 is missing". Put its rows back from a copy of the ledger.
 
 A refused run exits with 1, and prints and issues nothing. So does a malformed ledger.
+
+**Losing the last notes, or part of a note, can go unseen,** since that leaves no gap. Those returns can then be paid again, so keep copies of the ledger.
 
 **A respelled return counts as new.** If `R-7` becomes `R-07`, or its shop or title is corrected, it's issued again, and is credited with any copies that are left.
 
@@ -121,7 +124,7 @@ The proofs are about the steps of one run, and say nothing of a run that stops w
 
 They take the files as they're given, so a copy can still be credited again if:
 - there's no ledger, and an earlier return is left out of the returns file
-- the ledger has lost rows, or notes are issued on two copies of it. A hard link becomes a copy at the next save
+- the ledger has lost its last notes or part of a note, or notes are issued on two copies of it. A hard link becomes a copy at the next save
 - its invoice line is listed again with another invoice number or line number, or, where there's no `line` column, another shop or title
 
 **Reading,** once the CSV has been parsed into rows and their names tidied:
@@ -150,7 +153,7 @@ They take the files as they're given, so a copy can still be credited again if:
 - For each return and each shop, the three parts add up to the new credit less the old.
 
 **The ledger,** once its CSV has been parsed into rows:
-- It's refused if a return has two notes or dates, or if a note has two shops or days of issue.
+- It's refused for just three reasons: a return has two notes or dates, a note has two shops or days of issue, or a number from 1 to its highest has no row. That the lowest such number is the one named is only tested.
 - The returns that are left to match are just those that aren't on it, and `--issue` holds back just those after its date.
 - Each purchase starts with just the copies that its rows haven't credited.
 - The purchases and returns are refused as not fitting it for just three reasons: an issued return has another date or number of copies, a credited row doesn't have exactly one purchase, or a purchase has fewer copies than were credited.

@@ -1,7 +1,6 @@
 // Numbers the notes, and works out what the ledger has to say once they're issued.
 import time { Date }
 import ./books { Discount, Purchase }
-import ./input { BadInput }
 import ./ledger { Ledger, NoteNumber, Row, Source, settles }
 import ./ledger_file { read_ledger, with_rows }
 import ./notes { Entry, Note, cents_in, totals_of }
@@ -23,21 +22,19 @@ pub fn issue(
   text: Str,
 ) -> Issue {
   require drafts.size > 0
-  claim if succeeds { result.ledger_text.starts_with(text) }
+  claim result.ledger_text.starts_with(text)
 
   // Each note in turn takes the number after the highest so far, and keeps its figures.
-  claim if succeeds { follows(result.first, ledger.rows) }
-  claim if succeeds {
-    result.notes.size == (old drafts).size and every at, note in result.notes {
-      note.status is :issued(number, day)
-        and number == result.first + at
-        and day == issued
-        and note.shop == (old drafts)[at].shop
-        and note.entries == (old drafts)[at].entries
-    }
+  claim follows(result.first, ledger.rows)
+  claim result.notes.size == (old drafts).size and every at, note in result.notes {
+    note.status is :issued(number, day)
+      and number == result.first + at
+      and day == issued
+      and note.shop == (old drafts)[at].shop
+      and note.entries == (old drafts)[at].entries
   }
 
-  first = first_number(ledger.rows, drafts.size)
+  first = first_number(ledger.rows)
   var notes = List<Note>(), rows = List<Row>()
   for at, draft in take drafts {
     rows.append(note_rows(draft.entries, first + at, issued, purchases))
@@ -54,16 +51,11 @@ spec fn follows(number: Int, rows: [Row]) -> Bool {
     and (number == 1 or any row in rows { row.note == number - 1 })
 }
 
-fn first_number(rows: [Row], count: Size) -> NoteNumber {
-  require count > 0
-  claim if succeeds { follows(result, rows) }
+fn first_number(rows: [Row]) -> NoteNumber {
+  claim follows(result, rows)
 
   var highest: Int = 0
   for row in rows { highest = max(highest, row.note) }
-  if highest.checked_add(count) is none {
-    fail BadInput { message: "there are too few note numbers after {highest}" }
-  }
-
   highest + 1
 }
 

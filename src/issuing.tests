@@ -1,4 +1,5 @@
 import ./books { Return }
+import ./input { BadInput }
 import ./matching { History }
 import ./notes { shop_notes }
 import ./old_credit { old_lines }
@@ -13,8 +14,9 @@ fn issue_onto(text: Str, purchases: [Purchase], returns: [Return]) -> Issue {
   issue(drafts, day(31), history.purchases, ledger, text)
 }
 
-fn ledger_with(note: Int) -> Text {
-  "{header}{note},2026-01-09,R-0,2026-01-02,Elm,Kim,,,1,,,0.00\n"
+fn ledger_with(notes: [Int]) -> Text {
+  rows = notes.map(note => "{note},2026-01-09,R-{note},2026-01-02,Elm,Kim,,,1,,,0.00\n")
+  "{header}{rows.join("")}"
 }
 
 test "a return has a row for each line, and then one for all of its refused copies" {
@@ -35,14 +37,14 @@ test "a return has a row for each line, and then one for all of its refused copi
 }
 
 test "numbers go on from the highest, wherever it's listed" {
-  text = "{ledger_with(41)}7,2026-01-09,R-1,2026-01-02,Elm,Kim,,,1,,,0.00\n"
+  text = ledger_with([2, 3, 1, 2])
   notes = issue_onto(text, [], [sent_back(1, 1), sent_back(2, 1, shop: "Fox")]).notes
   expect notes.map(note => note.shop) == ["Fox", "Owl"]
-  expect notes.map(note => note.status) == [:issued(42, day(31)), :issued(43, day(31))]
+  expect notes.map(note => note.status) == [:issued(4, day(31)), :issued(5, day(31))]
 }
 
-test "the last number can be issued, but nothing after it" {
-  text = ledger_with(Int.max_value() - 1)
-  expect issue_onto(text, [], [sent_back(1, 1)]).first == Int.max_value()
-  expect issue_onto(text, [], [sent_back(1, 1), sent_back(2, 1, shop: "Fox")]) fails BadInput { .. }
+test "a stray high number isn't gone on from" {
+  text = ledger_with([1, Int.max_value() - each(0, 1)])
+  expect issue_onto(text, [], [sent_back(1, 1)]) fails BadInput(problem)
+    and problem.message == "credit note 2 is missing"
 }

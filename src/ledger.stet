@@ -56,7 +56,7 @@ spec fn has_no_gap(rows: [Row]) -> Bool {
 
 pub fn Ledger.new(take rows: List<Row>, take places: List<Int>) -> Ledger {
   require places.size == rows.size
-  claim succeeds == is_consistent(old rows)
+  claim succeeds == (is_consistent(old rows) and has_no_gap(old rows))
   claim if succeeds { result.rows == old rows }
 
   var return_starts = Map<(Text, Text, Text), Size>(), note_starts = Map<Int, Size>()
@@ -80,6 +80,12 @@ pub fn Ledger.new(take rows: List<Row>, take places: List<Int>) -> Ledger {
     if head.shop != row.shop or head.issued != row.issued {
       fail bad_line(places[at], "note {row.note} has another shop or day of issue above")
     }
+  }
+
+  var missing = 1
+  while note_starts.has(missing) { missing += 1 }
+  if rows.any(row => row.note > missing) {
+    fail BadInput { message: "credit note {missing} is missing" }
   }
 
   Ledger { rows, places }

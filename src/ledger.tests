@@ -31,6 +31,17 @@ fn mismatch_of(rows: [Row], purchases: [Purchase]) -> Text {
   "none"
 }
 
+test "the lowest missing number is named, in whatever order the rows are" (notes: List<Few>) {
+  rows = notes.map(note => Row { ..refused(note, 1), note })
+  below_highest = List.filled_by((notes.max() else 1) - 1, at => at + 1)
+  if below_highest.first_where(number => notes.all(note => note != number)) is some(lowest) {
+    expect ledger_of(rows) fails BadInput(problem)
+      and problem.message == "credit note {lowest} is missing"
+  } else {
+    expect ledger_of(rows).rows == rows
+  }
+}
+
 test "a return is on the ledger by its number, shop and title, even if it was all refused" {
   ledger = ledger_of([credited(5, 2), refused(6, 4), refused(5, 1)])
   others = [sent_back(5, 3, shop: "Fox"), sent_back(5, 3, title: "Kim"), sent_back(4, 3)]

@@ -1,16 +1,18 @@
 import ./samples { day }
 
-const credited = "7,2026-01-31,R-1,2026-01-02,Owl,Salt,I-1,2,3,20.00,42.50,34.50"
-const refused = "7,2026-01-31,R-1,2026-01-02,Owl,Salt,,,1,,,0.00"
+const credited = "1,2026-01-31,R-1,2026-01-02,Owl,Salt,I-1,2,3,20.00,42.50,34.50"
+const refused = "1,2026-01-31,R-1,2026-01-02,Owl,Salt,,,1,,,0.00"
 
 fn problem_in(text: Str) -> Text {
   _ = read_ledger(text) catch e { return e.message }
   "none"
 }
 
+fn on_note(number: Str, row: Str) -> Text { "{number}{row.trim_prefix("1")}" }
+
 fn sample_rows() -> List<Row> {
   row = Row {
-    note: 7,
+    note: 1,
     issued: day(31),
     reference: "R-1",
     date: day(2),
@@ -53,8 +55,8 @@ test "a bad cell is refused, with its column and line" {
   no_invoice = "invoice: is needed with a line, a price or a discount"
   wrong_credit = "credit: doesn't agree with the row's copies, price and discount"
   (row, problem) = each(
-    (credited.replace("7,", "0,"), "note: must be 1 or more"),
-    (credited.replace("7,", "x,"), "note: must be a whole number"),
+    (on_note("0", credited), "note: must be 1 or more"),
+    (on_note("x", credited), "note: must be a whole number"),
     (credited.replace("2026-01-31", "31/01/2026"), "issued: must be a date, such as 2026-01-02"),
     (credited.replace("R-1", ""), "return: can't be blank"),
     (credited.replace("I-1,2", "I-1,0"), "line: must be from 1 to 1,000,000"),
@@ -82,13 +84,13 @@ test "a row that's cut off anywhere is refused" {
 test "a return is on one note, and a number stands for one note" {
   another_return = refused.replace("R-1", "R-2")
   (row, problem) = each(
-    (refused.replace("7,", "8,"), "return R-1 has another note or date above"),
+    (on_note("3", refused), "return R-1 has another note or date above"),
     (refused.replace("01-02", "01-03"), "return R-1 has another note or date above"),
-    (another_return.replace("Owl", "Fox"), "note 7 has another shop or day of issue above"),
-    (another_return.replace("01-31", "01-30"), "note 7 has another shop or day of issue above"),
+    (another_return.replace("Owl", "Fox"), "note 1 has another shop or day of issue above"),
+    (another_return.replace("01-31", "01-30"), "note 1 has another shop or day of issue above"),
   )
 
-  another_title = refused.replace("7,", "6,").replace("Salt", "Kim")
+  another_title = on_note("2", refused).replace("Salt", "Kim")
   expect problem_in("{header}\n{credited}\n{another_title}\n{row}\n") == "{problem}, on line 4"
 }
 
@@ -113,7 +115,6 @@ test "any row reads back as it was written" (
   name = Name.read("{awkward}{typed}")?.spelling else return
   row = Row {
     ..sample_rows()[0],
-    note,
     reference: name,
     shop: name,
     title: name,
@@ -123,4 +124,9 @@ test "any row reads back as it was written" (
   }
 
   expect read_ledger(with_rows("", [row])).rows == [row]
+
+  // By itself, a later note isn't a whole ledger.
+  later = Row { ..row, note }
+  expect read_rows<Cells>(with_rows("", [later])).map(((place, cells)) => row_in(cells, place))
+    == [later]
 }

@@ -258,8 +258,8 @@ test "a ledger goes on after the purchases gain line numbers and a corrected dis
     with scenarios {
   ledger = """
     note,issued,return,date,shop,title,invoice,line,copies,list_price,discount,credit
-    41,2026-07-31,R-1,2026-07-01,Owl,Salt,I-1,,3,20.00,40.00,36.00
-    40,2026-06-30,R-0,2026-06-15,Elm,Salt,,,2,,,0.00
+    2,2026-07-31,R-1,2026-07-01,Owl,Salt,I-1,,3,20.00,40.00,36.00
+    1,2026-06-30,R-0,2026-06-15,Elm,Salt,,,2,,,0.00
     """
 
   numbered = """
@@ -270,7 +270,7 @@ test "a ledger goes on after the purchases gain line numbers and a corrected dis
     """
 
   notes = """
-    == Owl: credit note 42, 2026-08-31 ==
+    == Owl: credit note 3, 2026-08-31 ==
 
     Old credit note, at today's prices
     Return  Date        Title  Copies   List  Discount   Each  Credit
@@ -303,8 +303,8 @@ test "a ledger goes on after the purchases gain line numbers and a corrected dis
     expect run_command(issue_august) == CommandResult { stdout: "{notes}\n" }
     expect read_file("ledger.csv") == """
       {ledger}
-      42,2026-08-31,R-2,2026-08-10,Owl,Salt,I-1,1,2,20.00,45.00,22.00
-      42,2026-08-31,R-2,2026-08-10,Owl,Salt,,,1,,,0.00
+      3,2026-08-31,R-2,2026-08-10,Owl,Salt,I-1,1,2,20.00,45.00,22.00
+      3,2026-08-31,R-2,2026-08-10,Owl,Salt,,,1,,,0.00
 
       """
   })

@@ -98,7 +98,7 @@ fn try_to_issue(history: History, file: cli.File, day: Date) -> Attempt {
     io.sync_parent(file.path()) catch e { fail unsaved(e) }
     print(nothing_new)
   } else {
-    issued = issue(drafts, day, due.purchases, ledger, text) catch e { fail refusal(file, e) }
+    issued = issue(drafts, day, due.purchases, ledger, text)
     notes = report(issued.notes, due.purchases)
     if save(file, text, issued) is :overtaken { return :overtaken }
 
