@@ -266,6 +266,28 @@ test "a repeated or missing line number prints no notes" with scenarios {
     == CommandResult { exit_code: 1, stderr: "bookcredit: bought: {problem}, on line 3\n" }
 }
 
+test "a misnamed optional column prints no notes" with scenarios {
+  purchase = "I-1,2026-03-01,Owl,Salt,10,20.00,40,returnable,2026-12-31\n"
+  sent = "R-1,2026-07-01,Owl,Salt,3\n"
+  (file, text, problem) = each(
+    (
+      "sent",
+      "Agreed Discount,{return_columns}60,{sent}",
+      `the column "Agreed Discount" must be named agreed_discount`,
+    ),
+    ("bought", "Line,{purchase_columns}1,{purchase}", `the column "Line" must be named line`),
+    ("bought", "LINE #,{purchase_columns}1,{purchase}", `the column "LINE #" must be named line`),
+  )
+
+  with_tool(() => {
+    write_file("bought", "{purchase_columns}{purchase}")
+    write_file("sent", "{return_columns}{sent}")
+    write_file(file, text)
+    expect run_command("bought sent")
+      == CommandResult { exit_code: 1, stderr: "bookcredit: {file}: {problem}, on line 1\n" }
+  })
+}
+
 test "another shop's remainder doesn't set today's price" with scenarios {
   lines = """
     I-1,2026-01-05,Owl,Salt,5,20.00,40,returnable,2026-12-01
