@@ -349,6 +349,72 @@ test "other columns change nothing, and a second of one that's used is refused" 
   expect read_returns("{header.join(",")}\n{row.join(",")}\n") fails BadInput { .. }
 }
 
+// Has the name's letters in either case, with one or two marks anywhere among them.
+fn misname(edit rng: random.Rng, name: Str) -> Text {
+  marks = [" ", "\t", "\n", "\u{c}", "\u{a0}", "\u{feff}", "_", "-", "#", ",", "é", "\u{212a}", "٣"]
+  spelling = if rng.below(2) == 0 { name } else { name.replace("_", "") }
+  changes_case = rng.below(2) == 0
+  var pieces = spelling.char_list().map(letter => if changes_case and rng.below(2) == 0 {
+    "{letter}".upper_ascii()
+  } else {
+    "{letter}"
+  })
+
+  for _ in 0..=rng.below(2) {
+    at = [0, pieces.size, rng.below(pieces.size)][rng.below(3)]
+    pieces.insert(at, marks[rng.below(marks.size)])
+  }
+
+  pieces.join("")
+}
+
+// Reads a file whose first columns have these names, and 60 in each. Says what became of the
+// optional column `name`.
+fn outcome_under(headers: [Text], name: Str) -> Text {
+  start = headers.map(header => "\"{header}\",").join("")
+  cells = "60,".repeat(headers.size)
+  is_read = (if name == "line" {
+    read_purchases("{start}{purchase_columns}{cells}{purchase_line(bought(1, 1))}")[0].line == 60
+  } else {
+    read_returns("{start}{return_columns}{cells}R,2026-01-01,Owl,Emma,1")[0].agreed_discount == 60
+  }) catch e {
+    return e.message
+  }
+
+  if is_read { "read" } else { "ignored" }
+}
+
+test "a column with just an optional one's letters is read or refused, and never ignored" (
+  seed: u64,
+) {
+  var rng = random.new(seed)
+  name = each("line", "agreed_discount")
+  header = misname(edit rng, name)
+  seen = header.trim_chars(ascii_set(" \t"))
+  expect outcome_under([header], name)
+    == if seen == name { "read" } else { "the column \"{seen}\" must be named {name}, on line 1" }
+}
+
+test "it's ignored with another letter or digit, or beside the right name" (seed: u64) {
+  var rng = random.new(seed)
+  (name, other) = each(
+    ("line", "lines"),
+    ("line", "line2"),
+    ("line", "lin"),
+    ("line", "agreed_discount"),
+    ("agreed_discount", "agreed_discont"),
+    ("agreed_discount", "2agreed_discount"),
+    ("agreed_discount", "discount"),
+    ("agreed_discount", "line"),
+  )
+
+  expect outcome_under([misname(edit rng, other)], name) == "ignored"
+
+  header = misname(edit rng, name)
+  expect outcome_under(each([header, name], [name, header]), name)
+    == if header.trim() == name { "two columns have the same name, on line 1" } else { "read" }
+}
+
 test "each column of the purchases is needed" {
   columns = purchase_columns.trim().split(',').list()
   missing = columns[each(0..9)]
