@@ -38,6 +38,7 @@
 - Warnings are written after the notes, and only if the notes were written in full. One that can't be written is dropped.
 - One bad line refuses the whole run, and no notes are printed.
 - A column that's used has to be in the header just once. Others may share a name.
+- Only spaces and tabs around a header don't count. So `agreed_discount` with a line break after it is misnamed. That refuses the run even if the file has no rows, and the first such header is the one that's named.
 - A file that isn't UTF-8, even the ledger, counts as one that can't be read, and exits with 2.
 - A repeated line, as README.md defines it, is a bad line. So is a returnable purchase whose `return_by` is before its date.
 - Shops are printed in the byte order of their names, and a shop with no returns to show isn't printed.

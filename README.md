@@ -102,6 +102,8 @@ The purchases and the returns are CSV in UTF-8, with a header row. Columns and l
 | `return_by` | purchases | the last day of the return period, which may be empty unless the copies are returnable |
 | `agreed_discount` | returns | optional: empty, or a percentage from 0 to 100, with up to two decimal places |
 
+If the returns have no `agreed_discount`, or the purchases no `line`, a header that matches that name in its letters (a to z, either case) and digits alone refuses the run. So `Agreed Discount` and `LINE #` are refused, and the message gives both spellings. **Any other misspelling, such as `agreed_discont` or `Line no`, is ignored like any other column.**
+
 A repeated line refuses the run, since its copies could be credited twice.
 - With a `line` column, two purchases are a repeat just when they have the same invoice and line.
 - Without it, they're a repeat if they have the same invoice, shop and title, and either both are returnable and not free, or they have the same price, discount and terms. So an invoice with a split delivery needs the column.

@@ -252,25 +252,40 @@ fn bad_csv(line: Int, kind: csv.ErrorKind) -> BadInput {
   BadInput { message: "{csv.ParseError { line, kind }}" }
 }
 
+const padding = ascii_set(" \t")
+
+// The names are trimmed just as `trim_cells` does, so a column is found here only if it's read.
 data Header { line: Int, names: List<Text> }
 
 fn read_header(text: Str) -> Header {
   var reader = csv.reader(text, ',')
   _ = reader.next() catch e { fail BadInput { message: "{e}" } }
-  Header { line: reader.line, names: reader.row.map(name => Text(name.trim())) }
+  Header { line: reader.line, names: reader.row.map(name => Text(name.trim_chars(padding))) }
 }
 
 // Each column that's used has to be there once, or at most once if it's optional. The others may
-// have any names.
+// have any names, unless one looks meant for an optional column that isn't there.
 fn Header.check(self, columns: [Text], optional_columns: [Str]) {
   for column in columns {
-    count = @names.count(name => name == column)
+    count = @names.count(name => name.trim() == column)
     if count == 0 and not optional_columns.has(column) {
       fail BadInput { message: "there's no column named {column}" }
     }
 
     if count > 1 { fail bad_csv(@line, :duplicate_column) }
   }
+
+  for column in optional_columns {
+    if @names.has(column) { continue }
+    wanted = letters_and_digits(column)
+    if @names.first_where(name => letters_and_digits(name) == wanted) is some(misnamed) {
+      fail bad_line(@line, "the column \"{misnamed}\" must be named {column}")
+    }
+  }
+}
+
+fn letters_and_digits(name: Str) -> List<u8> {
+  name.bytes.filter(byte => byte.is_letter() or byte.is_digit()).lower_ascii()
 }
 
 // Returns each row with its line number.

@@ -395,6 +395,10 @@ test "a column with just an optional one's letters is read or refused, and never
     == if seen == name { "read" } else { "the column \"{seen}\" must be named {name}, on line 1" }
 }
 
+// As a spreadsheet saves it, if Enter was pressed in the cell.
+expect outcome_under(["agreed_discount\n"], "agreed_discount")
+  == "the column \"agreed_discount\n\" must be named agreed_discount, on line 1"
+
 test "it's ignored with another letter or digit, or beside the right name" (seed: u64) {
   var rng = random.new(seed)
   (name, other) = each(
