@@ -19,8 +19,9 @@
 13. An issued note's rows add up to its printed credit, and to the copies sent back.
 14. No note is printed as issued until it's saved on the ledger, and a draft or a refused run writes nothing.
 15. An agreed discount never changes which copies are accepted, or which invoices they use.
-16. A return with no agreed discount is credited at its invoices' own discounts.
+16. A row of the returns with no agreed discount is credited at its invoices' own discounts.
 17. A ledger with a gap in its numbers never gives a note.
+18. However a return is divided into rows, it's issued just once, and its ledger rows add up to the copies sent back.
 
 ## Other rules
 - A return can use an invoice from the invoice's own day through its `return_by` day.
@@ -41,12 +42,13 @@
 - Only spaces and tabs around a header don't count. So `agreed_discount` with a line break after it is misnamed. That refuses the run even if the file has no rows, and the first such header is the one that's named.
 - A file that isn't UTF-8, even the ledger, counts as one that can't be read, and exits with 2.
 - A repeated line, as README.md defines it, is a bad line. So is a returnable purchase whose `return_by` is before its date.
+- Rows of the returns with one number, shop and title need one date and different agreed discounts. An empty cell isn't `0`. A repeat names the earlier row with its agreed discount, or the return's first row if the dates differ.
 - Shops are printed in the byte order of their names, and a shop with no returns to show isn't printed.
 - A ledger is malformed if its header or a cell isn't as README.md gives it, or a note's number is under 1. It's also malformed if a row's credit isn't its copies at its own price and discount, if a return has two notes or dates, or if a note has two shops or dates.
 - A gap in a ledger's numbers refuses the run even if there's nothing new to credit. It's reported after any malformed row, and before "already issued" or "no longer matches".
 - A ledger's rows may be in any order, and its names are tidied as they're read. It may have a byte-order mark, CR LF, blank lines or no last line break. New rows end in LF.
 - A return that's on the ledger is checked against it whatever its date, and gets no warning.
-- A return that waits gets just that warning, one for each of its titles, in order of date. It gets it even if there's nothing new to credit.
+- A return that waits gets just that warning, one for each of its rows, in order of date. It gets it even if there's nothing new to credit.
 - Where the ledger credits too many of a purchase's copies, the row that's named is the first that goes over.
 - If the disk fails at the very end of a save, the new ledger may be in place though nothing was printed. The message then gives the notes' numbers.
 - With nothing new to credit, `--issue` still syncs the ledger's folder, and exits with 3 if it can't.
