@@ -95,7 +95,7 @@ pub fn Ledger.new(take rows: List<Row>, take places: List<Int>) -> Ledger {
 pub fn Ledger.outstanding(self, history: History) -> History {
   claim succeeds
     == (fits(@rows, history.purchases)
-      and every sent in history.returns { is_unchanged(sent, @rows) })
+      and every sent in history.returns { is_unchanged(sent, history.returns, @rows) })
 
   claim if succeeds {
     result.purchases == history.purchases
@@ -122,11 +122,20 @@ spec fn copies_settled(rows: [Row], sent: Return) -> Int {
   rows.sum(row => if settles(row, sent) { Int(row.copies) } else { 0 })
 }
 
+// The copies on all of the rows that the return is divided into.
+spec fn copies_listed(sent_back: [Return], sent: Return) -> Int {
+  sent_back.sum(other => {
+    is_part =
+      other.reference == sent.reference and other.shop == sent.shop and other.title == sent.title
+    if is_part { Int(other.copies) } else { 0 }
+  })
+}
+
 // The ledger either doesn't have the return, or has its date and all of its copies.
-spec fn is_unchanged(sent: Return, rows: [Row]) -> Bool {
+spec fn is_unchanged(sent: Return, sent_back: [Return], rows: [Row]) -> Bool {
   every row in rows {
     if settles(row, sent) {
-      row.date == sent.date and copies_settled(rows, sent) == sent.copies
+      row.date == sent.date and copies_settled(rows, sent) == copies_listed(sent_back, sent)
     }
   }
 }
@@ -136,7 +145,7 @@ data Settled { note: NoteNumber, date: Date, copies: Int }
 
 // Leaves out the returns that are on the ledger.
 fn Ledger.new_returns(self, sent_back: [Return]) -> List<Return> {
-  claim succeeds == every sent in sent_back { is_unchanged(sent, @rows) }
+  claim succeeds == every sent in sent_back { is_unchanged(sent, sent_back, @rows) }
   claim if succeeds { result == sent_back.filter(sent => not is_on(@rows, sent)) }
 
   var by_return = Map<(Str, Str, Str), Settled>()
@@ -155,17 +164,28 @@ fn Ledger.new_returns(self, sent_back: [Return]) -> List<Return> {
     by_return.get_or_insert((row.reference, row.shop, row.title), empty).copies += row.copies
   }
 
+  var listed = Map<(Str, Str, Str), Int>()
+  for at, sent in sent_back {
+    invariant every other: Return {
+      (listed.get((other.reference, other.shop, other.title)) else 0)
+        == copies_listed(sent_back[..at], other)
+    }
+
+    listed.get_or_insert((sent.reference, sent.shop, sent.title), 0) += sent.copies
+  }
+
   var unissued = List<Return>()
   for at, sent in sent_back {
-    invariant every earlier in sent_back[..at] { is_unchanged(earlier, @rows) }
+    invariant every earlier in sent_back[..at] { is_unchanged(earlier, sent_back, @rows) }
     invariant unissued == sent_back[..at].filter(earlier => not is_on(@rows, earlier))
 
-    settled = by_return.get((sent.reference, sent.shop, sent.title)) else {
+    key = (sent.reference[..], sent.shop[..], sent.title[..])
+    settled = by_return.get(key) else {
       unissued.push(sent)
       continue
     }
 
-    if settled.date != sent.date or settled.copies != sent.copies {
+    if settled.date != sent.date or listed.get(key) != settled.copies {
       fail already_issued(sent, settled)
     }
   }

@@ -55,6 +55,28 @@ test "an issued return can't change its date or its copies" {
       == "return R-5 was already issued on credit note 1, as 3 copies of Emma on 2026-01-05"
 }
 
+test "an issued return may be split or joined, but can't grow or shrink" (
+  issued: List<Few>,
+  listed: List<Few>,
+) {
+  ledger = ledger_of(issued.map(copies => refused(5, copies)))
+  other = sent_back(5, 1, title: "Kim")
+  parts = listed.map(copies => sent_back(5, copies))
+  if issued.is_empty() or listed.is_empty() {
+    expect ledger.new_returns(parts + [other]) == parts + [other]
+  } else if issued.sum(copies => Int(copies)) == listed.sum(copies => Int(copies)) {
+    expect ledger.new_returns(parts + [other]) == [other]
+  } else {
+    expect ledger.new_returns(parts + [other]) fails BadInput(problem)
+      and problem.message.contains("already issued")
+  }
+}
+
+test "a return's rows may add up to more than one row can hold" {
+  ledger = ledger_of([refused(5, 1_000_000), refused(5, 2)])
+  expect ledger.new_returns([sent_back(5, 3), sent_back(5, 999_999, agreed: 60)]).is_empty()
+}
+
 test "credited copies stay used up when their purchase's price, discount or dates change" {
   corrected = each(
     bought(1, 5),
