@@ -28,7 +28,8 @@ pub data Purchase {
   terms: Terms,
 }
 
-// Copies of one title that a shop sent back.
+// Copies of one title that a shop sent back. Those with one reference, shop and title are the rows
+// of a single return, each with its own agreed discount.
 pub data Return {
   reference: Text,
   date: Date,

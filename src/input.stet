@@ -186,10 +186,15 @@ spec fn is_same_return(a: ReturnRow, b: ReturnRow) -> Bool {
   a.reference == b.reference and a.shop == b.shop and a.title == b.title
 }
 
+// A return may have a row for each agreed discount, all of one date.
+spec fn is_repeat(a: ReturnRow, b: ReturnRow) -> Bool {
+  is_same_return(a, b) and (a.date != b.date or a.agreed_discount == b.agreed_discount)
+}
+
 fn returns_in(take numbered: List<(Int, ReturnRow)>) -> List<Return> {
   spec rows = old numbered
   claim succeeds == every j in 0..rows.size {
-    every i in 0..j { not is_same_return(rows[i].1, rows[j].1) }
+    every i in 0..j { not is_repeat(rows[i].1, rows[j].1) }
   }
 
   claim if succeeds {
@@ -203,13 +208,18 @@ fn returns_in(take numbered: List<(Int, ReturnRow)>) -> List<Return> {
     result.map(sent => sent.agreed_discount) == rows.map(((_, row)) => row.agreed_discount)
   }
 
-  var returns = List<Return>(), first_lines = Map<(Name, Name, Name), Int>()
+  columns = "return, shop and title"
+  var returns = List<Return>()
+  var starts = Map<ReturnKey, (Int, Date)>(), first_lines = Map<(ReturnKey, Int?), Int>()
   for at, (line, row) in take numbered {
-    invariant first_lines.keys() == rows[..at].map(each => return_key(each.1))
+    invariant first_lines.keys() == rows[..at].map(each => row_key(each.1))
 
-    first_line = first_lines.get_or_insert(return_key(row), line)
+    (start_line, date) = starts.get_or_insert(return_key(row), (line, row.date))
+    if date != row.date { fail repeated(line, start_line, columns) }
+
+    first_line = first_lines.get_or_insert(row_key(row), line)
     is_new = first_lines.size > at
-    if not is_new { fail repeated(line, first_line, "return, shop and title") }
+    if not is_new { fail repeated(line, first_line, columns) }
     returns.push(Return {
       reference: row.reference.spelling,
       date: row.date,
@@ -223,7 +233,13 @@ fn returns_in(take numbered: List<(Int, ReturnRow)>) -> List<Return> {
   returns
 }
 
-fn return_key(row: ReturnRow) -> (Name, Name, Name) { (row.reference, row.shop, row.title) }
+type ReturnKey = (Name, Name, Name)
+
+fn return_key(row: ReturnRow) -> ReturnKey { (row.reference, row.shop, row.title) }
+
+fn row_key(row: ReturnRow) -> (ReturnKey, Int?) {
+  (return_key(row), row.agreed_discount.map(agreed => agreed.units))
+}
 
 fn terms_of(row: PurchaseRow, line: Int) -> Terms {
   match row.terms {

@@ -135,12 +135,34 @@ test "an agreed discount that isn't a percentage is refused, with its column and
     == "agreed_discount: {problem}, on line 2"
 }
 
-test "a return has just one agreed discount" {
+test "a row has just one agreed discount" {
   row = "R-1,2026-01-01,Owl,Emma,1\n"
-  expect return_problem("agreed_discount,{return_columns}60,{row},{row}")
-    == "line 2's return, shop and title are repeated, on line 3"
   expect return_problem("agreed_discount,agreed_discount,{return_columns}60,70,{row}")
     == "two columns have the same name, on line 1"
+}
+
+// This tries every way to fill three rows. Each cell is beside the value that it stands for.
+test "rows of one return need one date, and agreed discounts that all differ" {
+  cells: List<(Text, Discount?)> = [
+    ("", none),
+    ("0", 0),
+    ("60", 60),
+    ("60.00", 60),
+    ("60.01", 60.01),
+  ]
+  rows = [(1, cells[each(0..5)]), (each(1, 2), cells[each(0..5)]), (each(1, 2), cells[each(0..5)])]
+  lines = rows.map(((on, (cell, _))) => "{cell},R-1,{day(on)},Owl,Emma,1\n")
+  text = "agreed_discount,{return_columns}{lines.join("")}"
+  for at, (on, (_, agreed)) in rows {
+    if rows[..at].find_where(((above_on, above)) => above_on != on or above.1 == agreed)
+        is some(first) {
+      expect return_problem(text)
+        == "line {first + 2}'s return, shop and title are repeated, on line {at + 2}"
+      return
+    }
+  }
+
+  expect read_returns(text) == rows.map(((_, (_, agreed))) => sent_back(1, 1, agreed: agreed))
 }
 
 test "a line that's listed twice is refused" {
@@ -243,7 +265,7 @@ test "the line column is found like the others, and only in the purchases" {
     == "line 2's return, shop and title are repeated, on line 3"
 }
 
-test "a return is a repeat just when its number, shop and title match" {
+test "with no agreed discounts, a return is a repeat just when its number, shop and title match" {
   reference = each("R-1", "R-2")
   shop = each("Owl", "Fox", "owl")
   title = each("Emma", "Kim", "emma")

@@ -123,14 +123,37 @@ fn with_some_worn(edit rng: random.Rng, returns: [Return]) -> List<Return> {
   })
 }
 
+// Divides about a third of the returns into two or three rows, and lists the rows in any order.
+fn with_some_divided(edit rng: random.Rng, returns: [Return]) -> List<Return> {
+  var rows = List<Return>()
+  for sent in returns {
+    var left: Int = sent.copies
+    for extra in 0..[0, 0, 0, 0, 1, 2][rng.below(6)] {
+      if left == 1 { break }
+      copies = 1 + rng.below(left - 1)
+
+      // These differ from each other, and from any that `with_some_worn` agrees.
+      agreed = Percent.units(rng.below(40) * 250 + 1 + extra)
+      rows.push(Return { ..sent, copies, agreed_discount: agreed })
+      left -= copies
+    }
+
+    rows.push(Return { ..sent, copies: left })
+  }
+
+  rng.shuffle(edit rows)
+  rows
+}
+
 test "the printed notes of a busy week are the model's" (seed: u64) with scenarios {
   var rng = random.new(seed)
   (purchases, returns) = busy_week(edit rng)
-  expect_the_models_notes(purchases, with_some_worn(edit rng, returns), day(rng.below(5)))
+  worn = with_some_worn(edit rng, returns)
+  expect_the_models_notes(purchases, with_some_divided(edit rng, worn), day(rng.below(5)))
 }
 
 // Each run has more invoices than the last, of any date, and any half of the returns. Their agreed
-// discounts are drawn afresh, so those of issued returns come, change and go.
+// discounts and rows are drawn afresh, so those of issued returns come, change and go.
 test "run after run, the notes and the ledger are the model's" (seed: u64, has_lines: Bool)
     with scenarios {
   set_time_limit(120s)
@@ -148,7 +171,8 @@ test "run after run, the notes and the ledger are the model's" (seed: u64, has_l
       purchases = all_purchases[..count]
       numbers = List.filled_by(count, at => at + 1)
       listed = all_returns.filter(_ => rng.below(2) == 0)
-      returns = with_some_worn(edit rng, listed)
+      worn = with_some_worn(edit rng, listed)
+      returns = with_some_divided(edit rng, worn)
       issue: Date? = if rng.below(5) == 0 { none } else { day(1 + rng.below(6)) }
       write_file("bought", purchases_file(purchases, if has_lines { numbers[..] } else { none }))
       write_file("sent", returns_file(returns))
