@@ -35,6 +35,17 @@ It comes off the invoice's list price, in place of the invoice's discount, and e
 
 **A copy never gets more than the shop paid for it.** With 30 agreed, that copy gets 12.00 and not 14.00, and its line shows the invoice's 40%. There's no warning. So `0` gives the invoice's price, and not the list price.
 
+### Clean and worn copies of one title
+Give each kind its own row. Rows with the same number, shop and title need one date, and agreed discounts that all differ. Empty is a value of its own, and `60` is `60.00`. At 20.00 less 40%, these get 36.00 and 16.00:
+
+    return,date,shop,title,copies,agreed_discount
+    R-1,2026-07-01,Owl Books,Salt Roads,3,
+    R-1,2026-07-01,Owl Books,Salt Roads,2,60
+
+Each is printed, warned of and recorded like any other row, with its own refused copies. There are two limits:
+- **The rows' order decides which invoices each uses,** since they're matched as they're listed. So where the invoices' prices or discounts differ, it can change the credit.
+- **A row that's listed again with another agreed discount counts as more copies.** To correct a discount, change its row.
+
 ## A month's run
 A ledger numbers the notes and remembers them, so that nothing is credited twice, and a return that's keyed in late is still credited. A new ledger is an empty file. A missing one exits with 2, and so does `--from` with a ledger, or `--issue` without one.
 
@@ -48,7 +59,7 @@ Then issue those that are dated up to the month's end. Keep what's printed, sinc
 
     tmp/main example/purchases.csv example/returns.csv --ledger ledger.csv --issue 2026-11-30 > november.txt
 
-Each shop in turn takes the next number, even if it gets 0.00, as in `== Owl Books: credit note 2, 2026-11-30 ==`. Each later return gets a warning, such as `return R-9: waits until 2026-12-10`. If there's no return to print, either command prints `Nothing new to credit.` The ledger now has a row for each line of the new notes, and one for each return's refused copies:
+Each shop in turn takes the next number, even if it gets 0.00, as in `== Owl Books: credit note 2, 2026-11-30 ==`. Each later return gets a warning, such as `return R-9: waits until 2026-12-10`. If there's no return to print, either command prints `Nothing new to credit.` The ledger now has a row for each line of the new notes, and one for the refused copies of each row of the returns:
 
     note,issued,return,date,shop,title,invoice,line,copies,list_price,discount,credit
     1,2026-11-30,R-7,2026-10-20,Fox & Page,Night Ferry,I-180,,3,12.99,42.50,22.38
@@ -61,7 +72,7 @@ The header is exactly that, `line` is empty if the purchases have none, and mone
 The ledger is saved whole or not at all, before any note is printed, and it's safe to start two runs at once. If it can't be saved, nothing is printed. If printing then fails, the message gives the numbers that were issued. If a run is killed, look at the ledger's last rows to see whether it issued its notes.
 
 ### What a ledger settles
-- A return is on the ledger if a row has its number, shop and title. It's settled for good, refusals included, and may be taken out of the returns file. If it's there with another date or number of copies, the run is refused with "already issued". Adding, changing or removing its agreed discount changes nothing.
+- A return is on the ledger if a row has its number, shop and title. It's settled for good, refusals included, and may be taken out of the returns file. If it's there with another date or number of copies, the run is refused with "already issued". Its rows' copies are added together for that, so it may be split or joined, but can't grow or shrink. Adding, changing or removing its agreed discounts changes nothing, unless that makes a row a repeat.
 - Credited copies stay used up, so their purchases have to stay in the file. A credited row belongs to the returnable, non-free purchase with its invoice, shop and title, and its line if both have one. If there isn't exactly one, or it has fewer copies than were credited, the run is refused with "no longer matches".
 - Correcting a purchase's price, discount or dates only affects later credits, unless it makes credited copies free.
 - Every number from 1 to the ledger's highest must have a row. If not, drafts and issues are refused, naming the lowest, as in "credit note 1 is missing". Put its rows back from a copy of the ledger.
@@ -107,7 +118,7 @@ If the returns have no `agreed_discount`, or the purchases no `line`, a header t
 A repeated line refuses the run, since its copies could be credited twice.
 - With a `line` column, two purchases are a repeat just when they have the same invoice and line.
 - Without it, they're a repeat if they have the same invoice, shop and title, and either both are returnable and not free, or they have the same price, discount and terms. So an invoice with a split delivery needs the column.
-- Two returns are a repeat if they have the same number, shop and title.
+- Two rows of the returns are a repeat if they have the same number, shop and title, and either different dates or the same agreed discount. That holds even once they're issued.
 
 **Without a `line` column, a line that's listed again as free or final counts as another line.** So if it was meant as a correction, the first listing is still credited.
 

@@ -245,6 +245,123 @@ test "no invoice's copies get more than was paid, on the note or on the ledger" 
   })
 }
 
+test "a mixed carton is issued once, however its rows are then split or joined" with scenarios {
+  purchases = """
+    I-1,2026-03-01,Owl,Salt,10,20.00,40,returnable,2026-12-31
+    I-1,2026-03-01,Owl,Ferry,2,20.00,40,returnable,2026-12-31
+    """
+
+  july_returns = """
+    R-1,2026-07-01,Owl,Salt,3,
+    R-1,2026-07-01,Owl,Ferry,3,60
+    R-1,2026-07-01,Owl,Salt,2,60
+    R-1,2026-07-01,Owl,Ferry,1,
+    """
+
+  july_notes = """
+    == Owl: credit note 1, 2026-07-31 ==
+
+    Old credit note, at today's prices
+    Return  Date        Title  Copies   List  Discount   Each  Credit
+    R-1     2026-07-01  Salt        3  20.00       40%  12.00   36.00
+    R-1     2026-07-01  Ferry       3  20.00       40%  12.00   36.00
+    R-1     2026-07-01  Salt        2  20.00       40%  12.00   24.00
+    R-1     2026-07-01  Ferry       1  20.00       40%  12.00   12.00
+    Total                           9                          108.00
+
+    New credit note, at the invoices' prices
+    Return  Title  Invoice  Copies   List  Discount   Each  Credit
+    R-1     Salt   I-1           3  20.00       40%  12.00   36.00
+    R-1     Ferry  I-1           2  20.00       60%   8.00   16.00
+    R-1     Salt   I-1           2  20.00       60%   8.00   16.00
+    Total                        7                           68.00
+
+    Copies: 9 sent back, 7 accepted, 2 refused
+    Return  Title  Refused  Reason
+    R-1     Ferry        1  no uncredited copies left
+    R-1     Ferry        1  no uncredited copies left
+
+    From the old credit to the new
+    Return  Title     Old  Price  Discount  Ineligible    New  Difference
+    R-1     Salt    36.00   0.00      0.00        0.00  36.00        0.00
+    R-1     Ferry   36.00   0.00     -8.00      -12.00  16.00      -20.00
+    R-1     Salt    24.00   0.00     -8.00        0.00  16.00       -8.00
+    R-1     Ferry   12.00   0.00      0.00      -12.00   0.00      -12.00
+    Total          108.00   0.00    -16.00      -24.00  68.00      -40.00
+    """
+
+  august_returns = """
+    R-1,2026-07-01,Owl,Salt,1,
+    R-1,2026-07-01,Owl,Salt,4,75
+    R-1,2026-07-01,Owl,Ferry,4,
+    R-2,2026-08-03,Owl,Salt,6,
+    """
+
+  august_notes = """
+    == Owl: credit note 2, 2026-08-31 ==
+
+    Old credit note, at today's prices
+    Return  Date        Title  Copies   List  Discount   Each  Credit
+    R-2     2026-08-03  Salt        6  20.00       40%  12.00   72.00
+    Total                           6                           72.00
+
+    New credit note, at the invoices' prices
+    Return  Title  Invoice  Copies   List  Discount   Each  Credit
+    R-2     Salt   I-1           5  20.00       40%  12.00   60.00
+    Total                        5                           60.00
+
+    Copies: 6 sent back, 5 accepted, 1 refused
+    Return  Title  Refused  Reason
+    R-2     Salt         1  no uncredited copies left
+
+    From the old credit to the new
+    Return  Title    Old  Price  Discount  Ineligible    New  Difference
+    R-2     Salt   72.00   0.00      0.00      -12.00  60.00      -12.00
+    Total          72.00   0.00      0.00      -12.00  60.00      -12.00
+    """
+
+  with_lines(purchases, july_returns, () => {
+    expect_notes("{draft} --issue 2026-07-31", july_notes)
+    expect (read_file("l.csv") else panic("it's never removed")).lines()[1..] == [
+      "1,2026-07-31,R-1,2026-07-01,Owl,Salt,I-1,,3,20.00,40.00,36.00",
+      "1,2026-07-31,R-1,2026-07-01,Owl,Ferry,I-1,,2,20.00,60.00,16.00",
+      "1,2026-07-31,R-1,2026-07-01,Owl,Ferry,,,1,,,0.00",
+      "1,2026-07-31,R-1,2026-07-01,Owl,Salt,I-1,,2,20.00,60.00,16.00",
+      "1,2026-07-31,R-1,2026-07-01,Owl,Ferry,,,1,,,0.00",
+    ]
+
+    write_file("r.csv", "{return_columns}{august_returns}")
+    expect_notes("{draft} --issue 2026-08-31", august_notes)
+  })
+}
+
+test "an issued carton can't gain, lose or repeat a row" with scenarios {
+  clean = "R-1,2026-07-01,Owl,Salt,3,\n"
+  carton = "{clean}R-1,2026-07-01,Owl,Salt,2,60\n"
+  issued =
+    "l.csv: return R-1 was already issued on credit note 1, as 5 copies of Salt on 2026-07-01"
+  repeated = "r.csv: line 2's return, shop and title are repeated"
+  (returns, problem) = each(
+    ("{carton}R-1,2026-07-01,Owl,Salt,5,70", issued),
+    (clean, issued),
+    (carton.replace("07-01", "07-02"), issued),
+    ("{clean}R-1,2026-07-02,Owl,Salt,2,60", "{repeated}, on line 3"),
+    (
+      "R-1,2026-07-01,Owl,Salt,1,60\n{clean}R-1,2026-07-01,Owl,Salt,1,60.00",
+      "{repeated}, on line 4",
+    ),
+  )
+
+  with_lines(five_salt, carton, () => {
+    expect run_command("{draft} --issue 2026-07-31").exit_code == 0
+    before = read_file("l.csv")
+    write_file("r.csv", "{return_columns}{returns}")
+    expect run_command(each(draft, "{draft} --issue 2026-08-31"))
+      == CommandResult { exit_code: 1, stderr: "bookcredit: {problem}\n" }
+    expect read_file("l.csv") == before
+  })
+}
+
 test "a bad agreed discount prints no notes, even if its return was issued" with scenarios {
   (cell, problem) = each(
     ("100.01", "must be a percentage from 0 to 100"),

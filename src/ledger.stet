@@ -11,7 +11,7 @@ pub type NoteNumber = Int where it >= 1, "must be 1 or more"
 // that they were credited at, which may have been agreed.
 pub data Source { invoice: Text, line: InvoiceLine?, list_price: Price, discount: Discount }
 
-// One line of a credit note, or all of a return's refused copies, which have no source.
+// One line of a credit note, or the refused copies of one row of the returns, which have no source.
 pub data Row {
   note: NoteNumber,
   issued: Date,
