@@ -27,6 +27,11 @@ fn expect_notes(command: Str, notes: Str) {
   expect run_command(command) == CommandResult { stdout: "{notes}\n" }
 }
 
+fn gave_way(reference: Str) -> Text {
+  problem = "the agreed discount on Salt would credit more than was paid"
+  "bookcredit: warning: return {reference}: {problem}\n"
+}
+
 test "two titles on one return each have their own discount" with scenarios {
   purchases = """
     I-1,2026-03-01,Owl,Salt,5,20.00,40,returnable,2026-12-31
@@ -242,6 +247,46 @@ test "no invoice's copies get more than was paid, on the note or on the ledger" 
       "1,2026-07-31,R-1,2026-07-01,Owl,Salt,I-0,,2,20.00,50.00,20.00",
       "1,2026-07-31,R-1,2026-07-01,Owl,Salt,I-1,,1,20.00,45.00,11.00",
     ]
+  })
+}
+
+test "an agreed discount that gives way is warned of, and the credit stays" with scenarios {
+  purchases = """
+    invoice,date,shop,title,copies,list_price,discount,terms,return_by,Line total
+    I-1,2026-03-01,Owl,Salt,10,20.00,40,returnable,2026-12-31,120.00
+    """
+
+  returns = """
+    return,date,shop,title,copies,agreed_discount,Agreed discount?
+    R-1,2026-07-01,Owl,Salt,3,0.6,yes
+    """
+
+  notes = """
+    == Owl ==
+
+    Old credit note, at today's prices
+    Return  Date        Title  Copies   List  Discount   Each  Credit
+    R-1     2026-07-01  Salt        3  20.00       40%  12.00   36.00
+    Total                           3                           36.00
+
+    New credit note, at the invoices' prices
+    Return  Title  Invoice  Copies   List  Discount   Each  Credit
+    R-1     Salt   I-1           3  20.00       40%  12.00   36.00
+    Total                        3                           36.00
+
+    Copies: 3 sent back, 3 accepted, 0 refused
+
+    From the old credit to the new
+    Return  Title    Old  Price  Discount  Ineligible    New  Difference
+    R-1     Salt   36.00   0.00      0.00        0.00  36.00        0.00
+    Total          36.00   0.00      0.00        0.00  36.00        0.00
+    """
+
+  with_lines("", "", () => {
+    write_file("p.csv", purchases)
+    write_file("r.csv", returns)
+    expect run_command("p.csv r.csv")
+      == CommandResult { stdout: "{notes}\n", stderr: gave_way("R-1") }
   })
 }
 
