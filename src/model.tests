@@ -94,11 +94,14 @@ fn tally(purchases: [Purchase], copies: [Int]) -> List<(Purchase, Int)> {
   counts.map((at, count) => (purchases[at], count))
 }
 
+fn printed(purchases: [Purchase], returns: [Return], from: Date?) -> List<Outcome> {
+  outcomes(purchases, returns)
+    .filter(outcome => { outcome.sent.date >= (from else outcome.sent.date) })
+}
+
 // Every word that the command should print, line by line, with one space between words.
 pub fn notes(purchases: [Purchase], returns: [Return], from: Date?) -> List<Text> {
-  shown = outcomes(purchases, returns)
-    .filter(outcome => { outcome.sent.date >= (from else outcome.sent.date) })
-
+  shown = printed(purchases, returns, from)
   if shown.is_empty() { return ["No books were sent back."] }
   by_shop(shown).flat_map(own => section(own[0].sent.shop, own, purchases))
 }
@@ -133,7 +136,7 @@ pub fn Ledger.run(
     .filter(sent => not @settled.has((sent.reference, sent.shop, sent.title)))
     .sorted_by(sent => sent.date)
   due = unissued.filter(sent => sent.date <= (issue else sent.date))
-  var stderr = warnings(purchases, due, none)
+  var stderr = name_warnings(purchases, due, none)
   for sent in unissued.filter(later => not due.has(later)) {
     stderr.add("bookcredit: warning: return {sent.reference}: waits until {sent.date}\n")
   }
@@ -141,8 +144,9 @@ pub fn Ledger.run(
   if due.is_empty() { return (["Nothing new to credit."], stderr) }
 
   var lines = List<Text>()
-  shops = by_shop(outcomes(purchases, due, @used))
-  for own in shops {
+  matched = outcomes(purchases, due, @used)
+  stderr.add(discount_warnings(matched))
+  for own in by_shop(matched) {
     var status: Text = "draft"
     if issue is some(today) {
       @last_note += 1
@@ -179,6 +183,24 @@ fn Ledger.record(edit self, outcome: Outcome, today: Date) {
 
 // All that the command should write on standard error.
 pub fn warnings(purchases: [Purchase], returns: [Return], from: Date?) -> Text {
+  name_warnings(purchases, returns, from) + discount_warnings(printed(purchases, returns, from))
+}
+
+// An agreed discount is either used for every accepted copy or warned of.
+fn discount_warnings(shown: [Outcome]) -> Text {
+  var text = ""
+  for outcome in shown {
+    sent = outcome.sent
+    agreed = sent.agreed_discount else continue
+    if outcome.credits.all(((line, _)) => line.discount == agreed) { continue }
+    text.add("bookcredit: warning: return {sent.reference}: the agreed discount on {sent.title}")
+    text.add(" would credit more than was paid\n")
+  }
+
+  text
+}
+
+fn name_warnings(purchases: [Purchase], returns: [Return], from: Date?) -> Text {
   var text = ""
   for sent in returns.sorted_by(sent => sent.date) {
     if sent.date < (from else sent.date) { continue }
