@@ -1,7 +1,7 @@
 # Notes
 
 ## Open questions about the spec
-- **Should an agreed discount ever raise a credit?** The ticket puts it in place of the invoice's discount, so 30 agreed on a copy bought at 20.00 less 40% would get 14.00, though the shop paid 12.00. SPEC.md forbids that (rule 2), so the copy gets 12.00, and the note and the ledger show 40%. There's no warning, and the run isn't refused.
+None.
 
 ## Rules that must always hold
 1. No purchased copy is credited twice, even if its invoice line is listed again with another price or discount.
@@ -22,6 +22,7 @@
 16. A row of the returns with no agreed discount is credited at its invoices' own discounts.
 17. A ledger with a gap in its numbers never gives a note.
 18. However a return is divided into rows, it's issued just once, and its ledger rows add up to the copies sent back.
+19. An agreed discount on a printed row is either used for every accepted copy or warned of.
 
 ## Other rules
 - A return can use an invoice from the invoice's own day through its `return_by` day.
@@ -29,7 +30,7 @@
 - A copy's discounted price is rounded down to the cent, however its invoice was rounded. So 1,000 copies at 12.99 less 42.5% get 7,460.00.
 - Without a ledger, adding or changing a line that's dated before notes were issued can rematch those returns, and `--from` won't show that. A return that's entered late, with a date before `--from`, is left off without a warning.
 - A copy whose price is under a cent after its invoice's discount is free, whatever its `terms` say. An agreed discount never makes a copy free.
-- An agreed discount is weighed against each invoice line that the return uses, by one copy's price in whole cents. Where it gives the same price as the invoice's, the agreed one is shown.
+- An agreed discount is weighed against each invoice line that the return uses, by one copy's price in whole cents. Where it gives the same price as the invoice's, the agreed one is shown, with no warning.
 - `agreed_discount` is read as `discount` is, so `60.000` is 60, and `60%` is a bad line.
 - A bad `agreed_discount` cell is a bad line even if its return is on the ledger, waits or is before `--from`.
 - Shops, titles and invoice and return numbers are tidied as they're read, and are matched and printed that way. Invisible characters are dropped, even joiners that shape a Persian word or an emoji. Spaces and line breaks of any kind become one space between words, and an accent is the same whether it's typed as one character or two. Anything else counts, so `owl books` isn't `Owl Books`, and `0042` isn't `42`.

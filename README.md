@@ -33,7 +33,11 @@ To credit stickered or faded copies at a discount that you've agreed with the sh
 
 It comes off the invoice's list price, in place of the invoice's discount, and each copy is rounded down to the cent. So a copy bought at 20.00 less 40%, with 60 agreed, gets 8.00. The new note and the ledger show the discount that was credited, and the old note doesn't change. The same copies are accepted, from the same invoices, and they're used up even if they get 0.00.
 
-**A copy never gets more than the shop paid for it.** With 30 agreed, that copy gets 12.00 and not 14.00, and its line shows the invoice's 40%. There's no warning. So `0` gives the invoice's price, and not the list price.
+**A copy never gets more than the shop paid for it.** With 30 agreed, that copy gets 12.00 and not 14.00, and its line shows the invoice's 40%. So `0` gives the invoice's price, and not the list price.
+
+That may be a slip, such as `0.6` for 60, so each printed row whose agreed discount gave way on any copy gets one warning. These follow all other warnings, in the order that returns are matched. The run isn't refused, so look for them in the drafts.
+
+    bookcredit: warning: return R-1: the agreed discount on Salt Roads would credit more than was paid
 
 ### Clean and worn copies of one title
 Give each kind its own row. Rows with the same number, shop and title need one date, and agreed discounts that all differ. Empty is a value of its own, and `60` is `60.00`. At 20.00 less 40%, these get 36.00 and 16.00:

@@ -235,7 +235,7 @@ test "no invoice's copies get more than was paid, on the note or on the ledger" 
   purchases = "I-0,2026-02-01,Owl,Salt,2,20.00,50,returnable,2026-12-31\n{five_salt}"
   with_lines(purchases, "R-1,2026-07-01,Owl,Salt,3,45", () => {
     output = run_command("{draft} --issue 2026-07-31")
-    expect output.exit_code == 0 and output.stderr == ""
+    expect output.exit_code == 0 and output.stderr == gave_way("R-1")
     expect output.stdout.lines().filter(line => line.starts_with("R-")) == [
       "R-1     2026-07-01  Salt        3  20.00       40%  12.00   36.00",
       "R-1     Salt   I-0           2  20.00       50%  10.00   20.00",
@@ -287,6 +287,36 @@ test "an agreed discount that gives way is warned of, and the credit stays" with
     write_file("r.csv", returns)
     expect run_command("p.csv r.csv")
       == CommandResult { stdout: "{notes}\n", stderr: gave_way("R-1") }
+  })
+}
+
+test "those warnings come last, once for each row, in the order of matching" with scenarios {
+  purchases = """
+    I-1,2026-03-01,Owl,Salt,1,20.00,40,returnable,2026-12-31
+    I-2,2026-03-02,Owl,Salt,9,20.00,40,returnable,2026-12-31
+    I-3,2026-03-01,Fox,Salt,2,20.00,40,returnable,2026-12-31
+    """
+
+  // 39.99 and 40 both give 12.00, so they're used. R-6 is all refused, and R-7 waits.
+  returns = """
+    R-3,2026-07-02,Owl,Salt,1,0
+    R-2,2026-07-02,Fox,Salt,2,30
+    R-3,2026-07-02,Owl,Salt,1,39.99
+    R-1,2026-07-01,Owl,Salt,2,30
+    R-4,2026-07-03,Owl,Slat,1,30
+    R-5,2026-07-03,Owl,Salt,1,40
+    R-6,2026-07-03,Fox,Salt,1,30
+    R-7,2026-08-01,Owl,Salt,1,30
+    R-7,2026-08-01,Owl,Salt,1,
+    R-3,2026-07-02,Owl,Salt,1,39.9
+    """
+
+  unknown = "bookcredit: warning: return R-4: no purchase has the title Slat\n"
+  waits = "bookcredit: warning: return R-7: waits until 2026-08-01\n".repeat(2)
+  dropped = ["R-1", "R-3", "R-2", "R-3"].map(reference => gave_way(reference)).join("")
+  with_lines(purchases, returns, () => {
+    expect run_command("{draft} --issue 2026-07-31").stderr == "{unknown}{waits}{dropped}"
+    expect run_command(draft).stderr == gave_way("R-7")
   })
 }
 

@@ -13,7 +13,7 @@ import ./matching { History }
 import ./notes { Status, shop_notes }
 import ./old_credit { old_lines }
 import ./report { report }
-import ./warnings { warnings }
+import ./warnings { dropped_discounts, warnings }
 
 // Credits returned books against the invoices that they were bought on, and explains the
 // difference from the old credit at today's price.
@@ -78,6 +78,7 @@ fn print_notes(history: History, from: Date?, status: Status, if_none: Str) {
   notes = shop_notes(history, old_lines(history.purchases, history.returns), from, status)
   print(if notes.is_empty() { if_none } else { report(notes, history.purchases) })
   for warning in warnings(history, from) { warn(warning.message()) }
+  for dropped in dropped_discounts(notes) { warn(dropped.message()) }
 }
 
 // A run is overtaken if another changes the ledger first. It has then saved and printed nothing.
@@ -93,6 +94,7 @@ fn try_to_issue(history: History, file: cli.File, day: Date) -> Attempt {
   var due = ledger.outstanding(history) catch e { fail refusal(file, e) }
   waiting = due.hold_back_after(day)
   drafts = shop_notes(due, old_lines(due.purchases, due.returns), none, :draft)
+  discount_warnings = dropped_discounts(drafts).map(dropped => dropped.message())
   if drafts.is_empty() {
     // An earlier run may have been cut short before its last sync.
     io.sync_parent(file.path()) catch e { fail unsaved(e) }
@@ -113,6 +115,7 @@ fn try_to_issue(history: History, file: cli.File, day: Date) -> Attempt {
 
   for warning in warnings(due, none) { warn(warning.message()) }
   for sent in waiting { warn("return {sent.reference}: waits until {sent.date}") }
+  for message in discount_warnings { warn(message) }
   :done
 }
 

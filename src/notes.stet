@@ -8,6 +8,7 @@ import ./old_credit { OldLine }
 
 // A return, and what the old and new rules make of it.
 pub type Entry {
+  pub readonly turn: Size,  // Its place in the order that all shops' returns are matched.
   pub readonly sent: Return,
   pub readonly old_line: OldLine,
   pub readonly settlement: Settlement,
@@ -26,17 +27,18 @@ pub spec fn cents_in(credits: [Credit]) -> Int {
 }
 
 fn Entry.new(
+  turn: Size,
   take sent: Return,
   old_line: OldLine,
   take settlement: Settlement,
   purchases: [Purchase],
 ) -> Entry {
-  claim result.sent == old sent and result.old_line == old_line
+  claim result.turn == turn and result.sent == old sent and result.old_line == old_line
   claim result.settlement == old settlement
   claim result.parts == explain(result.sent, result.old_line, result.settlement, purchases)
 
   parts = explain(sent, old_line, settlement, purchases)
-  Entry { sent, old_line, settlement, parts }
+  Entry { turn, sent, old_line, settlement, parts }
 }
 
 pub fn is_printed(sent: Return, from: Date?) -> Bool {
@@ -56,10 +58,12 @@ fn entries_by_shop(history: History, old_lines: [OldLine], from: Date?) -> Map<T
   // A shop gets each of its own returns once, in order, as the whole history settles it.
   claim if history.settle() returns settled {
     every shop: Text {
-      (result.get(shop) else []).map(entry => (entry.sent, entry.old_line, entry.settlement))
+      (result.get(shop) else []).map(
+        entry => (entry.turn, entry.sent, entry.old_line, entry.settlement)
+      )
         == range_list(0, history.returns.size)
           .filter(r => is_shown(history.returns[r], shop, from))
-          .map(r => (history.returns[r], old_lines[r], settled[r]))
+          .map(r => (r, history.returns[r], old_lines[r], settled[r]))
     }
   }
 
@@ -77,16 +81,18 @@ fn entries_by_shop(history: History, old_lines: [OldLine], from: Date?) -> Map<T
   var entries = Map<Text, List<Entry>>()
   for at, settlement in take settlements {
     invariant every shop: Text {
-      (entries.get(shop) else []).map(entry => (entry.sent, entry.old_line, entry.settlement))
+      (entries.get(shop) else []).map(
+        entry => (entry.turn, entry.sent, entry.old_line, entry.settlement)
+      )
         == range_list(0, at)
           .filter(r => is_shown(history.returns[r], shop, from))
-          .map(r => (history.returns[r], old_lines[r], settled[r]))
+          .map(r => (r, history.returns[r], old_lines[r], settled[r]))
     }
 
     sent = history.returns[at]
     if not is_printed(sent, from) { continue }
     entries.get_or_insert(sent.shop, [])
-      .push(Entry(sent, old_lines[at], settlement, history.purchases))
+      .push(Entry(at, sent, old_lines[at], settlement, history.purchases))
   }
 
   entries

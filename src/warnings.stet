@@ -1,8 +1,9 @@
-// Finds the returns whose shop or title may be misspelled, since they get no credit.
+// Finds what may have been mistyped in the returns: a shop or title that gets no credit, or an
+// agreed discount that isn't used.
 import time { Date }
 import ./books { Purchase, Return }
 import ./matching { History }
-import ./notes { is_printed }
+import ./notes { Entry, Note, is_printed }
 
 // The name that's on no purchase. If neither is, it's the shop.
 pub type Unknown = shop | title
@@ -63,4 +64,44 @@ pub fn Warning.message(self) -> Text {
     :shop => "return {@sent.reference}: no purchase has the shop {@sent.shop}"
     :title => "return {@sent.reference}: no purchase has the title {@sent.title}"
   }
+}
+
+// A printed row whose agreed discount gave way to an invoice's.
+pub data DroppedDiscount { entry: read Entry }
+
+// Every accepted copy is credited at the agreed discount, if there is one.
+spec fn is_as_agreed(entry: Entry) -> Bool {
+  if entry.sent.agreed_discount is some(agreed) {
+    every credit in entry.settlement.credits { credit.discount == agreed }
+  }
+}
+
+pub fn dropped_discounts(notes: [Note]) -> List<DroppedDiscount> {
+  // Each row that isn't credited as agreed is here once, and no other is.
+  claim is_permutation(
+    result.map(dropped => dropped.entry),
+    notes.flat_map(note => note.entries.filter(entry => not is_as_agreed(entry))),
+  )
+
+  claim every j in 0..result.size {
+    every i in 0..j { result[i].entry.turn <= result[j].entry.turn }
+  }
+
+  var found = List<DroppedDiscount>()
+  for note in notes {
+    for entry in note.entries {
+      agreed = entry.sent.agreed_discount else continue
+      if entry.settlement.credits.any(credit => credit.discount != agreed) {
+        found.push(DroppedDiscount { entry })
+      }
+    }
+  }
+
+  found.sort_by(dropped => dropped.entry.turn)
+  found
+}
+
+pub fn DroppedDiscount.message(self) -> Text {
+  sent = @entry.sent
+  "return {sent.reference}: the agreed discount on {sent.title} would credit more than was paid"
 }

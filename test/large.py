@@ -25,10 +25,10 @@ def run(id_columns, purchases, returns, return_columns=RETURN_COLUMNS):
 
 
 def shop_sections(purchases, returns, return_columns=RETURN_COLUMNS):
+    """Returns each shop's notes, and the warnings."""
     numbered = (f"I-{n},{line}" for n, line in enumerate(purchases))
     output = run("invoice", numbered, returns, return_columns)
-    assert output.stderr == "", output.stderr
-    return ("\n" + output.stdout).split("\n== ")[1:]
+    return ("\n" + output.stdout).split("\n== ")[1:], output.stderr.splitlines()
 
 
 def check_totals(section, copies_sent):
@@ -65,7 +65,7 @@ Purchase = namedtuple("Purchase", "date shop title copies price discount terms r
 Return = namedtuple("Return", "date shop title copies agreed", defaults=[""])
 
 
-def check_rules(sections, purchases, returns):
+def check_rules(sections, warnings, purchases, returns):
     """Checks the spec's rules on the lines of the new notes, which a shop is paid from."""
     purchases = [Purchase(*line.split(",")) for line in purchases]
     returns = [Return(*line.split(",")) for line in returns]
@@ -81,6 +81,7 @@ def check_rules(sections, purchases, returns):
         for reference, *row in table(section, "New")[0]:
             credits[shop, reference].append(row)
 
+    expected_warnings = []
     for number, sent in sorted(enumerate(returns), key=lambda pair: pair[1].date):
         eligible = (
             at
@@ -88,7 +89,13 @@ def check_rules(sections, purchases, returns):
             if left[at] > 0 and purchases[at].date <= sent.date <= purchases[at].return_by
         )
         unmatched = int(sent.copies)
-        for row in credits.pop((sent.shop, f"R-{number}"), []):
+        rows = credits.pop((sent.shop, f"R-{number}"), [])
+        if sent.agreed and any(row[4] != f"{sent.agreed}%" for row in rows):
+            expected_warnings.append(
+                f"bookcredit: warning: return R-{number}: "
+                f"the agreed discount on {sent.title} would credit more than was paid"
+            )
+        for row in rows:
             title, invoice, copies, price, discount, each, amount = row
             oldest = next(eligible)
             assert (title, invoice) == (sent.title, f"I-{oldest}"), row
@@ -105,6 +112,7 @@ def check_rules(sections, purchases, returns):
             assert Decimal(amount) == Decimal(each) * int(copies), row
         assert unmatched == 0 or next(eligible, None) is None, sent
     assert not credits
+    assert warnings == expected_warnings
 
 
 # A distributor's year.
@@ -137,18 +145,19 @@ for _, shop, _, copies in returns:
 # It's run as it is, and then with discounts agreed that are above, among and below the invoices'.
 worn = [(*cells, rng.choice(["", 0, 37.5, 40, 62.25, 100])) for cells in returns]
 for rows, columns in (returns, RETURN_COLUMNS), (worn, f"{RETURN_COLUMNS},agreed_discount"):
-    sections = shop_sections(purchases, map(line, rows), columns)
+    sections, warnings = shop_sections(purchases, map(line, rows), columns)
     assert len(sections) == len(sent_by_shop)
     for section in sections:
         check_totals(section, sent_by_shop[section.split()[0]])
         check_columns(section)
-    check_rules(sections, purchases, map(line, rows))
+    check_rules(sections, warnings, purchases, map(line, rows))
 
 # The largest lines, all of one shop and title, with twice as many copies sent back as bought.
-[section] = shop_sections(
+[section], warnings = shop_sections(
     ["2026-01-01,S,T,1000000,1000000000,0,returnable,2026-12-31"] * 5_000,
     ["2026-06-01,S,T,1000000"] * 10_000,
 )
+assert not warnings, warnings
 assert check_totals(section, 10**10) == 5_000 * 10**17
 check_columns(section)
 
