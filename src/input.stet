@@ -213,6 +213,13 @@ fn returns_in(take numbered: List<(Int, ReturnRow)>) -> List<Return> {
   var starts = Map<ReturnKey, (Int, Date)>(), first_lines = Map<(ReturnKey, Int?), Int>()
   for at, (line, row) in take numbered {
     invariant first_lines.keys() == rows[..at].map(each => row_key(each.1))
+    invariant every key, start in starts {
+      any above in rows[..at] { return_key(above.1) == key and above.1.date == start.1 }
+    }
+
+    invariant every above in rows[..at] {
+      starts.get(return_key(above.1)) is some(start) and start.1 == above.1.date
+    }
 
     (start_line, date) = starts.get_or_insert(return_key(row), (line, row.date))
     if date != row.date { fail repeated(line, start_line, columns) }

@@ -76,11 +76,15 @@ spec fn is_as_agreed(entry: Entry) -> Bool {
   }
 }
 
+spec fn not_as_agreed(entries: [Entry]) -> [Entry] {
+  entries.filter(entry => not is_as_agreed(entry))
+}
+
 pub fn dropped_discounts(notes: [Note]) -> List<DroppedDiscount> {
   // Each row that isn't credited as agreed is here once, and no other is.
   claim is_permutation(
     result.map(dropped => dropped.entry),
-    notes.flat_map(note => note.entries.filter(entry => not is_as_agreed(entry))),
+    notes.flat_map(note => not_as_agreed(note.entries)),
   )
 
   claim every j in 0..result.size {
@@ -88,8 +92,14 @@ pub fn dropped_discounts(notes: [Note]) -> List<DroppedDiscount> {
   }
 
   var found = List<DroppedDiscount>()
-  for note in notes {
-    for entry in note.entries {
+  for done, note in notes {
+    invariant found.map(dropped => dropped.entry)
+      == notes[..done].flat_map(above => not_as_agreed(above.entries))
+
+    spec earlier = found.map(dropped => dropped.entry)
+    for at, entry in note.entries {
+      invariant found.map(dropped => dropped.entry) == earlier + not_as_agreed(note.entries[..at])
+
       agreed = entry.sent.agreed_discount else continue
       if entry.settlement.credits.any(credit => credit.discount != agreed) {
         found.push(DroppedDiscount { entry })
