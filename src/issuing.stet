@@ -1,7 +1,7 @@
 // Numbers the notes, and works out what the ledger has to say once they're issued.
 import time { Date }
-import ./books { Discount, Purchase }
-import ./ledger { Ledger, NoteNumber, Row, Source, settles }
+import ./books { Discount, Purchase, Return }
+import ./ledger { Ledger, NoteNumber, Row, Source, copies_listed, copies_settled, settles }
 import ./ledger_file { read_ledger, with_rows }
 import ./notes { Entry, Note, cents_in, totals_of }
 
@@ -65,11 +65,19 @@ fn note_rows(entries: [Entry], note: NoteNumber, issued: Date, purchases: [Purch
   claim result.sum(row => row.copies) == totals_of(entries).sent
   claim every row in result { row.note == note and row.issued == issued }
 
+  // However a return is divided, its rows have just the copies that a later run will look for.
+  claim every sent: Return {
+    copies_settled(result, sent) == copies_listed(entries.map(entry => entry.sent), sent)
+  }
+
   var rows = List<Row>()
   for at, entry in entries {
     invariant rows.sum(row => row.credit.units)
       == entries[..at].sum(above => cents_in(above.settlement.credits))
     invariant rows.sum(row => row.copies) == entries[..at].sum(above => above.sent.copies)
+    invariant every sent: Return {
+      copies_settled(rows, sent) == copies_listed(entries[..at].map(above => above.sent), sent)
+    }
 
     rows.append(return_rows(entry, note, issued, purchases))
   }

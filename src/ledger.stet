@@ -118,12 +118,12 @@ spec fn is_on(rows: [Row], sent: Return) -> Bool {
   any row in rows { settles(row, sent) }
 }
 
-spec fn copies_settled(rows: [Row], sent: Return) -> Int {
+pub spec fn copies_settled(rows: [Row], sent: Return) -> Int {
   rows.sum(row => if settles(row, sent) { Int(row.copies) } else { 0 })
 }
 
 // The copies on all of the rows that the return is divided into.
-spec fn copies_listed(sent_back: [Return], sent: Return) -> Int {
+pub spec fn copies_listed(sent_back: [Return], sent: Return) -> Int {
   sent_back.sum(other => {
     is_part =
       other.reference == sent.reference and other.shop == sent.shop and other.title == sent.title
