@@ -8,12 +8,12 @@ from collections import Counter
 from decimal import Decimal
 
 
-def start_over(purchases, returns):
+def start_over(purchases, returns, return_columns="return,date,shop,title,copies"):
     with open("p.csv", "w") as file:
         file.write("invoice,line,date,shop,title,copies,list_price,discount,terms,return_by\n")
         file.writelines(f"{','.join(map(str, row))},returnable,2026-12-31\n" for row in purchases)
     with open("r.csv", "w") as file:
-        file.write("return,date,shop,title,copies\n")
+        file.write(f"{return_columns}\n")
         file.writelines(f"{','.join(map(str, cells))}\n" for cells in returns)
     open("ledger.csv", "w").close()
 
@@ -46,7 +46,10 @@ def check_ledger(printed, purchases, returns):
     assert sorted(notes) == sorted(credits.items())
     numbers = sorted(int(heading.split()[-2][:-1]) for heading in credits)
     assert numbers == list(range(1, len(notes) + 1))
-    assert sent == {reference: copies for reference, *_, copies in returns}
+    listed = Counter()
+    for reference, *_, copies in returns:
+        listed[reference] += copies
+    assert sent == listed
     assert all(used[invoice, str(line)] <= copies for invoice, line, *_, copies, _, _ in purchases)
 
 
@@ -98,3 +101,14 @@ purchases = [("I-1", n, "2026-01-01", "S", "T", 1, 10, 40) for n in range(1, 200
 returns = [("R-1", "2026-06-01", "S", "T", 199_999), ("R-2", "2026-07-01", "S", "T", 1_000_000)]
 start_over(purchases, returns)
 check_ledger(issue("2026-06-30") + issue("2026-07-31"), purchases, returns)
+
+# Ten returns, each with a full row for every agreed discount that there can be. Half of the copies
+# are refused.
+discounts = [""] + [Decimal(units) / 100 for units in range(10_001)]
+purchases = [(f"I-{n}", 1, "2026-01-01", "S", f"T{n % 10}", 10**6, 20, 40) for n in range(50_010)]
+returns = [
+    (f"R-{n}", agreed, "2026-06-01", "S", f"T{n}", 10**6) for agreed in discounts for n in range(10)
+]
+start_over(purchases, returns, "return,agreed_discount,date,shop,title,copies")
+check_ledger(issue("2026-06-30"), purchases, returns)
+assert issue("2026-07-31") == "Nothing new to credit.\n"
