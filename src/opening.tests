@@ -1,7 +1,6 @@
 // These tests follow README.md's steps for starting a ledger, by running the command that it gives.
 import time { Date }
 import server/scenarios { CommandResult, read_file, run_command, write_file }
-import ./books { Return }
 import ./main
 import ./model
 import ./samples {
@@ -19,12 +18,10 @@ fn opening_run(last_day: Date) -> Text {
   commands[0].cut_text(" > ").0.replace("2026-10-31", "{last_day}")
 }
 
-// `credited` is `returns` without those that were keyed in late and missed.
-fn with_files(purchases: Str, returns: Str, credited: Str, scene: fn()) {
+fn with_files(purchases: Str, returns: Str, scene: fn()) {
   scenarios.run(main.main, autostart: false, () => {
     write_file("purchases.csv", purchases)
     write_file("returns.csv", returns)
-    write_file("credited.csv", credited)
     write_file("ledger.csv", "")
     scene()
   })
@@ -60,8 +57,8 @@ test "a return that was missed gets the copies that it would have had" with scen
     Total          72.00   0.00    -12.00        0.00  60.00      -12.00
     """
 
-  credited = "{return_columns}R-2,2026-10-10,Owl,Salt,3\n"
-  with_files(purchases, "{credited}R-1,2026-09-20,Owl,Salt,3\n", credited, () => {
+  returns = "{return_columns}R-1,2026-09-20,Owl,Salt,3\nR-2,2026-10-10,Owl,Salt,3\n"
+  with_files(purchases, returns, () => {
     sent = run_command("purchases.csv returns.csv --from 2026-10-01").stdout
     expect sent.contains("R-2     Salt   I-2           3  20.00       40%  12.00   36.00")
 
@@ -76,20 +73,16 @@ fn credits_on(ledger: Str) -> List<Text> {
   ledger.lines().map(row => row.split(',').list()[2..].join(",")).sorted()
 }
 
-test "whichever returns were missed, each ends up with what one run on them all would give" (
+test "whatever the last day credited, each return gets what one run on them all would give" (
   lines: List<Bought>,
-  sendings: List<(Sent, Bool)>,
+  sendings: List<Sent>,
   last_day: Day,
 ) with scenarios {
   purchases = purchases_of(lines)
-  returns = returns_of(sendings.map(((sent, _)) => sent))
-  var credited = List<Return>(), at_once = model.Ledger {}
-  for at, (sent, was_missed) in sendings {
-    if sent.on <= last_day and not was_missed { credited.push(returns[at]) }
-  }
-
+  returns = returns_of(sendings)
+  var at_once = model.Ledger {}
   _ = at_once.run(purchases, returns, day(31))
-  with_files(purchases_file(purchases, none), returns_file(returns), returns_file(credited), () => {
+  with_files(purchases_file(purchases, none), returns_file(returns), () => {
     expect run_command(opening_run(day(last_day))).exit_code == 0
     expect run_command(next_run).exit_code == 0
     expect read_file("ledger.csv").map(text => credits_on(text)) == credits_on(at_once.text)
