@@ -40,10 +40,11 @@ None.
 - Warnings are written after the notes, and only if the notes were written in full. One that can't be written is dropped.
 - One bad line refuses the whole run, and no notes are printed.
 - A column that's used has to be in the header just once. Others may share a name.
-- Only spaces and tabs around a header don't count. So `agreed_discount` with a line break after it is misnamed. That refuses the run even if the file has no rows, and the first such header is the one that's named.
+- Spaces and tabs around a header are dropped. `agreed_discount` with a line break after it is misnamed, or, beside the right name, a second one.
+- A misnamed column refuses the run even if the file has no rows. If there are several, the first is named.
 - A file that isn't UTF-8, even the ledger, counts as one that can't be read, and exits with 2.
 - A repeated line, as README.md defines it, is a bad line. So is a returnable purchase whose `return_by` is before its date.
-- Rows of the returns with one number, shop and title need one date and different agreed discounts. An empty cell isn't `0`. A repeat names the earlier row with its agreed discount, or the return's first row if the dates differ.
+- A repeated row of the returns names the earlier row with its agreed discount, or the return's first row if the dates differ.
 - Shops are printed in the byte order of their names, and a shop with no returns to show isn't printed.
 - A ledger is malformed if its header or a cell isn't as README.md gives it, or a note's number is under 1. It's also malformed if a row's credit isn't its copies at its own price and discount, if a return has two notes or dates, or if a note has two shops or dates.
 - A gap in a ledger's numbers refuses the run even if there's nothing new to credit. It's reported after any malformed row, and before "already issued" or "no longer matches".

@@ -137,7 +137,7 @@ The old note uses the title's latest list price up to the day of the return, les
 - **Discount** then moves it from today's discount to the one that it's credited at: its invoice's, or the agreed one.
 
 ## What's proved
-The proofs are about the steps of one run, and say nothing of a run that stops with a panic. That each step is handed the right results from the one before is only tested.
+The proofs are about the steps of one run, and say nothing of a run that stops with a panic. That each step is handed the right results from the one before is only tested. Where a return has several rows, each counts as a return here, except to the ledger.
 
 They take the files as they're given, so a copy can still be credited again if:
 - there's no ledger, and an earlier return is left out of the returns file
@@ -173,9 +173,9 @@ They take the files as they're given, so a copy can still be credited again if:
 - It's refused for just three reasons: a return has two notes or dates, a note has two shops or days of issue, or a number from 1 to its highest has no row. That the lowest such number is the one named is only tested.
 - The returns that are left to match are just those that aren't on it, and `--issue` holds back just those after its date.
 - Each purchase starts with just the copies that its rows haven't credited.
-- The purchases and returns are refused as not fitting it for just three reasons: an issued return has another date or number of copies, a credited row doesn't have exactly one purchase, or a purchase has fewer copies than were credited.
+- The purchases and returns are refused as not fitting it for just three reasons: an issued return has another date, or another number of copies over all its rows, a credited row doesn't have exactly one purchase, or a purchase has fewer copies than were credited.
 - Notes are numbered in turn, starting after the ledger's highest number, or from 1.
-- The rows that are worked out for a note add up to its credit, and to the copies sent back. Each credit's row has its copies, invoice, line and list price, and the discount and amount that were credited.
+- The rows that are worked out for a note add up to its credit. Each return's rows add up to its copies on the note, however it's divided. Each credit's row has its copies, invoice, line and list price, and the discount and amount that were credited.
 
 **Saving the ledger:**
 - Nothing is saved without `--issue`.
@@ -183,6 +183,8 @@ They take the files as they're given, so a copy can still be credited again if:
 - A save only adds to the end of the ledger. That it keeps what another run has just added is only tested.
 
 **Warnings** of unknown names, before they're turned into text: each printed return whose shop or title is on no purchase gets one, and no other return does. They come in the order that returns are matched, and name the title only if the shop is known.
+
+**Warnings** of agreed discounts, likewise: each row of the notes with a copy that wasn't credited at its agreed discount gets one, and no other row does. They too come in the order that returns are matched.
 
 **The Go function** is told that a line is free just when it's marked so, or a copy cost under a cent, and that it's a final sale just when it's marked so. Nothing is proved of the Go code.
 
@@ -194,20 +196,20 @@ Before a ledger is saved, its text is read back. It has to give the old rows and
 The limits in package.stet let the command write no file but the ledger.
 
 ## What's only tested
-- That the ledger's rules hold over many runs: one after another, two or three at once, and through a kill, a power cut or a failing disk.
+- That the ledger's rules hold over many runs, so that a return is issued just once however it's divided: one after another, two or three at once, and through a kill, a power cut or a failing disk.
 - That the steps for starting a ledger record each return as one run on them all would.
 - The ledger's CSV, which of its cells are malformed, and the warnings for returns that wait.
 - Tidying names, so that a character that nobody can see doesn't hide a repeated line or a shop's invoice.
-- Parsing the CSV and finding its columns, the options, the messages and the exit codes.
-- The warnings' words, and that writing them leaves the notes and the exit code alone.
+- Parsing the CSV, finding its columns and refusing misnamed ones, the options, the messages and the exit codes.
+- The warnings' words, which kind comes first, and that writing them leaves the notes and the exit code alone.
 - The rest of what's passed to the Go function, its choice of today's price and discount, and that it ignores an agreed discount.
 - How many refused copies are put down to each reason and to which invoice, and that "no uncredited copies left" is only said when no other reason is left.
 - Printing the figures: which goes in which column, the order of shops, and the few that are worked out as they're printed (the old note's Copies and Each, and the Difference column).
 
-For generated files, every word that the command prints is compared with a slow model in src/model.tests, and so is the ledger after each of several runs. Matching and the Go function are each compared with a model too. test/large.py runs the built program on 300,000 purchases, with and without agreed discounts, and checks each line of the new notes against them. It also runs an invoice of 1,000,000 numbered lines, with 100,000 returns that nearly all get a warning. test/ledger.py starts twelve real runs at once on one ledger, and issues a year of 100,000 returns.
+For generated files, every word that the command prints is compared with a slow model in src/model.tests, and so is the ledger after each of several runs. Matching and the Go function are each compared with a model too. test/large.py runs the built program on 300,000 purchases, with and without agreed discounts, and checks each line of the new notes against them. It also runs an invoice of 1,000,000 numbered lines, with 100,000 returns that nearly all get a warning. test/ledger.py starts twelve real runs at once on one ledger, and issues a year of 100,000 returns, and returns of 10,002 rows each.
 
 ## Size
 300,000 purchases and 100,000 returns take about 2 seconds and 200 to 300 MB. Each return looks through its shop's invoices for that title, so for a single shop and title, 5,000 of each take under a second, but 50,000 can take half a minute. Issuing them takes about 3 seconds and 350 MB. Each run reads the whole ledger, and issuing onto one of 1,000,000 rows takes about 9 seconds and 1.4 GB.
 
 ## Where things are
-The matching rules and their claims are in src/matching.stet, with one long proof in src/same_copies.stet, and the difference is in src/difference.stet. src/notes.stet works out each shop's figures, and src/report.stet lays them out. src/warnings.stet finds the unknown names. src/ledger.stet says what a ledger has settled, src/ledger_file.stet reads and writes its CSV, and src/issuing.stet numbers the notes and makes their rows. The old function is oldcredit/credit.go, which src/old_credit.stet calls in a sandbox. NOTES.md has the open questions and the smaller rules.
+The matching rules and their claims are in src/matching.stet, with one long proof in src/same_copies.stet, and the difference is in src/difference.stet. src/notes.stet works out each shop's figures, and src/report.stet lays them out. src/warnings.stet finds the unknown names and the agreed discounts that gave way. src/ledger.stet says what a ledger has settled, src/ledger_file.stet reads and writes its CSV, and src/issuing.stet numbers the notes and makes their rows. The old function is oldcredit/credit.go, which src/old_credit.stet calls in a sandbox. NOTES.md has any open questions and the smaller rules.

@@ -1,5 +1,7 @@
 # Reviews
 
+Each review describes the program as it was then. The second one's bug has since been fixed, and cases 1, 2, 4 and 22 are settled as README.md says. The other cases stand.
+
 ## 2027-01-09, of ea378c4
 **No bug found.**
 

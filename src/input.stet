@@ -290,6 +290,7 @@ fn read_header(text: Str) -> Header {
 // have any names, unless one looks meant for an optional column that isn't there.
 fn Header.check(self, columns: [Text], optional_columns: [Str]) {
   for column in columns {
+    // A second one counts even with a line break around it.
     count = @names.count(name => name.trim() == column)
     if count == 0 and not optional_columns.has(column) {
       fail BadInput { message: "there's no column named {column}" }
