@@ -4,25 +4,19 @@
 None.
 
 ## Rules that must always hold
-1. No purchased copy is credited twice, even if its invoice line is listed again with another price or discount.
+1. No purchased copy is credited twice, even if its invoice line is listed again with another price or discount. On one ledger that holds over all runs, even two at once or one that's cut short, and no return or note number is issued twice either, however the return is divided into rows.
 2. No copy is credited for more than the shop paid for it, whatever discount was agreed.
 3. A copy is only credited against that shop's invoice for that title, within its return period, and never if it was free or a final sale.
-4. Returns use the oldest eligible invoice first, and no copy is refused while an eligible one is left.
-5. Accepted and refused copies add up to the number sent back.
-6. Price, discount and ineligible copies add up to the difference between the two credit notes, to the cent.
-7. A note's lines add up to its total.
+4. Returns use the oldest eligible invoice first, and no copy is refused while an eligible one is left, whatever discount was agreed.
+5. Accepted and refused copies add up to the number sent back, and so do an issued return's rows on the ledger, however it's divided.
+6. A note's lines add up to its total, and so do an issued note's rows on the ledger.
+7. Price, discount and ineligible copies add up to the difference between the two credit notes, to the cent.
 8. Purchases with different line numbers are never taken for repeats.
-9. A warning never changes a note.
-10. No shop, title, or invoice or return number is blank.
-11. Over all runs on one ledger, even two at once or one that's cut short, no return or note number is issued twice, and no purchased copy is credited twice.
-12. A row on the ledger is never changed or lost.
-13. An issued note's rows add up to its printed credit, and to the copies sent back.
-14. No note is printed as issued until it's saved on the ledger, and a draft or a refused run writes nothing.
-15. An agreed discount never changes which copies are accepted, or which invoices they use.
-16. A row of the returns with no agreed discount is credited at its invoices' own discounts.
-17. A ledger with a gap in its numbers never gives a note.
-18. However a return is divided into rows, it's issued just once, and its ledger rows add up to the copies sent back.
-19. An agreed discount on a printed row is either used for every accepted copy or warned of.
+9. No shop, title, or invoice or return number is blank.
+10. A row on the ledger is never changed or lost, and a ledger with a gap in its numbers never gives a note.
+11. No note is printed as issued until it's saved on the ledger, and a draft or a refused run writes nothing.
+12. An agreed discount on a printed row is either used for every accepted copy or warned of.
+13. A warning never changes a note.
 
 ## Other rules
 - A return can use an invoice from the invoice's own day through its `return_by` day.
@@ -31,19 +25,17 @@ None.
 - Without a ledger, adding or changing a line that's dated before notes were issued can rematch those returns, and `--from` won't show that. A return that's entered late, with a date before `--from`, is left off without a warning.
 - A copy whose price is under a cent after its invoice's discount is free, whatever its `terms` say. An agreed discount never makes a copy free.
 - An agreed discount is weighed against each invoice line that the return uses, by one copy's price in whole cents. Where it gives the same price as the invoice's, the agreed one is shown, with no warning.
-- `agreed_discount` is read as `discount` is, so `60.000` is 60, and `60%` is a bad line.
-- A bad `agreed_discount` cell is a bad line even if its return is on the ledger, waits or is before `--from`.
+- A discount of `60.000` is 60, and `60%` is a bad line.
 - Shops, titles and invoice and return numbers are tidied as they're read, and are matched and printed that way. Invisible characters are dropped, even joiners that shape a Persian word or an emoji. Spaces and line breaks of any kind become one space between words, and an accent is the same whether it's typed as one character or two. Anything else counts, so `owl books` isn't `Owl Books`, and `0042` isn't `42`.
 - Refused copies are put down to the shop's late, final-sale and free copies, oldest first, and any more to there being none left. A refusal uses up nothing.
 - A returnable purchase sets today's price even after its return period has ended.
 - To the old function, a free copy counts as an order but sets no price or discount, and of two lines on one day, the one that's listed later sets them. A shop that only had free copies gets the full list price there, or nothing if nobody has paid for the title.
 - Warnings are written after the notes, and only if the notes were written in full. One that can't be written is dropped.
-- One bad line refuses the whole run, and no notes are printed.
-- A column that's used has to be in the header just once. Others may share a name.
-- Spaces and tabs around a header are dropped. `agreed_discount` with a line break after it is misnamed, or, beside the right name, a second one.
+- One bad line refuses the whole run, even if its return is on the ledger, waits or is before `--from`.
+- A column that's used has to be in the header just once, though others may share a name. Spaces and tabs around a header are dropped. `agreed_discount` with a line break after it is misnamed, or, beside the right name, a second one.
 - A misnamed column refuses the run even if the file has no rows. If there are several, the first is named.
 - A file that isn't UTF-8, even the ledger, counts as one that can't be read, and exits with 2.
-- A repeated line, as README.md defines it, is a bad line. So is a returnable purchase whose `return_by` is before its date.
+- A returnable purchase whose `return_by` is before its date is a bad line.
 - A repeated row of the returns names the earlier row with its agreed discount, or the return's first row if the dates differ.
 - Shops are printed in the byte order of their names, and a shop with no returns to show isn't printed.
 - A ledger is malformed if its header or a cell isn't as README.md gives it, or a note's number is under 1. It's also malformed if a row's credit isn't its copies at its own price and discount, if a return has two notes or dates, or if a note has two shops or dates.
