@@ -320,6 +320,76 @@ test "those warnings come last, once for each row, in the order of matching" wit
   })
 }
 
+test "one issue can have every kind of warning" with scenarios {
+  purchases = """
+    I-1,2026-03-01,Owl,Salt,5,20.00,40,returnable,2026-12-31
+    I-2,2026-03-01,Fox,Salt,5,20.00,40,returnable,2026-12-31
+    """
+
+  returns = """
+    R-4,2026-08-01,Owl,Salt,1,
+    R-2,2026-07-02,Fox,Salt,1,30
+    R-1,2026-07-01,Owl,Salt,2,0.6
+    R-3,2026-07-03,Owl,Slat,1,
+    """
+
+  notes = """
+    == Fox: credit note 1, 2026-07-31 ==
+
+    Old credit note, at today's prices
+    Return  Date        Title  Copies   List  Discount   Each  Credit
+    R-2     2026-07-02  Salt        1  20.00       40%  12.00   12.00
+    Total                           1                           12.00
+
+    New credit note, at the invoices' prices
+    Return  Title  Invoice  Copies   List  Discount   Each  Credit
+    R-2     Salt   I-2           1  20.00       40%  12.00   12.00
+    Total                        1                           12.00
+
+    Copies: 1 sent back, 1 accepted, 0 refused
+
+    From the old credit to the new
+    Return  Title    Old  Price  Discount  Ineligible    New  Difference
+    R-2     Salt   12.00   0.00      0.00        0.00  12.00        0.00
+    Total          12.00   0.00      0.00        0.00  12.00        0.00
+
+    == Owl: credit note 2, 2026-07-31 ==
+
+    Old credit note, at today's prices
+    Return  Date        Title  Copies   List  Discount   Each  Credit
+    R-1     2026-07-01  Salt        2  20.00       40%  12.00   24.00
+    R-3     2026-07-03  Slat        0      -         -      -    0.00
+    Total                           2                           24.00
+
+    New credit note, at the invoices' prices
+    Return  Title  Invoice  Copies   List  Discount   Each  Credit
+    R-1     Salt   I-1           2  20.00       40%  12.00   24.00
+    Total                        2                           24.00
+
+    Copies: 3 sent back, 2 accepted, 1 refused
+    Return  Title  Refused  Reason
+    R-3     Slat         1  not bought before this return
+
+    From the old credit to the new
+    Return  Title    Old  Price  Discount  Ineligible    New  Difference
+    R-1     Salt   24.00   0.00      0.00        0.00  24.00        0.00
+    R-3     Slat    0.00   0.00      0.00        0.00   0.00        0.00
+    Total          24.00   0.00      0.00        0.00  24.00        0.00
+    """
+
+  warnings = """
+    bookcredit: warning: return R-3: no purchase has the title Slat
+    bookcredit: warning: return R-4: waits until 2026-08-01
+    bookcredit: warning: return R-1: the agreed discount on Salt would credit more than was paid
+    bookcredit: warning: return R-2: the agreed discount on Salt would credit more than was paid
+    """
+
+  with_lines(purchases, returns, () => {
+    expect run_command("{draft} --issue 2026-07-31")
+      == CommandResult { stdout: "{notes}\n", stderr: "{warnings}\n" }
+  })
+}
+
 test "a mixed carton is issued once, however its rows are then split or joined" with scenarios {
   purchases = """
     I-1,2026-03-01,Owl,Salt,10,20.00,40,returnable,2026-12-31

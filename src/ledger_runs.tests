@@ -143,6 +143,32 @@ test "a refused run prints and issues nothing" with scenarios {
   })
 }
 
+test "a ledger with a padded header, or that credits anything twice, is refused" with scenarios {
+  july = "1,2026-07-31,R-1,2026-07-01,Owl,Salt,I-1,"
+  one = "1,20.00,40.00,12.00\n"
+  two = "2,20.00,40.00,24.00\n"
+  (ledger, message) = each(
+    (header.replace("shop", " shop "), "the header must be {header.trim()}"),
+    (
+      "{header}{july},{one}2,2026-08-31,R-1,2026-07-01,Owl,Salt,I-1,,{one}",
+      "return R-1 has another note or date above, on line 3",
+    ),
+    (
+      "{header}{july},{two}2,2026-08-31,R-2,2026-08-01,Owl,Salt,I-1,,{two}",
+      "return R-2 no longer matches the purchases: I-1 has 3 copies of Salt, and 4 are credited, on line 3",
+    ),
+  )
+
+  purchase = "I-1,2026-03-01,Owl,Salt,3,20.00,40,returnable,2026-12-31\n"
+  with_ledger(ledger, () => {
+    write_file("p.csv", "{purchase_columns}{purchase}")
+    write_file("r.csv", "{return_columns}R-3,2026-09-01,Owl,Salt,1\n")
+    expect run_command(each(draft, "{draft} --issue 2026-09-30"))
+      == CommandResult { exit_code: 1, stderr: "bookcredit: ledger.csv: {message}\n" }
+    expect read_file("ledger.csv") == ledger
+  })
+}
+
 test "a ledger that has lost a note doesn't pay it again" with scenarios {
   ledger = "{header}2,2026-08-31,R-2,2026-08-01,Owl,Salt,I-1,,3,20.00,40.00,36.00\n"
   with_ledger(ledger, () => {

@@ -46,6 +46,89 @@ test "--from leaves out an earlier return, whose copies aren't credited again" w
   })
 }
 
+test "a return is credited from its invoice's day to the last day of its period" with scenarios {
+  purchase = "I-1,2026-03-01,Owl,Salt,5,20.00,40,returnable,2026-06-30"
+  returns = """
+    R-4,2026-07-01,Owl,Salt,3
+    R-1,2026-02-28,Owl,Salt,1
+    R-2,2026-03-01,Owl,Salt,1
+    R-3,2026-06-30,Owl,Salt,2
+    """
+
+  notes = """
+    == Owl ==
+
+    Old credit note, at today's prices
+    Return  Date        Title  Copies   List  Discount   Each  Credit
+    R-1     2026-02-28  Salt        0      -         -      -    0.00
+    R-2     2026-03-01  Salt        1  20.00       40%  12.00   12.00
+    R-3     2026-06-30  Salt        2  20.00       40%  12.00   24.00
+    R-4     2026-07-01  Salt        3  20.00       40%  12.00   36.00
+    Total                           6                           72.00
+
+    New credit note, at the invoices' prices
+    Return  Title  Invoice  Copies   List  Discount   Each  Credit
+    R-2     Salt   I-1           1  20.00       40%  12.00   12.00
+    R-3     Salt   I-1           2  20.00       40%  12.00   24.00
+    Total                        3                           36.00
+
+    Copies: 7 sent back, 3 accepted, 4 refused
+    Return  Title  Refused  Reason
+    R-1     Salt         1  not bought before this return
+    R-4     Salt         2  past the return period of I-1
+    R-4     Salt         1  no uncredited copies left
+
+    From the old credit to the new
+    Return  Title    Old  Price  Discount  Ineligible    New  Difference
+    R-1     Salt    0.00   0.00      0.00        0.00   0.00        0.00
+    R-2     Salt   12.00   0.00      0.00        0.00  12.00        0.00
+    R-3     Salt   24.00   0.00      0.00        0.00  24.00        0.00
+    R-4     Salt   36.00   0.00      0.00      -36.00   0.00      -36.00
+    Total          72.00   0.00      0.00      -36.00  36.00      -36.00
+    """
+
+  expect run_on("{purchase_columns}{purchase}", returns) == CommandResult { stdout: "{notes}\n" }
+}
+
+test "--from includes its own day, and the day before has had the oldest copies" with scenarios {
+  purchases = """
+    I-1,2026-03-01,Owl,Salt,3,18.00,50,returnable,2026-12-31
+    I-2,2026-04-01,Owl,Salt,3,20.00,40,returnable,2026-12-31
+    """
+
+  notes = """
+    == Owl ==
+
+    Old credit note, at today's prices
+    Return  Date        Title  Copies   List  Discount   Each  Credit
+    R-2     2026-10-01  Salt        5  20.00       40%  12.00   60.00
+    Total                           5                           60.00
+
+    New credit note, at the invoices' prices
+    Return  Title  Invoice  Copies   List  Discount   Each  Credit
+    R-2     Salt   I-1           1  18.00       50%   9.00    9.00
+    R-2     Salt   I-2           3  20.00       40%  12.00   36.00
+    Total                        4                           45.00
+
+    Copies: 5 sent back, 4 accepted, 1 refused
+    Return  Title  Refused  Reason
+    R-2     Salt         1  no uncredited copies left
+
+    From the old credit to the new
+    Return  Title    Old  Price  Discount  Ineligible    New  Difference
+    R-2     Salt   60.00  -1.20     -1.80      -12.00  45.00      -15.00
+    Total          60.00  -1.20     -1.80      -12.00  45.00      -15.00
+    """
+
+  with_tool(() => {
+    write_file("bought", "{purchase_columns}{purchases}")
+    write_file("sent", "{return_columns}R-1,2026-09-30,Owl,Salt,2\nR-2,2026-10-01,Owl,Salt,5\n")
+    expect run_command("bought sent --from 2026-10-01") == CommandResult { stdout: "{notes}\n" }
+    expect run_command("bought sent --from 2026-10-02")
+      == CommandResult { stdout: "No books were sent back.\n" }
+  })
+}
+
 fn words_of(notes: Str) -> List<Text> {
   notes.lines().filter(line => not line.is_blank()).map(line => line.words().list().join(" "))
 }
@@ -395,6 +478,38 @@ test "a shop is credited when its names look the same in both files" with scenar
     write_file("bought", "{purchase_columns}{line}")
     write_file("sent", "{return_columns}R-1,2026-02-01,{names},3\n")
     expect run_command("bought sent").stdout.contains("3 sent back, 3 accepted, 0 refused")
+  })
+}
+
+test "files are read as a spreadsheet may save them" with scenarios {
+  header = "\u{feff}invoice,date, shop ,title,copies,list_price,discount,terms,return_by\r\n"
+  purchase = "I-1,2026-03-01,Owl Books,Salt,5,20.00,40,returnable,2026-12-31\r\n"
+  sent = "3, Salt ,Owl\u{a0}Books,2026-07-01,R-1,by van\r\n"
+  notes = """
+    == Owl Books ==
+
+    Old credit note, at today's prices
+    Return  Date        Title  Copies   List  Discount   Each  Credit
+    R-1     2026-07-01  Salt        3  20.00       40%  12.00   36.00
+    Total                           3                           36.00
+
+    New credit note, at the invoices' prices
+    Return  Title  Invoice  Copies   List  Discount   Each  Credit
+    R-1     Salt   I-1           3  20.00       40%  12.00   36.00
+    Total                        3                           36.00
+
+    Copies: 3 sent back, 3 accepted, 0 refused
+
+    From the old credit to the new
+    Return  Title    Old  Price  Discount  Ineligible    New  Difference
+    R-1     Salt   36.00   0.00      0.00        0.00  36.00        0.00
+    Total          36.00   0.00      0.00        0.00  36.00        0.00
+    """
+
+  with_tool(() => {
+    write_file("bought", "{header}{purchase}")
+    write_file("sent", "copies,title,shop,date,return,remark\r\n{sent}")
+    expect run_command("bought sent") == CommandResult { stdout: "{notes}\n" }
   })
 }
 
