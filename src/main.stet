@@ -13,7 +13,7 @@ import ./matching { History }
 import ./notes { Status, shop_notes }
 import ./old_credit { old_lines }
 import ./report { report }
-import ./warnings { dropped_discounts, warnings }
+import ./warnings { Warning, warnings }
 
 // Credits returned books against the invoices that they were bought on, and explains the
 // difference from the old credit at today's price.
@@ -72,13 +72,14 @@ fn print(text: Str) {
 }
 
 // Warnings come last, so that the notes don't push them off the screen.
-fn warn(message: Str) { io.print_error("bookcredit: warning: {message}") }
+fn warn(found: [Warning]) {
+  for warning in found { io.print_error("bookcredit: warning: {warning.message()}") }
+}
 
 fn print_notes(history: History, from: Date?, status: Status, if_none: Str) {
   notes = shop_notes(history, old_lines(history.purchases, history.returns), from, status)
   print(if notes.is_empty() { if_none } else { report(notes, history.purchases) })
-  for warning in warnings(history, from) { warn(warning.message()) }
-  for dropped in dropped_discounts(notes) { warn(dropped.message()) }
+  warn(warnings(history, from, notes, waiting: []))
 }
 
 // A run is overtaken if another changes the ledger first. It has then saved and printed nothing.
@@ -93,29 +94,28 @@ fn try_to_issue(history: History, file: cli.File, day: Date) -> Attempt {
   ledger = read_ledger(text) catch e { fail refusal(file, e) }
   var due = ledger.outstanding(history) catch e { fail refusal(file, e) }
   waiting = due.hold_back_after(day)
-  drafts = shop_notes(due, old_lines(due.purchases, due.returns), none, :draft)
-  discount_warnings = dropped_discounts(drafts).map(dropped => dropped.message())
-  if drafts.is_empty() {
+  var notes = shop_notes(due, old_lines(due.purchases, due.returns), none, :draft)
+  if notes.is_empty() {
     // An earlier run may have been cut short before its last sync.
     io.sync_parent(file.path()) catch e { fail unsaved(e) }
     print(nothing_new)
   } else {
-    issued = issue(drafts, day, due.purchases, ledger, text)
-    notes = report(issued.notes, due.purchases)
+    issued = issue(notes, day, due.purchases, ledger, text)
+    output = report(issued.notes, due.purchases)
     if save(file, text, issued) is :overtaken { return :overtaken }
 
     // Unlike `print`, this leaves the exit code to us if the reader has gone away.
-    io.write_stdout(notes) catch e {
+    io.write_stdout(output) catch e {
       fail Failure {
         exit_code: 3,
         message: "issued {issued.numbers()}, but the output is incomplete: {e}",
       }
     }
+
+    notes = issued.notes
   }
 
-  for warning in warnings(due, none) { warn(warning.message()) }
-  for sent in waiting { warn("return {sent.reference}: waits until {sent.date}") }
-  for message in discount_warnings { warn(message) }
+  warn(warnings(due, none, notes, waiting))
   :done
 }
 
