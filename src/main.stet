@@ -6,11 +6,13 @@ import file_changes { Snapshot }
 import io
 import system
 import time { Date }
+import ./books { Purchase }
 import ./input { BadInput }
 import ./issuing { Issue, issue }
+import ./ledger { Ledger }
 import ./ledger_file { read_ledger }
 import ./matching { History }
-import ./notes { Status, shop_notes }
+import ./notes { Note, Status, shop_notes }
 import ./old_credit { old_lines }
 import ./report { report }
 import ./warnings { Warning, warnings }
@@ -44,9 +46,13 @@ claim before Snapshot.replace_if_unchanged(seen, _, bytes, _) {
 
 claim never uses files except [files.read, Snapshot.replace_if_unchanged, io.sync_parent]
 
+const nothing_sent = "No books were sent back.\n"
 const nothing_new = "Nothing new to credit.\n"
 
 data Failure { exit_code: u8, message: Text }
+
+// Another run changed the ledger first. This one has saved and printed nothing, so it starts again.
+data Overtaken {}
 
 fn unreadable(problem: io.Error) -> Failure {
   Failure { exit_code: 2, message: "{problem.unquoted()}" }
@@ -60,9 +66,47 @@ fn refusal(file: cli.File, problem: BadInput) -> Failure {
   Failure { exit_code: 1, message: "{file}: {problem.message}" }
 }
 
+fn read_text(file: cli.File) -> Text {
+  io.read_text(file.path()) catch e { fail unreadable(e) }
+}
+
 fn read_file<T: Owned>(file: cli.File, parse: fn(Str) -> T fails BadInput) -> T {
-  text = io.read_text(file.path()) catch e { fail unreadable(e) }
+  text = read_text(file)
   parse(text) catch e { fail refusal(file, e) }
+}
+
+// The ledger as this run found it.
+data OpenLedger { file: cli.File, text: Text, ledger: Ledger }
+
+fn OpenLedger.new(file: cli.File) -> OpenLedger {
+  text = read_text(file)
+  ledger = read_ledger(text) catch e { fail refusal(file, e) }
+  OpenLedger { file, text, ledger }
+}
+
+fn OpenLedger.outstanding(self, history: History) -> History {
+  @ledger.outstanding(history) catch e { fail refusal(@file, e) }
+}
+
+// Replaces the file as a whole, unless it has changed since it was read.
+fn OpenLedger.save(self, issued: Issue) {
+  seen = Snapshot { bytes: copy @text.bytes }
+  seen.replace_if_unchanged(@file.path(), issued.ledger_text) catch e {
+    if e.reason is :changed { fail Overtaken {} }
+
+    // The last step of a save is a sync, and the new file is in place even if that fails.
+    var failure = unsaved(e)
+    is_in_place = (read_text(@file).starts_with(issued.ledger_text)) catch _ { false }
+    if is_in_place {
+      failure.message.add("; it has {issued.numbers()} all the same, which a power cut could undo")
+    }
+
+    fail failure
+  }
+}
+
+fn notes_for(history: History, from: Date?, status: Status) -> List<Note> {
+  shop_notes(history, old_lines(history.purchases, history.returns), from, status)
 }
 
 fn print(text: Str) {
@@ -77,65 +121,51 @@ fn warn(found: [Warning]) {
 }
 
 fn print_notes(history: History, from: Date?, status: Status, if_none: Str) {
-  notes = shop_notes(history, old_lines(history.purchases, history.returns), from, status)
+  notes = notes_for(history, from, status)
   print(if notes.is_empty() { if_none } else { report(notes, history.purchases) })
   warn(warnings(history, from, notes, waiting: []))
 }
 
-// A run is overtaken if another changes the ledger first. It has then saved and printed nothing.
-type Attempt = done | overtaken
+// Numbers the drafts, saves them on the ledger and prints them. Returns the notes that were issued.
+fn issue_drafts(
+  take drafts: List<Note>,
+  day: Date,
+  purchases: [Purchase],
+  opened: OpenLedger,
+) -> List<Note> {
+  if drafts.is_empty() {
+    // An earlier run may have been cut short before its last sync.
+    io.sync_parent(opened.file.path()) catch e { fail unsaved(e) }
+    print(nothing_new)
+    return []
+  }
 
-fn try_to_issue(history: History, file: cli.File, day: Date) -> Attempt {
+  // A note is only printed once, so it's laid out first, leaving little to go wrong after the save.
+  issued = issue(drafts, day, purchases, opened.ledger, opened.text)
+  output = report(issued.notes, purchases)
+  opened.save(issued)
+
+  // Unlike `print`, this leaves the exit code to us if the reader has gone away.
+  io.write_stdout(output) catch e {
+    fail Failure {
+      exit_code: 3,
+      message: "issued {issued.numbers()}, but the output is incomplete: {e}",
+    }
+  }
+
+  issued.notes
+}
+
+fn try_to_issue(history: History, file: cli.File, day: Date) {
   // Issued notes are only printed once they're saved.
   claim before io.write_stdout(_) { Snapshot.replace_if_unchanged returned _ }
   claim before print(output) { output == nothing_new }
 
-  text = io.read_text(file.path()) catch e { fail unreadable(e) }
-  ledger = read_ledger(text) catch e { fail refusal(file, e) }
-  var due = ledger.outstanding(history) catch e { fail refusal(file, e) }
+  opened = OpenLedger(file)
+  var due = opened.outstanding(history)
   waiting = due.hold_back_after(day)
-  var notes = shop_notes(due, old_lines(due.purchases, due.returns), none, :draft)
-  if notes.is_empty() {
-    // An earlier run may have been cut short before its last sync.
-    io.sync_parent(file.path()) catch e { fail unsaved(e) }
-    print(nothing_new)
-  } else {
-    issued = issue(notes, day, due.purchases, ledger, text)
-    output = report(issued.notes, due.purchases)
-    if save(file, text, issued) is :overtaken { return :overtaken }
-
-    // Unlike `print`, this leaves the exit code to us if the reader has gone away.
-    io.write_stdout(output) catch e {
-      fail Failure {
-        exit_code: 3,
-        message: "issued {issued.numbers()}, but the output is incomplete: {e}",
-      }
-    }
-
-    notes = issued.notes
-  }
-
+  notes = issue_drafts(notes_for(due, none, :draft), day, due.purchases, opened)
   warn(warnings(due, none, notes, waiting))
-  :done
-}
-
-// Replaces the ledger as a whole, if it still holds `old_text`.
-fn save(file: cli.File, old_text: Str, issued: Issue) -> Attempt {
-  seen = Snapshot { bytes: copy old_text.bytes }
-  seen.replace_if_unchanged(file.path(), issued.ledger_text) catch e {
-    if e.reason is :changed { return :overtaken }
-
-    // The last step of a save is a sync, and the new file is in place even if that fails.
-    var failure = unsaved(e)
-    is_in_place = (io.read_text(file.path()).starts_with(issued.ledger_text)) catch _ { false }
-    if is_in_place {
-      failure.message.add("; it has {issued.numbers()} all the same, which a power cut could undo")
-    }
-
-    fail failure
-  }
-
-  :done
 }
 
 fn run(options: Options) {
@@ -146,17 +176,16 @@ fn run(options: Options) {
     read_file(options.returns, input.read_returns),
   )
 
-  file = options.ledger
-    else return print_notes(history, options.from, :unrecorded, "No books were sent back.\n")
-
-  if options.issue is some(day) {
-    while try_to_issue(history, file, day) is :overtaken {}
-    return
+  file = options.ledger else return print_notes(history, options.from, :unrecorded, nothing_sent)
+  day = options.issue else {
+    unissued = OpenLedger(file).outstanding(history)
+    return print_notes(unissued, none, :draft, nothing_new)
   }
 
-  ledger = read_file(file, read_ledger)
-  unissued = ledger.outstanding(history) catch e { fail refusal(file, e) }
-  print_notes(unissued, none, :draft, nothing_new)
+  loop {
+    try_to_issue(history, file, day) catch Overtaken(_) { continue }
+    return
+  }
 }
 
 fn main() -> u8 {
