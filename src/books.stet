@@ -28,9 +28,10 @@ pub data Purchase {
   terms: Terms,
 }
 
-// Copies of one title that a shop sent back. Those with one reference, shop and title are the rows
-// of a single return, each with its own agreed discount.
-pub data Return {
+// One row of the returns: copies of one title that a shop sent back. A return may be divided into
+// rows, each with its own agreed discount. They're matched, printed and warned of one by one, and
+// only the ledger and the check for repeats see the return as a whole.
+pub data ReturnRow {
   reference: Text,
   date: Date,
   shop: Text,

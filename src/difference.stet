@@ -1,5 +1,5 @@
-// Divides the difference between a return's old and new credit among its three causes.
-import ./books { Discount, Money, Price, Purchase, Return, net_price }
+// Divides the difference between a returned row's old and new credit among its three causes.
+import ./books { Discount, Money, Price, Purchase, ReturnRow, net_price }
 import ./matching { Credit, Settlement }
 import ./old_credit { OldLine }
 
@@ -23,7 +23,7 @@ spec fn repriced_at(discount: Discount, credits: [Credit], purchases: [Purchase]
 // today's price. Each accepted copy moves to its invoice's list price, still at today's discount,
 // and then to the discount that it's credited at.
 pub fn explain(
-  sent: Return,
+  sent: ReturnRow,
   old_line: OldLine,
   settlement: Settlement,
   purchases: [Purchase],

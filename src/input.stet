@@ -3,14 +3,14 @@
 import csv
 import system
 import time { Date }
-import ./books { Copies, Discount, InvoiceLine, Price, Purchase, Return, Terms, net_price }
+import ./books { Copies, Discount, InvoiceLine, Price, Purchase, ReturnRow, Terms, net_price }
 import ./names { Name }
 
 pub data BadInput { message: Text }
 
 type TermsWord = returnable | final | free
 
-data PurchaseRow {
+data PurchaseCells {
   invoice: Name,
   invoice_line: InvoiceLine?,
   date: Date,
@@ -23,7 +23,7 @@ data PurchaseRow {
   return_by: Date?,
 }
 
-data ReturnRow {
+data ReturnCells {
   reference: Name,
   date: Date,
   shop: Name,
@@ -32,43 +32,43 @@ data ReturnRow {
   agreed_discount: Discount?,
 }
 
-PurchaseRow is csv.Csv { invoice_line as "line" }
-ReturnRow is csv.Csv { reference as "return" }
+PurchaseCells is csv.Csv { invoice_line as "line" }
+ReturnCells is csv.Csv { reference as "return" }
 
 pub fn read_purchases(text: Str) -> List<Purchase> {
-  rows = read_rows<PurchaseRow>(text, optional_columns: ["line"])
+  rows = read_rows<PurchaseCells>(text, optional_columns: ["line"])
   purchases_in(rows, has_line_column: read_header(text).names.has("line"))
 }
 
-pub fn read_returns(text: Str) -> List<Return> {
-  returns_in(read_rows<ReturnRow>(text, optional_columns: ["agreed_discount"]))
+pub fn read_returns(text: Str) -> List<ReturnRow> {
+  returns_in(read_rows<ReturnCells>(text, optional_columns: ["agreed_discount"]))
 }
 
-spec fn is_returnable_and_paid(row: PurchaseRow) -> Bool {
+spec fn is_returnable_and_paid(row: PurchaseCells) -> Bool {
   row.terms is :returnable and row.list_price.units * (10_000 - row.discount.units) >= 10_000
 }
 
 // Without line numbers, an invoice may list a title twice, as with a free copy, but not on the same
 // price and terms, and not twice as copies that can be credited. That may be one line, exported
 // again or corrected.
-spec fn looks_repeated(a: PurchaseRow, b: PurchaseRow) -> Bool {
+spec fn looks_repeated(a: PurchaseCells, b: PurchaseCells) -> Bool {
   a.shop == b.shop
     and a.title == b.title
     and ((a.list_price == b.list_price and a.discount == b.discount and a.terms == b.terms)
       or (is_returnable_and_paid(a) and is_returnable_and_paid(b)))
 }
 
-spec fn is_same_purchase(a: PurchaseRow, b: PurchaseRow) -> Bool {
+spec fn is_same_purchase(a: PurchaseCells, b: PurchaseCells) -> Bool {
   a.invoice == b.invoice
     and a.invoice_line == b.invoice_line
     and (a.invoice_line is not none or looks_repeated(a, b))
 }
 
-spec fn has_its_period(row: PurchaseRow) -> Bool {
+spec fn has_its_period(row: PurchaseCells) -> Bool {
   if row.terms is :returnable { row.return_by is some(until) and row.date <= until }
 }
 
-spec fn is_read_from(purchase: Purchase, row: PurchaseRow) -> Bool {
+spec fn is_read_from(purchase: Purchase, row: PurchaseCells) -> Bool {
   purchase.invoice == row.invoice.spelling
     and purchase.line == row.invoice_line
     and purchase.date == row.date
@@ -99,7 +99,10 @@ spec fn could_pay_twice(a: Purchase, b: Purchase) -> Bool {
     and is_creditable(b)
 }
 
-fn purchases_in(take numbered: List<(Int, PurchaseRow)>, has_line_column: Bool) -> List<Purchase> {
+fn purchases_in(
+  take numbered: List<(Int, PurchaseCells)>,
+  has_line_column: Bool,
+) -> List<Purchase> {
   spec rows = old numbered
   claim succeeds == every j in 0..rows.size {
     has_its_period(rows[j].1)
@@ -162,7 +165,7 @@ type PurchaseKey =
   | by_title(invoice: Name, shop: Name, title: Name)
   | by_price(invoice: Name, shop: Name, title: Name, list_price: Int, discount: Int, TermsWord)
 
-fn purchase_key(row: PurchaseRow) -> PurchaseKey {
+fn purchase_key(row: PurchaseCells) -> PurchaseKey {
   if row.invoice_line is some(number) { return :by_line(row.invoice, number) }
   if row.terms is :returnable and net_price(row.list_price, row.discount) > 0 {
     return :by_title(row.invoice, row.shop, row.title)
@@ -182,16 +185,16 @@ fn repeated_purchase(line: Int, first_line: Int, key: PurchaseKey) -> BadInput {
   BadInput { message: "{problem.message}; a `line` column tells real lines apart" }
 }
 
-spec fn is_same_return(a: ReturnRow, b: ReturnRow) -> Bool {
+spec fn is_same_return(a: ReturnCells, b: ReturnCells) -> Bool {
   a.reference == b.reference and a.shop == b.shop and a.title == b.title
 }
 
 // A return may have a row for each agreed discount, all of one date.
-spec fn is_repeat(a: ReturnRow, b: ReturnRow) -> Bool {
+spec fn is_repeat(a: ReturnCells, b: ReturnCells) -> Bool {
   is_same_return(a, b) and (a.date != b.date or a.agreed_discount == b.agreed_discount)
 }
 
-fn returns_in(take numbered: List<(Int, ReturnRow)>) -> List<Return> {
+fn returns_in(take numbered: List<(Int, ReturnCells)>) -> List<ReturnRow> {
   spec rows = old numbered
   claim succeeds == every j in 0..rows.size {
     every i in 0..j { not is_repeat(rows[i].1, rows[j].1) }
@@ -209,7 +212,7 @@ fn returns_in(take numbered: List<(Int, ReturnRow)>) -> List<Return> {
   }
 
   columns = "return, shop and title"
-  var returns = List<Return>()
+  var returns = List<ReturnRow>()
   var starts = Map<ReturnKey, (Int, Date)>(), first_lines = Map<(ReturnKey, Int?), Int>()
   for at, (line, row) in take numbered {
     invariant first_lines.keys() == rows[..at].map(each => row_key(each.1))
@@ -227,7 +230,7 @@ fn returns_in(take numbered: List<(Int, ReturnRow)>) -> List<Return> {
     first_line = first_lines.get_or_insert(row_key(row), line)
     is_new = first_lines.size > at
     if not is_new { fail repeated(line, first_line, columns) }
-    returns.push(Return {
+    returns.push(ReturnRow {
       reference: row.reference.spelling,
       date: row.date,
       shop: row.shop.spelling,
@@ -242,13 +245,13 @@ fn returns_in(take numbered: List<(Int, ReturnRow)>) -> List<Return> {
 
 type ReturnKey = (Name, Name, Name)
 
-fn return_key(row: ReturnRow) -> ReturnKey { (row.reference, row.shop, row.title) }
+fn return_key(row: ReturnCells) -> ReturnKey { (row.reference, row.shop, row.title) }
 
-fn row_key(row: ReturnRow) -> (ReturnKey, Int?) {
+fn row_key(row: ReturnCells) -> (ReturnKey, Int?) {
   (return_key(row), row.agreed_discount.map(agreed => agreed.units))
 }
 
-fn terms_of(row: PurchaseRow, line: Int) -> Terms {
+fn terms_of(row: PurchaseCells, line: Int) -> Terms {
   match row.terms {
     :final => :final_sale
     :free => :free

@@ -1,7 +1,7 @@
 // Numbers the notes, and works out what the ledger has to say once they're issued.
 import time { Date }
-import ./books { Discount, Purchase, Return }
-import ./ledger { Ledger, NoteNumber, Row, Source, copies_listed, copies_settled, settles }
+import ./books { Discount, Purchase, ReturnRow }
+import ./ledger { Ledger, NoteNumber, LedgerRow, Source, copies_listed, copies_settled, settles }
 import ./ledger_file { read_ledger, with_rows }
 import ./notes { Entry, Note, cents_in, totals_of }
 
@@ -35,7 +35,7 @@ pub fn issue(
   }
 
   first = first_number(ledger.rows)
-  var notes = List<Note>(), rows = List<Row>()
+  var notes = List<Note>(), rows = List<LedgerRow>()
   for at, draft in take drafts {
     rows.append(note_rows(draft.entries, first + at, issued, purchases))
     notes.push(Note { ..draft, status: :issued(first + at, issued) })
@@ -46,12 +46,12 @@ pub fn issue(
   Issue { notes, first, ledger_text }
 }
 
-spec fn follows(number: Int, rows: [Row]) -> Bool {
+spec fn follows(number: Int, rows: [LedgerRow]) -> Bool {
   (every row in rows { row.note < number })
     and (number == 1 or any row in rows { row.note == number - 1 })
 }
 
-fn first_number(rows: [Row]) -> NoteNumber {
+fn first_number(rows: [LedgerRow]) -> NoteNumber {
   claim follows(result, rows)
 
   var highest: Int = 0
@@ -59,33 +59,43 @@ fn first_number(rows: [Row]) -> NoteNumber {
   highest + 1
 }
 
-fn note_rows(entries: [Entry], note: NoteNumber, issued: Date, purchases: [Purchase]) -> List<Row> {
+fn note_rows(
+  entries: [Entry],
+  note: NoteNumber,
+  issued: Date,
+  purchases: [Purchase],
+) -> List<LedgerRow> {
   // The rows add up to the note's credit, and to the copies sent back.
   claim result.sum(row => row.credit.units) == totals_of(entries).new_credit
   claim result.sum(row => row.copies) == totals_of(entries).sent
   claim every row in result { row.note == note and row.issued == issued }
 
   // However a return is divided, its rows have just the copies that a later run will look for.
-  claim every sent: Return {
+  claim every sent: ReturnRow {
     copies_settled(result, sent) == copies_listed(entries.map(entry => entry.sent), sent)
   }
 
-  var rows = List<Row>()
+  var rows = List<LedgerRow>()
   for at, entry in entries {
     invariant rows.sum(row => row.credit.units)
       == entries[..at].sum(above => cents_in(above.settlement.credits))
     invariant rows.sum(row => row.copies) == entries[..at].sum(above => above.sent.copies)
-    invariant every sent: Return {
+    invariant every sent: ReturnRow {
       copies_settled(rows, sent) == copies_listed(entries[..at].map(above => above.sent), sent)
     }
 
-    rows.append(return_rows(entry, note, issued, purchases))
+    rows.append(entry_rows(entry, note, issued, purchases))
   }
 
   rows
 }
 
-fn return_rows(entry: Entry, note: NoteNumber, issued: Date, purchases: [Purchase]) -> List<Row> {
+fn entry_rows(
+  entry: Entry,
+  note: NoteNumber,
+  issued: Date,
+  purchases: [Purchase],
+) -> List<LedgerRow> {
   claim result.sum(row => row.credit.units) == cents_in(entry.settlement.credits)
   claim result.sum(row => row.copies) == entry.sent.copies
   claim every row in result {
@@ -117,7 +127,7 @@ fn return_rows(entry: Entry, note: NoteNumber, issued: Date, purchases: [Purchas
   }
 
   sent = entry.sent
-  all_refused = Row {
+  all_refused = LedgerRow {
     note,
     issued,
     reference: sent.reference,
@@ -129,7 +139,7 @@ fn return_rows(entry: Entry, note: NoteNumber, issued: Date, purchases: [Purchas
     credit: 0,
   }
 
-  var rows = entry.settlement.credits.map(credit => Row {
+  var rows = entry.settlement.credits.map(credit => LedgerRow {
     ..all_refused,
     source: source_of(purchases[credit.purchase], credit.discount),
     copies: credit.copies,
@@ -137,7 +147,7 @@ fn return_rows(entry: Entry, note: NoteNumber, issued: Date, purchases: [Purchas
   })
 
   refused = entry.settlement.refused()
-  if refused > 0 { rows.push(Row { ..all_refused, copies: refused }) }
+  if refused > 0 { rows.push(LedgerRow { ..all_refused, copies: refused }) }
   rows
 }
 
@@ -151,7 +161,7 @@ fn source_of(purchase: Purchase, discount: Discount) -> Source {
 }
 
 // A row can't be taken back, so this reads the text as the next run will, before it's saved.
-fn check_read_back(text: Str, earlier: [Row], added: [Row], purchases: [Purchase]) {
+fn check_read_back(text: Str, earlier: [LedgerRow], added: [LedgerRow], purchases: [Purchase]) {
   ledger = read_ledger(text) catch e { panic("the new ledger is malformed: {e.message}") }
   is_as_meant = ledger.rows.size == earlier.size + added.size
     and ledger.rows[..earlier.size] == earlier

@@ -1,4 +1,4 @@
-import ./books { Return }
+import ./books { ReturnRow }
 import ./input { BadInput }
 import ./matching { History }
 import ./notes { shop_notes }
@@ -7,7 +7,7 @@ import ./samples { bought, day, sent_back }
 
 const header = "note,issued,return,date,shop,title,invoice,line,copies,list_price,discount,credit\n"
 
-fn issue_onto(text: Str, purchases: [Purchase], returns: [Return]) -> Issue {
+fn issue_onto(text: Str, purchases: [Purchase], returns: [ReturnRow]) -> Issue {
   ledger = read_ledger(text)
   history = ledger.outstanding(History(purchases, returns))
   drafts = shop_notes(history, old_lines(history.purchases, history.returns), none, :draft)

@@ -1,6 +1,6 @@
 // What the credit notes that were issued have settled, and which copies they've used up.
 import time { Date }
-import ./books { Copies, Discount, InvoiceLine, Money, Price, Purchase, Return }
+import ./books { Copies, Discount, InvoiceLine, Money, Price, Purchase, ReturnRow }
 import ./input { BadInput, bad_line }
 import ./matching { History }
 import ./tally { LineId, Tally, could_be_one }
@@ -12,7 +12,7 @@ pub type NoteNumber = Int where it >= 1, "must be 1 or more"
 pub data Source { invoice: Text, line: InvoiceLine?, list_price: Price, discount: Discount }
 
 // One line of a credit note, or the refused copies of one row of the returns, which have no source.
-pub data Row {
+pub data LedgerRow {
   note: NoteNumber,
   issued: Date,
   reference: Text,
@@ -25,36 +25,36 @@ pub data Row {
 }
 
 // `places` has the line of the file that each row is on.
-pub type Ledger { pub readonly rows: List<Row>, places: List<Int> }
+pub type Ledger { pub readonly rows: List<LedgerRow>, places: List<Int> }
   claim @places.size == @rows.size
   claim is_consistent(@rows)
   claim has_no_gap(@rows)
 
 // No return is on two notes, and no number stands for two notes.
-spec fn is_consistent(rows: [Row]) -> Bool {
+spec fn is_consistent(rows: [LedgerRow]) -> Bool {
   every j in 0..rows.size {
     every i in 0..j { agree(rows[i], rows[j]) }
   }
 }
 
-spec fn agree(a: Row, b: Row) -> Bool {
+spec fn agree(a: LedgerRow, b: LedgerRow) -> Bool {
   is_one_return = a.reference == b.reference and a.shop == b.shop and a.title == b.title
   (not is_one_return or (a.note == b.note and a.date == b.date))
     and (a.note != b.note or (a.shop == b.shop and a.issued == b.issued))
 }
 
-spec fn has_note(rows: [Row], number: Int) -> Bool {
+spec fn has_note(rows: [LedgerRow], number: Int) -> Bool {
   any row in rows { row.note == number }
 }
 
 // A number that's skipped is a note that was lost, whose returns would be paid again.
-spec fn has_no_gap(rows: [Row]) -> Bool {
+spec fn has_no_gap(rows: [LedgerRow]) -> Bool {
   every row in rows {
     every number in 1..row.note { has_note(rows, number) }
   }
 }
 
-pub fn Ledger.new(take rows: List<Row>, take places: List<Int>) -> Ledger {
+pub fn Ledger.new(take rows: List<LedgerRow>, take places: List<Int>) -> Ledger {
   require places.size == rows.size
   claim succeeds == (is_consistent(old rows) and has_no_gap(old rows))
   claim if succeeds { result.rows == old rows }
@@ -110,20 +110,20 @@ pub fn Ledger.outstanding(self, history: History) -> History {
   history.resumed(@used_copies(history.purchases), unissued)
 }
 
-pub spec fn settles(row: Row, sent: Return) -> Bool {
+pub spec fn settles(row: LedgerRow, sent: ReturnRow) -> Bool {
   row.reference == sent.reference and row.shop == sent.shop and row.title == sent.title
 }
 
-spec fn is_on(rows: [Row], sent: Return) -> Bool {
+spec fn is_on(rows: [LedgerRow], sent: ReturnRow) -> Bool {
   any row in rows { settles(row, sent) }
 }
 
-pub spec fn copies_settled(rows: [Row], sent: Return) -> Int {
+pub spec fn copies_settled(rows: [LedgerRow], sent: ReturnRow) -> Int {
   rows.sum(row => if settles(row, sent) { Int(row.copies) } else { 0 })
 }
 
 // The copies on all of the rows that the return is divided into.
-pub spec fn copies_listed(sent_back: [Return], sent: Return) -> Int {
+pub spec fn copies_listed(sent_back: [ReturnRow], sent: ReturnRow) -> Int {
   sent_back.sum(other => {
     is_part =
       other.reference == sent.reference and other.shop == sent.shop and other.title == sent.title
@@ -132,7 +132,7 @@ pub spec fn copies_listed(sent_back: [Return], sent: Return) -> Int {
 }
 
 // The ledger either doesn't have the return, or has its date and all of its copies.
-spec fn is_unchanged(sent: Return, sent_back: [Return], rows: [Row]) -> Bool {
+spec fn is_unchanged(sent: ReturnRow, sent_back: [ReturnRow], rows: [LedgerRow]) -> Bool {
   every row in rows {
     if settles(row, sent) {
       row.date == sent.date and copies_settled(rows, sent) == copies_listed(sent_back, sent)
@@ -144,13 +144,13 @@ spec fn is_unchanged(sent: Return, sent_back: [Return], rows: [Row]) -> Bool {
 data Settled { note: NoteNumber, date: Date, copies: Int }
 
 // Leaves out the returns that are on the ledger.
-fn Ledger.new_returns(self, sent_back: [Return]) -> List<Return> {
+fn Ledger.new_returns(self, sent_back: [ReturnRow]) -> List<ReturnRow> {
   claim succeeds == every sent in sent_back { is_unchanged(sent, sent_back, @rows) }
   claim if succeeds { result == sent_back.filter(sent => not is_on(@rows, sent)) }
 
   var by_return = Map<(Str, Str, Str), Settled>()
   for at, row in @rows {
-    invariant every sent: Return {
+    invariant every sent: ReturnRow {
       if by_return.get((sent.reference, sent.shop, sent.title)) is some(settled) {
         settled.copies == copies_settled(@rows[..at], sent)
           and any above in @rows[..at] { settles(above, sent) and above.date == settled.date }
@@ -166,7 +166,7 @@ fn Ledger.new_returns(self, sent_back: [Return]) -> List<Return> {
 
   var listed = Map<(Str, Str, Str), Int>()
   for at, sent in sent_back {
-    invariant every other: Return {
+    invariant every other: ReturnRow {
       (listed.get((other.reference, other.shop, other.title)) else 0)
         == copies_listed(sent_back[..at], other)
     }
@@ -174,7 +174,7 @@ fn Ledger.new_returns(self, sent_back: [Return]) -> List<Return> {
     listed.get_or_insert((sent.reference, sent.shop, sent.title), 0) += sent.copies
   }
 
-  var unissued = List<Return>()
+  var unissued = List<ReturnRow>()
   for at, sent in sent_back {
     invariant every earlier in sent_back[..at] { is_unchanged(earlier, sent_back, @rows) }
     invariant unissued == sent_back[..at].filter(earlier => not is_on(@rows, earlier))
@@ -193,14 +193,14 @@ fn Ledger.new_returns(self, sent_back: [Return]) -> List<Return> {
   unissued
 }
 
-fn already_issued(sent: Return, settled: Settled) -> BadInput {
+fn already_issued(sent: ReturnRow, settled: Settled) -> BadInput {
   copies = settled.copies.with_noun("copy", "copies")
   problem = "return {sent.reference} was already issued on credit note {settled.note}"
   BadInput { message: "{problem}, as {copies} of {sent.title} on {settled.date}" }
 }
 
 // The row's copies were credited against this purchase.
-spec fn belongs_to(row: Row, purchase: Purchase) -> Bool {
+spec fn belongs_to(row: LedgerRow, purchase: Purchase) -> Bool {
   row.source is some(source)
     and purchase.terms is :returnable(_)
     and purchase.list_price.units * (10_000 - purchase.discount.units) >= 10_000
@@ -210,12 +210,12 @@ spec fn belongs_to(row: Row, purchase: Purchase) -> Bool {
     and (source.line is none or purchase.line is none or source.line == purchase.line)
 }
 
-spec fn copies_used(rows: [Row], purchase: Purchase) -> Int {
+spec fn copies_used(rows: [LedgerRow], purchase: Purchase) -> Int {
   rows.sum(row => if belongs_to(row, purchase) { Int(row.copies) } else { 0 })
 }
 
 // Each credited row has just one purchase, and no purchased copy is credited twice.
-spec fn fits(rows: [Row], purchases: [Purchase]) -> Bool {
+spec fn fits(rows: [LedgerRow], purchases: [Purchase]) -> Bool {
   (every row in rows {
     row.source is none or purchases.count(purchase => belongs_to(row, purchase)) == 1
   }) and every purchase in purchases { copies_used(rows, purchase) <= purchase.copies }
@@ -231,7 +231,7 @@ pub fn Ledger.used_copies(self, purchases: [Purchase]) -> List<Size> {
 
   var lines = Tally()
   for at, purchase in purchases {
-    invariant every row: Row {
+    invariant every row: LedgerRow {
       if row.credited_line() is some(id) {
         lines.added(id) == purchases[..at].count(above => belongs_to(row, above))
       }
@@ -281,7 +281,7 @@ fn creditable_line(purchase: Purchase) -> LineId? {
   }
 }
 
-fn Row.credited_line(self) -> LineId? {
+fn LedgerRow.credited_line(self) -> LineId? {
   source = try @source
   LineId { invoice: source.invoice, shop: @shop, title: @title, line: source.line }
 }

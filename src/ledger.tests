@@ -1,8 +1,8 @@
 import ./samples { Few, bought, day, sent_back }
 
 // A row of note 1, for copies that Owl sent back on that day.
-fn refused(on: Int, copies: Copies) -> Row {
-  Row {
+fn refused(on: Int, copies: Copies) -> LedgerRow {
+  LedgerRow {
     note: 1,
     issued: day(31),
     reference: "R-{on}",
@@ -15,24 +15,24 @@ fn refused(on: Int, copies: Copies) -> Row {
   }
 }
 
-fn credited(on: Int, copies: Copies, line: InvoiceLine? = none) -> Row {
+fn credited(on: Int, copies: Copies, line: InvoiceLine? = none) -> LedgerRow {
   source = Source { invoice: "I-1", line, list_price: 10, discount: 40 }
-  Row { ..refused(on, copies), source, credit: Money.units(600) * copies }
+  LedgerRow { ..refused(on, copies), source, credit: Money.units(600) * copies }
 }
 
-fn ledger_of(rows: [Row]) -> Ledger { Ledger(rows, List.filled_by(rows.size, at => at + 2)) }
+fn ledger_of(rows: [LedgerRow]) -> Ledger { Ledger(rows, List.filled_by(rows.size, at => at + 2)) }
 
 fn numbered(line: InvoiceLine?, copies: Copies) -> Purchase {
   Purchase { ..bought(1, copies), line }
 }
 
-fn mismatch_of(rows: [Row], purchases: [Purchase]) -> Text {
+fn mismatch_of(rows: [LedgerRow], purchases: [Purchase]) -> Text {
   _ = ledger_of(rows).used_copies(purchases) catch e { return e.message }
   "none"
 }
 
 test "the lowest missing number is named, in whatever order the rows are" (notes: List<Few>) {
-  rows = notes.map(note => Row { ..refused(note, 1), note })
+  rows = notes.map(note => LedgerRow { ..refused(note, 1), note })
   below_highest = List.filled_by((notes.max() else 1) - 1, at => at + 1)
   if below_highest.first_where(number => notes.all(note => note != number)) is some(lowest) {
     expect ledger_of(rows) fails BadInput(problem)
@@ -49,7 +49,7 @@ test "a return is on the ledger by its number, shop and title, even if it was al
 }
 
 test "an issued return can't change its date or its copies" {
-  changed = each(sent_back(5, 2), sent_back(5, 4), Return { ..sent_back(5, 3), date: day(4) })
+  changed = each(sent_back(5, 2), sent_back(5, 4), ReturnRow { ..sent_back(5, 3), date: day(4) })
   expect ledger_of([credited(5, 2), refused(5, 1)]).new_returns([changed]) fails BadInput(problem)
     and problem.message
       == "return R-5 was already issued on credit note 1, as 3 copies of Emma on 2026-01-05"

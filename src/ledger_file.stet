@@ -4,7 +4,7 @@ import csv
 import time { Date }
 import ./books { Copies, Discount, InvoiceLine, Money, Percent, Price, net_price }
 import ./input { BadInput, bad_line, read_rows }
-import ./ledger { Ledger, NoteNumber, Row, Source }
+import ./ledger { Ledger, NoteNumber, LedgerRow, Source }
 import ./names { Name }
 
 const header = "note,issued,return,date,shop,title,invoice,line,copies,list_price,discount,credit"
@@ -39,7 +39,7 @@ pub fn read_ledger(text: Str) -> Ledger {
     fail BadInput { message: "the header must be {header}" }
   }
 
-  var rows = List<Row>(), places = List<Int>()
+  var rows = List<LedgerRow>(), places = List<Int>()
   for (place, cells) in read_rows<Cells>(text) {
     rows.push(row_in(cells, place))
     places.push(place)
@@ -48,7 +48,7 @@ pub fn read_ledger(text: Str) -> Ledger {
   Ledger(rows, places)
 }
 
-fn row_in(cells: Cells, place: Int) -> Row {
+fn row_in(cells: Cells, place: Int) -> LedgerRow {
   source = source_in(cells, place)
   price_each = source.map(bought => net_price(bought.list_price, bought.discount)) else 0
   credit = price_each * cells.copies
@@ -56,7 +56,7 @@ fn row_in(cells: Cells, place: Int) -> Row {
     fail bad_line(place, "credit: doesn't agree with the row's copies, price and discount")
   }
 
-  Row {
+  LedgerRow {
     note: cells.note,
     issued: cells.issued,
     reference: cells.reference.spelling,
@@ -91,7 +91,7 @@ fn amount_in(column: Str, cell: Str, place: Int) -> Money {
 }
 
 // Returns the text of a ledger with these rows added.
-pub fn with_rows(text: Str, rows: [Row]) -> Text {
+pub fn with_rows(text: Str, rows: [LedgerRow]) -> Text {
   claim result.starts_with(text)
 
   var added: Text = if text.is_empty() {
@@ -109,7 +109,7 @@ pub fn with_rows(text: Str, rows: [Row]) -> Text {
   text + added
 }
 
-fn cells_of(row: Row) -> List<Text> {
+fn cells_of(row: LedgerRow) -> List<Text> {
   [
     "{row.note}",
     "{row.issued}",

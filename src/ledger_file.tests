@@ -10,8 +10,8 @@ fn problem_in(text: Str) -> Text {
 
 fn on_note(number: Str, row: Str) -> Text { "{number}{row.trim_prefix("1")}" }
 
-fn sample_rows() -> List<Row> {
-  row = Row {
+fn sample_rows() -> List<LedgerRow> {
+  row = LedgerRow {
     note: 1,
     issued: day(31),
     reference: "R-1",
@@ -23,7 +23,7 @@ fn sample_rows() -> List<Row> {
     credit: 34.50,
   }
 
-  [row, Row { ..row, source: none, copies: 1, credit: 0 }]
+  [row, LedgerRow { ..row, source: none, copies: 1, credit: 0 }]
 }
 
 expect read_ledger("").rows.is_empty()
@@ -113,7 +113,7 @@ test "any row reads back as it was written" (
 ) {
   awkward = each("", "=1", "\"a\", b\n", "e\u{200d}\u{301}", "\u{a0}\u{301}", "\u{2000}\u{37e}")
   name = Name.read("{awkward}{typed}")?.spelling else return
-  row = Row {
+  row = LedgerRow {
     ..sample_rows()[0],
     reference: name,
     shop: name,
@@ -126,7 +126,7 @@ test "any row reads back as it was written" (
   expect read_ledger(with_rows("", [row])).rows == [row]
 
   // By itself, a later note isn't a whole ledger.
-  later = Row { ..row, note }
+  later = LedgerRow { ..row, note }
   expect read_rows<Cells>(with_rows("", [later])).map(((place, cells)) => row_in(cells, place))
     == [later]
 }

@@ -1,7 +1,7 @@
 // These tests run the real main on a simulated machine.
 import random
 import server/scenarios { CommandResult, run_command, start_command, write_file }
-import ./books { Money, Percent, Purchase, Return }
+import ./books { Money, Percent, Purchase, ReturnRow }
 import ./model
 import ./samples {
   Bought, Day, Sent, bought, day, purchase_columns, purchases_file, purchases_of, return_columns,
@@ -136,7 +136,7 @@ fn words_of(notes: Str) -> List<Text> {
 // Runs the command on these lines, and compares all that it prints, apart from the spacing.
 fn expect_the_models_notes(
   purchases: [Purchase],
-  returns: [Return],
+  returns: [ReturnRow],
   from: Date?,
   line_numbers: [Int]? = none,
 ) {
@@ -169,7 +169,7 @@ test "lines of one invoice are all credited, whatever their numbers" (
 
 // Generated lists are short, and their lines have few copies. Here each return can meet many
 // invoices, at ordinary prices.
-fn busy_week(edit rng: random.Rng) -> (List<Purchase>, List<Return>) {
+fn busy_week(edit rng: random.Rng) -> (List<Purchase>, List<ReturnRow>) {
   lines = List.filled_by(40, _ => Bought {
     on: 1 + rng.below(6),
     copies: 1,
@@ -193,22 +193,22 @@ fn busy_week(edit rng: random.Rng) -> (List<Purchase>, List<Return>) {
 
   (
     purchases_of(lines).map(line => Purchase { ..line, copies: 1 + rng.below(12) }),
-    returns_of(sendings).map(sent => Return { ..sent, copies: 1 + rng.below(30) }),
+    returns_of(sendings).map(sent => ReturnRow { ..sent, copies: 1 + rng.below(30) }),
   )
 }
 
 // Agrees a discount on about a third of the returns, which may be more or less than an invoice's.
-fn with_some_worn(edit rng: random.Rng, returns: [Return]) -> List<Return> {
+fn with_some_worn(edit rng: random.Rng, returns: [ReturnRow]) -> List<ReturnRow> {
   returns.map(sent => if rng.below(3) == 0 {
-    Return { ..sent, agreed_discount: Percent.units(rng.below(41) * 250) }
+    ReturnRow { ..sent, agreed_discount: Percent.units(rng.below(41) * 250) }
   } else {
     sent
   })
 }
 
 // Divides about a third of the returns into two or three rows, and lists the rows in any order.
-fn with_some_divided(edit rng: random.Rng, returns: [Return]) -> List<Return> {
-  var rows = List<Return>()
+fn with_some_divided(edit rng: random.Rng, returns: [ReturnRow]) -> List<ReturnRow> {
+  var rows = List<ReturnRow>()
   for sent in returns {
     var left: Int = sent.copies
     for extra in 0..[0, 0, 0, 0, 1, 2][rng.below(6)] {
@@ -217,11 +217,11 @@ fn with_some_divided(edit rng: random.Rng, returns: [Return]) -> List<Return> {
 
       // These differ from each other, and from any that `with_some_worn` agrees.
       agreed = Percent.units(rng.below(40) * 250 + 1 + extra)
-      rows.push(Return { ..sent, copies, agreed_discount: agreed })
+      rows.push(ReturnRow { ..sent, copies, agreed_discount: agreed })
       left -= copies
     }
 
-    rows.push(Return { ..sent, copies: left })
+    rows.push(ReturnRow { ..sent, copies: left })
   }
 
   rng.shuffle(edit rows)

@@ -2,12 +2,12 @@
 part same_copies
 
 import time { Date }
-import ./books { Copies, Discount, Money, Price, Purchase, Return, net_price }
+import ./books { Copies, Discount, Money, Price, Purchase, ReturnRow, net_price }
 
-// Every purchase, and the returns that are to be matched, oldest first.
+// Every purchase, and the rows of the returns that are to be matched, oldest first.
 pub type History {
   pub readonly purchases: List<Purchase>,
-  pub readonly returns: List<Return>,
+  pub readonly returns: List<ReturnRow>,
   pub readonly used: List<Size>,  // Each purchase's copies that earlier runs credited.
 }
   claim is_within(@used, @purchases)
@@ -17,7 +17,7 @@ pub type History {
   }
 
 // Lines of the same day keep the order that they're given in.
-pub fn History.new(purchases: [Purchase], sent_back: [Return]) -> History {
+pub fn History.new(purchases: [Purchase], sent_back: [ReturnRow]) -> History {
   claim is_permutation(result.purchases, purchases) and is_permutation(result.returns, sent_back)
   claim keeps_ties(result.purchases, purchases, (a, b) => a.date < b.date)
   claim keeps_ties(result.returns, sent_back, (a, b) => a.date < b.date)
@@ -31,7 +31,7 @@ pub fn History.new(purchases: [Purchase], sent_back: [Return]) -> History {
 }
 
 // Has these returns in place of its own, to be matched to the copies that aren't `used`.
-pub fn History.resumed(self, take used: List<Size>, sent_back: [Return]) -> History {
+pub fn History.resumed(self, take used: List<Size>, sent_back: [ReturnRow]) -> History {
   proved require is_within(used, @purchases)
   claim result.purchases == @purchases and result.used == old used
   claim is_permutation(result.returns, sent_back)
@@ -41,7 +41,7 @@ pub fn History.resumed(self, take used: List<Size>, sent_back: [Return]) -> Hist
 }
 
 // Removes the returns that are dated after `last_day`, and gives them back.
-pub fn History.hold_back_after(edit self, last_day: Date) -> List<Return> {
+pub fn History.hold_back_after(edit self, last_day: Date) -> List<ReturnRow> {
   claim @returns == (old @returns).filter(sent => sent.date <= last_day)
   claim result == (old @returns).filter(sent => sent.date > last_day)
   claim @purchases == old @purchases and @used == old @used
@@ -65,7 +65,7 @@ pub type Reason =
 
 pub data Refusal { reason: Reason, copies: Copies }
 
-// What became of one return.
+// What became of one row of a return.
 pub data Settlement { credits: List<Credit>, refusals: List<Refusal> }
 
 pub fn Settlement.accepted(self) -> Int { @credits.sum(credit => credit.copies) }
@@ -82,7 +82,7 @@ spec fn exact_price(purchase: Purchase) -> Int {
   purchase.list_price.units * (10_000 - purchase.discount.units)
 }
 
-spec fn is_eligible(purchase: Purchase, sent: Return) -> Bool {
+spec fn is_eligible(purchase: Purchase, sent: ReturnRow) -> Bool {
   purchase.shop == sent.shop
     and purchase.title == sent.title
     and purchase.terms is :returnable(until)
@@ -91,7 +91,7 @@ spec fn is_eligible(purchase: Purchase, sent: Return) -> Bool {
 }
 
 // The credit is for eligible copies, at no more than the shop paid.
-spec fn is_fair(credit: Credit, sent: Return, purchases: [Purchase]) -> Bool {
+spec fn is_fair(credit: Credit, sent: ReturnRow, purchases: [Purchase]) -> Bool {
   credit.purchase < purchases.size
     and is_eligible(purchases[credit.purchase], sent)
     and credit.price_each.units * 10_000 <= exact_price(purchases[credit.purchase])
@@ -104,7 +104,7 @@ spec fn cents_at(discount: Discount, purchase: Purchase) -> Int {
 
 // The credit is at the agreed discount, if there's one that doesn't give more than the shop paid,
 // and otherwise at its invoice's.
-spec fn is_priced_right(credit: Credit, sent: Return, purchase: Purchase) -> Bool {
+spec fn is_priced_right(credit: Credit, sent: ReturnRow, purchase: Purchase) -> Bool {
   is_at_right_discount = match sent.agreed_discount {
     some(agreed) if cents_at(agreed, purchase) * 10_000 <= exact_price(purchase) =>
       credit.discount == agreed
@@ -122,16 +122,16 @@ spec fn credited(settlements: [Settlement], purchase: Int) -> Int {
   settlements.sum(settlement => copies_from(settlement.credits, purchase))
 }
 
-// The return used a later purchase, or had copies refused.
+// The row used a later purchase, or had copies refused.
 spec fn goes_past(settlement: Settlement, purchase: Int) -> Bool {
   settlement.refusals.size > 0 or any credit in settlement.credits { credit.purchase > purchase }
 }
 
-spec fn was_bought_for(purchase: Purchase, sent: Return) -> Bool {
+spec fn was_bought_for(purchase: Purchase, sent: ReturnRow) -> Bool {
   purchase.shop == sent.shop and purchase.title == sent.title and purchase.date <= sent.date
 }
 
-spec fn is_barred_as(bar: Bar, purchase: Purchase, sent: Return) -> Bool {
+spec fn is_barred_as(bar: Bar, purchase: Purchase, sent: ReturnRow) -> Bool {
   is_free = purchase.terms is :free or exact_price(purchase) < 10_000
   match bar {
     :free => is_free
@@ -142,7 +142,7 @@ spec fn is_barred_as(bar: Bar, purchase: Purchase, sent: Return) -> Bool {
 
 // An invoice that's named is barred as the reason says, and "never bought" is so. Of "none left",
 // this only asks that the shop had bought the title.
-spec fn is_truthful(refusal: Refusal, sent: Return, purchases: [Purchase]) -> Bool {
+spec fn is_truthful(refusal: Refusal, sent: ReturnRow, purchases: [Purchase]) -> Bool {
   match refusal.reason {
     :barred(at, bar) => at < purchases.size
       and was_bought_for(purchases[at], sent)
@@ -162,7 +162,7 @@ spec fn is_oldest_first(purchases: [Purchase]) -> Bool {
   }
 }
 
-// Returns a settlement for each of the history's returns, in the same order.
+// Returns a settlement for each row of the history's returns, in the same order.
 pub fn History.settle(self) -> List<Settlement> {
   claim result.size == @returns.size
 
@@ -182,7 +182,7 @@ pub fn History.settle(self) -> List<Settlement> {
     }
   }
 
-  // A return only goes past an eligible purchase once all of its copies are credited.
+  // A row only goes past an eligible purchase once all of its copies are credited.
   claim every r in 0..result.size {
     every p in 0..@purchases.size {
       if is_eligible(@purchases[p], @returns[r]) and goes_past(result[r], p) {
@@ -254,7 +254,7 @@ fn positions_by_account(purchases: [Purchase]) -> Map<Account, List<Size>> {
   positions
 }
 
-fn bar_to_return(purchase: Purchase, sent: Return) -> Bar? {
+fn bar_to_return(purchase: Purchase, sent: ReturnRow) -> Bar? {
   if purchase.is_free() { return :free }
   match purchase.terms {
     :free => :free
@@ -264,7 +264,7 @@ fn bar_to_return(purchase: Purchase, sent: Return) -> Bar? {
 }
 
 // An agreed discount stands in for the invoice's, unless it would credit more than the shop paid.
-fn discount_to_credit(purchase: Purchase, sent: Return) -> Discount {
+fn discount_to_credit(purchase: Purchase, sent: ReturnRow) -> Discount {
   agreed = sent.agreed_discount else return purchase.discount
   paid = net_price(purchase.list_price, purchase.discount)
   if net_price(purchase.list_price, agreed) <= paid { agreed } else { purchase.discount }
@@ -273,7 +273,7 @@ fn discount_to_credit(purchase: Purchase, sent: Return) -> Discount {
 // `candidates` are the positions of the account's purchases, and `left` has each purchase's
 // uncredited copies.
 fn take_back(
-  sent: Return,
+  sent: ReturnRow,
   purchases: [Purchase],
   candidates: [Size],
   edit left: [Size],
@@ -318,7 +318,7 @@ fn take_back(
 // since the same copies would be refused again.
 fn explain_refused(
   refused: Size,
-  sent: Return,
+  sent: ReturnRow,
   purchases: [Purchase],
   candidates: [Size],
   left: [Size],

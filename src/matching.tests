@@ -1,7 +1,7 @@
 import ./samples { Bought, Sent, bought, day, purchases_of, returns_of, sent_back }
 
 // For each return, its credits and the number refused.
-fn outcome(purchases: [Purchase], returns: [Return]) -> List<Text> {
+fn outcome(purchases: [Purchase], returns: [ReturnRow]) -> List<Text> {
   history = History(purchases, returns)
   history.settle().map(settlement => {
     credits = settlement.credits.map(credit => {
@@ -90,13 +90,13 @@ test "the invoice's discount stays just where the agreed one would credit more t
 
 test "agreed discounts change no copy's fate" (lines: List<Bought>, sendings: List<Sent>) {
   returns = returns_of(sendings)
-  plain = returns.map(sent => Return { ..sent, agreed_discount: none })
+  plain = returns.map(sent => ReturnRow { ..sent, agreed_discount: none })
   expect copies_settled(purchases_of(lines), returns) == copies_settled(purchases_of(lines), plain)
 }
 
 fn copies_settled(
   purchases: [Purchase],
-  returns: [Return],
+  returns: [ReturnRow],
 ) -> List<(List<(Size, Copies)>, List<Refusal>)> {
   History(purchases, returns).settle().map(settlement => {
     (settlement.credits.map(credit => (credit.purchase, credit.copies)), settlement.refusals)
@@ -106,7 +106,7 @@ fn copies_settled(
 expect outcome([], [sent_back(1, 2)]) == ["2 refused"]
 expect outcome([bought(1, 2)], []).is_empty()
 
-fn reasons(purchases: [Purchase], returns: [Return]) -> List<List<(Reason, Int)>> {
+fn reasons(purchases: [Purchase], returns: [ReturnRow]) -> List<List<(Reason, Int)>> {
   History(purchases, returns).settle().map(settlement => {
     settlement.refusals.map(refusal => (refusal.reason, Int(refusal.copies)))
   })

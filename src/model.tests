@@ -1,7 +1,7 @@
 // Slow, plain versions of the rules, from SPEC.md and NOTES.md. They use the program's types, and
 // mustn't call its functions.
 import time { Date }
-import ./books { Discount, Money, Price, Purchase, Return }
+import ./books { Discount, Money, Price, Purchase, ReturnRow }
 
 pub fn cents_each(list_price: Price, discount: Discount) -> Int {
   list_price.units * (10_000 - discount.units) / 10_000
@@ -13,7 +13,7 @@ fn was_paid_for(purchase: Purchase) -> Bool {
 
 // The list price and discount that the old function uses, or none if the shop hadn't ordered the
 // title.
-pub fn todays_price(purchases: [Purchase], sent: Return) -> (Price, Discount)? {
+pub fn todays_price(purchases: [Purchase], sent: ReturnRow) -> (Price, Discount)? {
   so_far = purchases.filter(line => line.title == sent.title and line.date <= sent.date)
   if not so_far.any(line => line.shop == sent.shop) { return none }
 
@@ -38,7 +38,7 @@ fn obstacle(line: Purchase, today: Date) -> Text? {
 }
 
 // The line with the discount that was agreed in place of its own, unless it's then worth more.
-fn as_agreed(line: Purchase, sent: Return) -> Purchase {
+fn as_agreed(line: Purchase, sent: ReturnRow) -> Purchase {
   worn = Purchase { ..line, discount: sent.agreed_discount else line.discount }
   gain = cents_each(worn.list_price, worn.discount) - cents_each(line.list_price, line.discount)
   if gain > 0 { line } else { worn }
@@ -46,10 +46,10 @@ fn as_agreed(line: Purchase, sent: Return) -> Purchase {
 
 // A return, with the invoice lines that it's credited against, as agreed, and the reasons for
 // refusing the rest, each with its number of copies.
-data Outcome { sent: Return, credits: List<(Purchase, Int)>, refusals: List<(Text, Int)> }
+data Outcome { sent: ReturnRow, credits: List<(Purchase, Int)>, refusals: List<(Text, Int)> }
 
 // `used` has a purchase for each of its copies that an earlier run credited.
-fn outcomes(purchases: [Purchase], returns: [Return], used: [Purchase] = []) -> List<Outcome> {
+fn outcomes(purchases: [Purchase], returns: [ReturnRow], used: [Purchase] = []) -> List<Outcome> {
   var shelf = List<Int>()  // Each uncredited copy, oldest first, as the position of its line.
   for at, line in purchases {
     gone = used.count(other => other.invoice == line.invoice and other.line == line.line)
@@ -84,7 +84,7 @@ fn outcomes(purchases: [Purchase], returns: [Return], used: [Purchase] = []) -> 
   })
 }
 
-fn was_bought_for(line: Purchase, sent: Return) -> Bool {
+fn was_bought_for(line: Purchase, sent: ReturnRow) -> Bool {
   line.shop == sent.shop and line.title == sent.title and line.date <= sent.date
 }
 
@@ -94,13 +94,13 @@ fn tally(purchases: [Purchase], copies: [Int]) -> List<(Purchase, Int)> {
   counts.map((at, count) => (purchases[at], count))
 }
 
-fn printed(purchases: [Purchase], returns: [Return], from: Date?) -> List<Outcome> {
+fn printed(purchases: [Purchase], returns: [ReturnRow], from: Date?) -> List<Outcome> {
   outcomes(purchases, returns)
     .filter(outcome => { outcome.sent.date >= (from else outcome.sent.date) })
 }
 
 // Every word that the command should print, line by line, with one space between words.
-pub fn notes(purchases: [Purchase], returns: [Return], from: Date?) -> List<Text> {
+pub fn notes(purchases: [Purchase], returns: [ReturnRow], from: Date?) -> List<Text> {
   shown = printed(purchases, returns, from)
   if shown.is_empty() { return ["No books were sent back."] }
   by_shop(shown).flat_map(own => section(own[0].sent.shop, own, purchases))
@@ -129,7 +129,7 @@ pub data Ledger {
 pub fn Ledger.run(
   edit self,
   purchases: [Purchase],
-  returns: [Return],
+  returns: [ReturnRow],
   issue: Date?,
 ) -> (List<Text>, Text) {
   unissued = returns
@@ -182,7 +182,7 @@ fn Ledger.record(edit self, outcome: Outcome, today: Date) {
 }
 
 // All that the command should write on standard error.
-pub fn warnings(purchases: [Purchase], returns: [Return], from: Date?) -> Text {
+pub fn warnings(purchases: [Purchase], returns: [ReturnRow], from: Date?) -> Text {
   name_warnings(purchases, returns, from) + discount_warnings(printed(purchases, returns, from))
 }
 
@@ -200,7 +200,7 @@ fn discount_warnings(shown: [Outcome]) -> Text {
   text
 }
 
-fn name_warnings(purchases: [Purchase], returns: [Return], from: Date?) -> Text {
+fn name_warnings(purchases: [Purchase], returns: [ReturnRow], from: Date?) -> Text {
   var text = ""
   for sent in returns.sorted_by(sent => sent.date) {
     if sent.date < (from else sent.date) { continue }

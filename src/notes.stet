@@ -1,15 +1,15 @@
 // Works out the figures on each shop's notes. report.stet only lays them out.
 import time { Date }
-import ./books { Money, Purchase, Return, net_price }
+import ./books { Money, Purchase, ReturnRow, net_price }
 import ./difference { Difference, explain }
 import ./ledger { NoteNumber }
 import ./matching { Credit, History, Settlement }
 import ./old_credit { OldLine }
 
-// A return, and what the old and new rules make of it.
+// One row of a return, and what the old and new rules make of it.
 pub type Entry {
-  pub readonly turn: Size,  // Its place in the order that all shops' returns are matched.
-  pub readonly sent: Return,
+  pub readonly turn: Size,  // Its place in the order that all shops' rows are matched.
+  pub readonly sent: ReturnRow,
   pub readonly old_line: OldLine,
   pub readonly settlement: Settlement,
   pub readonly parts: Difference,
@@ -28,7 +28,7 @@ pub spec fn cents_in(credits: [Credit]) -> Int {
 
 fn Entry.new(
   turn: Size,
-  take sent: Return,
+  take sent: ReturnRow,
   old_line: OldLine,
   take settlement: Settlement,
   purchases: [Purchase],
@@ -41,21 +41,21 @@ fn Entry.new(
   Entry { turn, sent, old_line, settlement, parts }
 }
 
-pub fn is_printed(sent: Return, from: Date?) -> Bool {
+pub fn is_printed(sent: ReturnRow, from: Date?) -> Bool {
   first_day = from else return true
   first_day <= sent.date
 }
 
-spec fn is_shown(sent: Return, shop: Str, from: Date?) -> Bool {
+spec fn is_shown(sent: ReturnRow, shop: Str, from: Date?) -> Bool {
   sent.shop == shop and if from is some(first_day) { first_day <= sent.date }
 }
 
-// `old_lines` has a line for each of the history's returns. Returns before `from` are left out, but
-// still use up their copies.
+// `old_lines` has a line for each row of the history's returns. Rows before `from` are left out,
+// but still use up their copies.
 fn entries_by_shop(history: History, old_lines: [OldLine], from: Date?) -> Map<Text, List<Entry>> {
   require old_lines.size == history.returns.size
 
-  // A shop gets each of its own returns once, in order, as the whole history settles it.
+  // A shop gets each of its own rows once, in order, as the whole history settles it.
   claim if history.settle() returns settled {
     every shop: Text {
       (result.get(shop) else []).map(
@@ -67,7 +67,7 @@ fn entries_by_shop(history: History, old_lines: [OldLine], from: Date?) -> Map<T
     }
   }
 
-  // Each return's difference is divided by `explain`, and so has its claims.
+  // Each row's difference is divided by `explain`, and so has its claims.
   claim every _, own in result {
     every entry in own {
       if explain(entry.sent, entry.old_line, entry.settlement, history.purchases) returns parts {
@@ -126,11 +126,11 @@ pub fn shop_notes(
 }
 
 // A line of the new credit note.
-pub data Line { sent: read Return, credit: Credit, amount: Money }
+pub data Line { sent: read ReturnRow, credit: Credit, amount: Money }
 
 // A shop is paid from these lines.
 pub fn new_lines(entries: [Entry]) -> List<Line> {
-  // Each credit is on the note once, beside its own return, and nothing else is.
+  // Each credit is on the note once, beside its own row, and nothing else is.
   claim result.map(line => (line.sent, line.credit))
     == entries.flat_map(entry => entry.settlement.credits.map(credit => (entry.sent, credit)))
   claim every line in result {

@@ -7,7 +7,7 @@ import (
 	"bookcredit/oldcredit"
 )
 
-func Credit(orders []Order, returns []Return) []OldLine {
+func Credit(orders []Order, returns []ReturnRow) []OldLine {
 	oldOrders := make([]oldcredit.Order, len(orders))
 	for i, order := range orders {
 		oldOrders[i] = oldcredit.Order{

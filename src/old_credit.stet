@@ -1,6 +1,6 @@
 // The distributor's older credit function, which is written in Go, in oldcredit/.
 import time { Date }
-import ./books { Discount, Money, Price, Purchase, Return, net_price }
+import ./books { Discount, Money, Price, Purchase, ReturnRow, net_price }
 
 // An invoice line as the old function knows it, with no return period.
 pub data Order {
@@ -13,23 +13,24 @@ pub data Order {
   is_final_sale: Bool,
 }
 
-// What the old function credits for one return. It's all zero if the shop never ordered the title.
+// What the old function credits for one row of a return. It's all zero if the shop never ordered
+// the title.
 pub data OldLine { was_ordered: Bool, list_price: Price, discount: Discount, amount: Money }
 
 // The amount is every copy at the line's own price and discount.
-pub fn OldLine.adds_up(self, sent: Return) -> Bool {
+pub fn OldLine.adds_up(self, sent: ReturnRow) -> Bool {
   @amount == net_price(@list_price, @discount) * sent.copies
     and (@was_ordered or (@list_price == 0 and @discount == 0))
 }
 
 pub port OldCredit {
-  credit(orders: [Order], sent_back: [Return]) readonly -> List<OldLine>
+  credit(orders: [Order], sent_back: [ReturnRow]) readonly -> List<OldLine>
     guarded claim result.size == sent_back.size
     guarded claim every at in 0..result.size { result[at].adds_up(sent_back[at]) }
 }
 
-// Returns the old function's line for each return, in the same order.
-pub fn old_lines(purchases: [Purchase], returns: [Return]) -> List<OldLine> {
+// Returns the old function's line for each row, in the same order.
+pub fn old_lines(purchases: [Purchase], returns: [ReturnRow]) -> List<OldLine> {
   claim result.size == returns.size
   claim every at in 0..result.size { result[at].adds_up(returns[at]) }
 

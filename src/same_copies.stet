@@ -22,12 +22,11 @@ spec fn differ_only_as_agreed(a: History, b: History) -> Bool {
     and a.used == b.used
     and a.returns.size == b.returns.size
     and every r, sent in a.returns {
-      sent == Return { ..b.returns[r], agreed_discount: sent.agreed_discount }
+      sent == ReturnRow { ..b.returns[r], agreed_discount: sent.agreed_discount }
     }
 }
 
-// What `settle` claims of return r's copies, which leaves no choice once those before it are
-// settled.
+// What `settle` claims of row r's copies, which leaves no choice once those before it are settled.
 spec fn takes_oldest(history: History, settled: [Settlement], r: Int) -> Bool {
   0 <= r < settled.size == history.returns.size
     and settled[r].credits.sum(credit => credit.copies)

@@ -1,6 +1,6 @@
 // Short ways to write purchases and returns in tests.
 import time { Date }
-import ./books { Copies, Discount, Price, Purchase, Return, Terms }
+import ./books { Copies, Discount, Price, Purchase, ReturnRow, Terms }
 
 pub const purchase_columns = "invoice,date,shop,title,copies,list_price,discount,terms,return_by\n"
 pub const return_columns = "return,date,shop,title,copies\n"
@@ -28,8 +28,8 @@ pub fn sent_back(
   shop: Str = "Owl",
   title: Str = "Emma",
   agreed: Discount? = none,
-) -> Return {
-  Return { reference: "R-{on}", date: day(on), shop, title, copies, agreed_discount: agreed }
+) -> ReturnRow {
+  ReturnRow { reference: "R-{on}", date: day(on), shop, title, copies, agreed_discount: agreed }
 }
 
 // The purchase as a row of the CSV file.
@@ -44,12 +44,12 @@ pub fn purchase_line(line: Purchase) -> Text {
   "{start},{line.copies},{line.list_price},{line.discount},{terms}\n"
 }
 
-fn return_line(sent: Return) -> Text {
+fn return_line(sent: ReturnRow) -> Text {
   "{sent.reference},{sent.date},{sent.shop},{sent.title},{sent.copies}\n"
 }
 
 // It only has the optional column if some return needs it.
-pub fn returns_file(returns: [Return]) -> Text {
+pub fn returns_file(returns: [ReturnRow]) -> Text {
   if returns.all(sent => sent.agreed_discount is none) {
     return "{return_columns}{returns.map(return_line).join("")}"
   }
@@ -114,10 +114,10 @@ pub fn purchases_of(lines: [Bought]) -> List<Purchase> {
 }
 
 // Each return is numbered by its position.
-pub fn returns_of(sendings: [Sent]) -> List<Return> {
+pub fn returns_of(sendings: [Sent]) -> List<ReturnRow> {
   List.filled_by(sendings.size, at => {
     sent = sendings[at]
-    Return {
+    ReturnRow {
       reference: "R-{at}",
       date: day(sent.on),
       shop: shop_name(sent.is_fox),

@@ -1,7 +1,7 @@
 // Finds what the person who runs the command should look into: a shop or title that gets no credit,
 // a return that waits for a later note, or an agreed discount that isn't used.
 import time { Date }
-import ./books { Purchase, Return }
+import ./books { Purchase, ReturnRow }
 import ./matching { History }
 import ./notes { Entry, Note, is_printed }
 
@@ -11,7 +11,7 @@ pub type Problem =
   | waits             // It's dated after the day of issue.
   | dropped_discount  // Its agreed discount gave way to an invoice's.
 
-pub data Warning { sent: read Return, problem: Problem }
+pub data Warning { sent: read ReturnRow, problem: Problem }
 
 pub fn Warning.message(self) -> Text {
   problem: Text = match @problem {
@@ -26,7 +26,12 @@ pub fn Warning.message(self) -> Text {
 
 // All of a run's warnings, in the order that they're written. `notes` are for the history's returns
 // since `from`, and `waiting` are those that were held back from it.
-pub fn warnings(history: History, from: Date?, notes: [Note], waiting: [Return]) -> List<Warning> {
+pub fn warnings(
+  history: History,
+  from: Date?,
+  notes: [Note],
+  waiting: [ReturnRow],
+) -> List<Warning> {
   claim result
     == unknown_names(history, from)
       + waiting.map(sent => Warning { sent, problem: :waits })
@@ -42,21 +47,21 @@ pub fn warnings(history: History, from: Date?, notes: [Note], waiting: [Return])
   found
 }
 
-spec fn has_shop(purchases: [Purchase], sent: Return) -> Bool {
+spec fn has_shop(purchases: [Purchase], sent: ReturnRow) -> Bool {
   any purchase in purchases { purchase.shop == sent.shop }
 }
 
-spec fn has_title(purchases: [Purchase], sent: Return) -> Bool {
+spec fn has_title(purchases: [Purchase], sent: ReturnRow) -> Bool {
   any purchase in purchases { purchase.title == sent.title }
 }
 
-spec fn has_unknown_name(sent: Return, purchases: [Purchase], from: Date?) -> Bool {
+spec fn has_unknown_name(sent: ReturnRow, purchases: [Purchase], from: Date?) -> Bool {
   not (has_shop(purchases, sent) and has_title(purchases, sent))
     and if from is some(first_day) { first_day <= sent.date }
 }
 
 fn unknown_names(history: History, from: Date?) -> List<Warning> {
-  // Each printed return with an unknown name has one, in the order that returns are matched.
+  // Each printed row with an unknown name has one, in the order of matching.
   claim result.map(warning => warning.sent)
     == history.returns.filter(sent => has_unknown_name(sent, history.purchases, from))
 
@@ -70,7 +75,7 @@ fn unknown_names(history: History, from: Date?) -> List<Warning> {
 
   var shops = Set<Text>(), titles = Set<Text>()
   for at, purchase in history.purchases {
-    invariant every sent: Return {
+    invariant every sent: ReturnRow {
       shops.has(sent.shop) == has_shop(history.purchases[..at], sent)
         and titles.has(sent.title) == has_title(history.purchases[..at], sent)
     }
