@@ -40,6 +40,14 @@ pub data ReturnRow {
   agreed_discount: Discount? = none,  // Off the list price, for shop-worn copies.
 }
 
+// What the rows of one return have in common, in the returns file and on the ledger. The claims
+// compare these three for themselves, so that a slip in making an id fails a proof.
+pub data ReturnId { reference: Str, shop: Str, title: Str }
+
+pub fn ReturnRow.return_id(self) -> ReturnId {
+  ReturnId { reference: @reference, shop: @shop, title: @title }
+}
+
 // The price of one copy after its discount. Rounding down keeps a credit within what the shop
 // paid, whether its invoice rounded each copy or the whole line.
 pub fn net_price(list_price: Price, discount: Discount) -> Price {

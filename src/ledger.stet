@@ -1,6 +1,6 @@
 // What the credit notes that were issued have settled, and which copies they've used up.
 import time { Date }
-import ./books { Copies, Discount, InvoiceLine, Money, Price, Purchase, ReturnRow }
+import ./books { Copies, Discount, InvoiceLine, Money, Price, Purchase, ReturnId, ReturnRow }
 import ./input { BadInput, bad_line }
 import ./matching { History }
 import ./tally { LineId, Tally, could_be_one }
@@ -22,6 +22,10 @@ pub data LedgerRow {
   source: Source?,
   copies: Copies,
   credit: Money,
+}
+
+fn LedgerRow.return_id(self) -> ReturnId {
+  ReturnId { reference: @reference, shop: @shop, title: @title }
 }
 
 // `places` has the line of the file that each row is on.
@@ -59,19 +63,16 @@ pub fn Ledger.new(take rows: List<LedgerRow>, take places: List<Int>) -> Ledger 
   claim succeeds == (is_consistent(old rows) and has_no_gap(old rows))
   claim if succeeds { result.rows == old rows }
 
-  var return_starts = Map<(Text, Text, Text), Size>(), note_starts = Map<Int, Size>()
+  var return_starts = Map<ReturnId, Size>(), note_starts = Map<Int, Size>()
   for at, row in rows {
     invariant is_consistent(rows[..at])
-    invariant every key, i in return_starts {
-      i < at and key == (rows[i].reference, rows[i].shop, rows[i].title)
-    }
-
+    invariant every id, i in return_starts { i < at and id == rows[i].return_id() }
     invariant every note, i in note_starts { i < at and note == rows[i].note }
     invariant every above in rows[..at] {
-      return_starts.has((above.reference, above.shop, above.title)) and note_starts.has(above.note)
+      return_starts.has(above.return_id()) and note_starts.has(above.note)
     }
 
-    first = rows[return_starts.get_or_insert((row.reference, row.shop, row.title), at)]
+    first = rows[return_starts.get_or_insert(row.return_id(), at)]
     if first.note != row.note or first.date != row.date {
       fail bad_line(places[at], "return {row.reference} has another note or date above")
     }
@@ -140,57 +141,74 @@ spec fn is_unchanged(sent: ReturnRow, sent_back: [ReturnRow], rows: [LedgerRow])
   }
 }
 
-// What the ledger has for one return.
-data Settled { note: NoteNumber, date: Date, copies: Int }
-
-// Leaves out the returns that are on the ledger.
+// Leaves out the returns that are on the ledger, and refuses any that have changed since.
 fn Ledger.new_returns(self, sent_back: [ReturnRow]) -> List<ReturnRow> {
   claim succeeds == every sent in sent_back { is_unchanged(sent, sent_back, @rows) }
   claim if succeeds { result == sent_back.filter(sent => not is_on(@rows, sent)) }
 
-  var by_return = Map<(Str, Str, Str), Settled>()
-  for at, row in @rows {
-    invariant every sent: ReturnRow {
-      if by_return.get((sent.reference, sent.shop, sent.title)) is some(settled) {
-        settled.copies == copies_settled(@rows[..at], sent)
-          and any above in @rows[..at] { settles(above, sent) and above.date == settled.date }
-      } else {
-        copies_settled(@rows[..at], sent) == 0
-          and every above in @rows[..at] { not settles(above, sent) }
-      }
-    }
-
-    empty = Settled { note: row.note, date: row.date, copies: 0 }
-    by_return.get_or_insert((row.reference, row.shop, row.title), empty).copies += row.copies
-  }
-
-  var listed = Map<(Str, Str, Str), Int>()
-  for at, sent in sent_back {
-    invariant every other: ReturnRow {
-      (listed.get((other.reference, other.shop, other.title)) else 0)
-        == copies_listed(sent_back[..at], other)
-    }
-
-    listed.get_or_insert((sent.reference, sent.shop, sent.title), 0) += sent.copies
-  }
-
+  on_ledger = settled_by_return(@rows)
+  listed = copies_by_return(sent_back)
   var unissued = List<ReturnRow>()
   for at, sent in sent_back {
     invariant every earlier in sent_back[..at] { is_unchanged(earlier, sent_back, @rows) }
     invariant unissued == sent_back[..at].filter(earlier => not is_on(@rows, earlier))
 
-    key = (sent.reference[..], sent.shop[..], sent.title[..])
-    settled = by_return.get(key) else {
+    id = sent.return_id()
+    if on_ledger.get(id) is some(settled) {
+      if settled.date != sent.date or listed.get(id) != settled.copies {
+        fail already_issued(sent, settled)
+      }
+    } else {
       unissued.push(sent)
-      continue
-    }
-
-    if settled.date != sent.date or listed.get(key) != settled.copies {
-      fail already_issued(sent, settled)
     }
   }
 
   unissued
+}
+
+// What the ledger has for one return, over all of its rows.
+data Settled { note: NoteNumber, date: Date, copies: Int }
+
+// `found` has the date and the copies that these rows have for the return, or is none if they don't
+// have it.
+spec fn sums_up(found: Settled?, rows: [LedgerRow], sent: ReturnRow) -> Bool {
+  if found is some(settled) {
+    settled.copies == copies_settled(rows, sent)
+      and any row in rows { settles(row, sent) and row.date == settled.date }
+  } else {
+    copies_settled(rows, sent) == 0 and not is_on(rows, sent)
+  }
+}
+
+fn settled_by_return(rows: [LedgerRow]) -> Map<ReturnId, Settled> {
+  claim every sent: ReturnRow { sums_up(result.get(sent.return_id()), rows, sent) }
+
+  var by_return = Map<ReturnId, Settled>()
+  for at, row in rows {
+    invariant every sent: ReturnRow { sums_up(by_return.get(sent.return_id()), rows[..at], sent) }
+
+    empty = Settled { note: row.note, date: row.date, copies: 0 }
+    by_return.get_or_insert(row.return_id(), empty).copies += row.copies
+  }
+
+  by_return
+}
+
+fn copies_by_return(sent_back: [ReturnRow]) -> Map<ReturnId, Int> {
+  claim every sent: ReturnRow {
+    (result.get(sent.return_id()) else 0) == copies_listed(sent_back, sent)
+  }
+
+  var copies = Map<ReturnId, Int>()
+  for at, sent in sent_back {
+    invariant every other: ReturnRow {
+      (copies.get(other.return_id()) else 0) == copies_listed(sent_back[..at], other)
+    }
+
+    copies.get_or_insert(sent.return_id(), 0) += sent.copies
+  }
+
+  copies
 }
 
 fn already_issued(sent: ReturnRow, settled: Settled) -> BadInput {
