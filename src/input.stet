@@ -3,7 +3,9 @@
 import csv
 import system
 import time { Date }
-import ./books { Copies, Discount, InvoiceLine, Price, Purchase, ReturnRow, Terms, net_price }
+import ./books {
+  Copies, Discount, InvoiceLine, Price, Purchase, ReturnId, ReturnRow, Terms, net_price,
+}
 import ./names { Name }
 
 pub data BadInput { message: Text }
@@ -139,9 +141,9 @@ fn purchases_in(
     invariant first_lines.keys() == rows[..at].map(each => purchase_key(each.1))
 
     if has_line_column and row.invoice_line is none { fail bad_line(line, "line: can't be blank") }
-    first_line = first_lines.get_or_insert(purchase_key(row), line)
-    is_new = first_lines.size > at
-    if not is_new { fail repeated_purchase(line, first_line, purchase_key(row)) }
+    if first_lines.put(purchase_key(row), line) is some(first_line) {
+      fail repeated_purchase(line, first_line, purchase_key(row))
+    }
 
     purchases.push(Purchase {
       invoice: row.invoice.spelling,
@@ -194,12 +196,15 @@ spec fn is_repeat(a: ReturnCells, b: ReturnCells) -> Bool {
   is_same_return(a, b) and (a.date != b.date or a.agreed_discount == b.agreed_discount)
 }
 
-fn returns_in(take numbered: List<(Int, ReturnCells)>) -> List<ReturnRow> {
-  spec rows = old numbered
-  claim succeeds == every j in 0..rows.size {
+spec fn has_no_repeat(rows: [(Int, ReturnCells)]) -> Bool {
+  every j in 0..rows.size {
     every i in 0..j { not is_repeat(rows[i].1, rows[j].1) }
   }
+}
 
+fn returns_in(take numbered: List<(Int, ReturnCells)>) -> List<ReturnRow> {
+  spec rows = old numbered
+  claim succeeds == has_no_repeat(rows)
   claim if succeeds {
     result.map(sent => (sent.reference, sent.date, sent.shop, sent.title, sent.copies))
       == rows.map(((_, row)) => {
@@ -211,25 +216,9 @@ fn returns_in(take numbered: List<(Int, ReturnCells)>) -> List<ReturnRow> {
     result.map(sent => sent.agreed_discount) == rows.map(((_, row)) => row.agreed_discount)
   }
 
-  columns = "return, shop and title"
+  refuse_repeats(numbered)
   var returns = List<ReturnRow>()
-  var starts = Map<ReturnKey, (Int, Date)>(), first_lines = Map<(ReturnKey, Int?), Int>()
-  for at, (line, row) in take numbered {
-    invariant first_lines.keys() == rows[..at].map(each => row_key(each.1))
-    invariant every key, start in starts {
-      any above in rows[..at] { return_key(above.1) == key and above.1.date == start.1 }
-    }
-
-    invariant every above in rows[..at] {
-      starts.get(return_key(above.1)) is some(start) and start.1 == above.1.date
-    }
-
-    (start_line, date) = starts.get_or_insert(return_key(row), (line, row.date))
-    if date != row.date { fail repeated(line, start_line, columns) }
-
-    first_line = first_lines.get_or_insert(row_key(row), line)
-    is_new = first_lines.size > at
-    if not is_new { fail repeated(line, first_line, columns) }
+  for (_, row) in take numbered {
     returns.push(ReturnRow {
       reference: row.reference.spelling,
       date: row.date,
@@ -243,12 +232,39 @@ fn returns_in(take numbered: List<(Int, ReturnCells)>) -> List<ReturnRow> {
   returns
 }
 
-type ReturnKey = (Name, Name, Name)
+fn ReturnCells.return_id(self) -> ReturnId {
+  ReturnId { reference: @reference.spelling, shop: @shop.spelling, title: @title.spelling }
+}
 
-fn return_key(row: ReturnCells) -> ReturnKey { (row.reference, row.shop, row.title) }
+// A return's first row sets the date for the rest.
+data FirstRow { line: Int, date: Date }
 
-fn row_key(row: ReturnCells) -> (ReturnKey, Int?) {
-  (return_key(row), row.agreed_discount.map(agreed => agreed.units))
+// What tells one row of the returns from another. The discount is in hundredths of a percent.
+data RowId { return_id: ReturnId, agreed_discount: Int? }
+
+fn ReturnCells.row_id(self) -> RowId {
+  RowId { return_id: @return_id(), agreed_discount: @agreed_discount.map(agreed => agreed.units) }
+}
+
+fn refuse_repeats(rows: [(Int, ReturnCells)]) {
+  claim succeeds == has_no_repeat(rows)
+
+  columns = "return, shop and title"
+  var first_rows = Map<ReturnId, FirstRow>(), lines = Map<RowId, Int>()
+  for at, (line, row) in rows {
+    invariant lines.keys() == rows[..at].map(each => each.1.row_id())
+    invariant every id, first in first_rows {
+      any above in rows[..at] { above.1.return_id() == id and above.1.date == first.date }
+    }
+
+    invariant every above in rows[..at] {
+      first_rows.get(above.1.return_id()) is some(first) and first.date == above.1.date
+    }
+
+    first = first_rows.get_or_insert(row.return_id(), FirstRow { line, date: row.date })
+    if first.date != row.date { fail repeated(line, first.line, columns) }
+    if lines.put(row.row_id(), line) is some(earlier) { fail repeated(line, earlier, columns) }
+  }
 }
 
 fn terms_of(row: PurchaseCells, line: Int) -> Terms {
