@@ -1,14 +1,13 @@
-// Reads the two CSV files. One bad line refuses a whole file, since a credit that was worked out
-// without it could be wrong.
+// The rules for the purchases and the returns. One bad line refuses a whole file, since a credit
+// that was worked out without it could be wrong.
 import csv
-import system
 import time { Date }
+import ./bad_input { BadInput, bad_line }
 import ./books {
   Copies, Discount, InvoiceLine, Price, Purchase, ReturnId, ReturnRow, Terms, net_price,
 }
+import ./csv_file { CsvFile }
 import ./names { Name }
-
-pub data BadInput { message: Text }
 
 type TermsWord = returnable | final | free
 
@@ -38,12 +37,13 @@ PurchaseCells is csv.Csv { invoice_line as "line" }
 ReturnCells is csv.Csv { reference as "return" }
 
 pub fn read_purchases(text: Str) -> List<Purchase> {
-  rows = read_rows<PurchaseCells>(text, optional_columns: ["line"])
-  purchases_in(rows, has_line_column: read_header(text).names.has("line"))
+  file = CsvFile(text)
+  rows = file.rows<PurchaseCells>(optional_columns: ["line"])
+  purchases_in(rows, has_line_column: file.has_column("line"))
 }
 
 pub fn read_returns(text: Str) -> List<ReturnRow> {
-  returns_in(read_rows<ReturnCells>(text, optional_columns: ["agreed_discount"]))
+  returns_in(CsvFile(text).rows<ReturnCells>(optional_columns: ["agreed_discount"]))
 }
 
 spec fn is_returnable_and_paid(row: PurchaseCells) -> Bool {
@@ -284,77 +284,4 @@ fn terms_of(row: PurchaseCells, line: Int) -> Terms {
 
 fn repeated(line: Int, first_line: Int, columns: Str) -> BadInput {
   bad_line(line, "line {first_line}'s {columns} are repeated")
-}
-
-pub fn bad_line(line: Int, problem: Str) -> BadInput {
-  BadInput { message: "{problem}, on line {line}" }
-}
-
-fn bad_csv(line: Int, kind: csv.ErrorKind) -> BadInput {
-  BadInput { message: "{csv.ParseError { line, kind }}" }
-}
-
-const padding = ascii_set(" \t")
-
-// The names are trimmed just as `trim_cells` does, so a column is found here only if it's read.
-data Header { line: Int, names: List<Text> }
-
-fn read_header(text: Str) -> Header {
-  var reader = csv.reader(text, ',')
-  _ = reader.next() catch e { fail BadInput { message: "{e}" } }
-  Header { line: reader.line, names: reader.row.map(name => Text(name.trim_chars(padding))) }
-}
-
-// Each column that's used has to be there once, or at most once if it's optional. The others may
-// have any names, unless one looks meant for an optional column that isn't there.
-fn Header.check(self, columns: [Text], optional_columns: [Str]) {
-  for column in columns {
-    // A second one counts even with a line break around it.
-    count = @names.count(name => name.trim() == column)
-    if count == 0 and not optional_columns.has(column) {
-      fail BadInput { message: "there's no column named {column}" }
-    }
-
-    if count > 1 { fail bad_csv(@line, :duplicate_column) }
-  }
-
-  for column in optional_columns {
-    if @names.has(column) { continue }
-    wanted = letters_and_digits(column)
-    if @names.first_where(name => letters_and_digits(name) == wanted) is some(misnamed) {
-      fail bad_line(@line, "the column \"{misnamed}\" must be named {column}")
-    }
-  }
-}
-
-fn letters_and_digits(name: Str) -> List<u8> {
-  name.bytes.filter(byte => byte.is_letter() or byte.is_digit()).lower_ascii()
-}
-
-// Returns each row with its line number.
-pub fn read_rows<Row: csv.Csv + Owned>(
-  text: Str,
-  optional_columns: [Str] = [],
-) -> List<(Int, Row)> {
-  read_header(text).check(csv.column_names<Row>(), optional_columns)
-  options = csv.RecordOptions { allow_missing: optional_columns, trim_cells: true }
-  var reader = csv.named_line_reader_with(csv.Options {
-    header_rules: csv.HeaderRules { duplicate_names: :first },
-    max_row_bytes: system.no_limit,
-  })
-
-  var rows = List<(Int, Row)>()
-  for line in text.lines() {
-    match reader.add_line(line) {
-      :need_input => {}
-      :invalid(problem) => fail bad_csv(reader.error_line(), problem)
-      :row => {
-        row = reader.decode<Row>(options) catch e { fail BadInput { message: "{e}" } }
-        rows.push((reader.line, row))
-      }
-    }
-  }
-
-  if reader.end() is :invalid(problem) { fail bad_csv(reader.error_line(), problem) }
-  rows
 }

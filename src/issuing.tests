@@ -1,5 +1,5 @@
+import ./bad_input { BadInput }
 import ./books { ReturnRow }
-import ./input { BadInput }
 import ./matching { History }
 import ./notes { shop_notes }
 import ./old_credit { old_lines }

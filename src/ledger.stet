@@ -1,7 +1,7 @@
 // What the credit notes that were issued have settled, and which copies they've used up.
 import time { Date }
+import ./bad_input { BadInput, bad_line }
 import ./books { Copies, Discount, InvoiceLine, Money, Price, Purchase, ReturnId, ReturnRow }
-import ./input { BadInput, bad_line }
 import ./matching { History }
 import ./tally { LineId, Tally, could_be_one }
 

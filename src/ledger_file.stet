@@ -2,8 +2,9 @@
 // or rewritten by a spreadsheet, could let its copies be credited again.
 import csv
 import time { Date }
+import ./bad_input { BadInput, bad_line }
 import ./books { Copies, Discount, InvoiceLine, Money, Percent, Price, net_price }
-import ./input { BadInput, bad_line, read_rows }
+import ./csv_file { CsvFile }
 import ./ledger { Ledger, NoteNumber, LedgerRow, Source }
 import ./names { Name }
 
@@ -33,14 +34,13 @@ Cells is csv.Csv {
 pub fn read_ledger(text: Str) -> Ledger {
   if text.is_empty() { return Ledger([], []) }
 
-  var reader = csv.reader(text, ',')
-  _ = reader.next() catch e { fail BadInput { message: "{e}" } }
-  if reader.row != csv.column_names<Cells>() {
+  file = CsvFile(text)
+  if file.headers != csv.column_names<Cells>() {
     fail BadInput { message: "the header must be {header}" }
   }
 
   var rows = List<LedgerRow>(), places = List<Int>()
-  for (place, cells) in read_rows<Cells>(text) {
+  for (place, cells) in file.rows<Cells>() {
     rows.push(row_in(cells, place))
     places.push(place)
   }

@@ -127,6 +127,6 @@ test "any row reads back as it was written" (
 
   // By itself, a later note isn't a whole ledger.
   later = LedgerRow { ..row, note }
-  expect read_rows<Cells>(with_rows("", [later])).map(((place, cells)) => row_in(cells, place))
+  expect CsvFile(with_rows("", [later])).rows<Cells>().map(((place, cells)) => row_in(cells, place))
     == [later]
 }

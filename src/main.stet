@@ -6,8 +6,9 @@ import file_changes { Snapshot }
 import io
 import system
 import time { Date }
+import ./bad_input { BadInput }
 import ./books { Purchase }
-import ./input { BadInput }
+import ./input
 import ./issuing { Issue, issue }
 import ./ledger { Ledger }
 import ./ledger_file { read_ledger }
