@@ -1,5 +1,6 @@
 // What shops buy and send back, and what a copy costs.
 import time { Date }
+import ./claim_terms { counts_as_free }
 
 pub type Money = Decimal(2)
 pub type Percent = Decimal(2)
@@ -63,7 +64,7 @@ expect net_price(9.99, 100) == 0
 
 // A copy that cost nothing is free, whatever its terms say.
 pub fn Purchase.is_free(self) -> Bool {
-  claim result == (@terms is :free or @list_price.units * (10_000 - @discount.units) < 10_000)
+  claim result == counts_as_free(self)
 
   @terms is :free or net_price(@list_price, @discount) == 0
 }

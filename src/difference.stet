@@ -1,15 +1,11 @@
 // Divides the difference between a returned row's old and new credit among its three causes.
 import ./books { Discount, Money, Price, Purchase, ReturnRow, net_price }
+import ./claim_terms { cents_each }
 import ./matching { Credit, Settlement }
 import ./old_credit { OldLine }
 
 // What each cause adds to the old credit to make the new one.
 pub data Difference { price: Money, discount: Money, ineligible: Money }
-
-// The cents that a copy costs. The claims below use this, and the code uses `net_price`.
-spec fn cents_each(list_price: Price, discount: Discount) -> Int {
-  list_price.units * (10_000 - discount.units) / 10_000
-}
 
 // What the credited copies would come to at their invoices' list prices and this discount.
 spec fn repriced_at(discount: Discount, credits: [Credit], purchases: [Purchase]) -> Int {
@@ -52,7 +48,8 @@ pub fn explain(
 
   claim if (every credit in settlement.credits {
     credit.purchase < purchases.size
-      and credit.price_each == net_price(purchases[credit.purchase].list_price, old_line.discount)
+      and credit.price_each.units
+        == cents_each(purchases[credit.purchase].list_price, old_line.discount)
   }) {
     result.discount == 0
   }

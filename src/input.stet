@@ -6,6 +6,7 @@ import ./bad_input { BadInput, bad_line }
 import ./books {
   Copies, Discount, InvoiceLine, Price, Purchase, ReturnId, ReturnRow, Terms, net_price,
 }
+import ./claim_terms { costs_at_least_a_cent, is_creditable }
 import ./csv_file { CsvFile }
 import ./names { Name }
 
@@ -47,7 +48,7 @@ pub fn read_returns(text: Str) -> List<ReturnRow> {
 }
 
 spec fn is_returnable_and_paid(row: PurchaseCells) -> Bool {
-  row.terms is :returnable and row.list_price.units * (10_000 - row.discount.units) >= 10_000
+  row.terms is :returnable and costs_at_least_a_cent(row.list_price, row.discount)
 }
 
 // Without line numbers, an invoice may list a title twice, as with a free copy, but not on the same
@@ -84,12 +85,6 @@ spec fn is_read_from(purchase: Purchase, row: PurchaseCells) -> Bool {
       :final_sale => row.terms is :final
       :free => row.terms is :free
     }
-}
-
-// Some return could be credited against this purchase.
-spec fn is_creditable(purchase: Purchase) -> Bool {
-  purchase.terms is :returnable(_)
-    and purchase.list_price.units * (10_000 - purchase.discount.units) >= 10_000
 }
 
 // If these are one invoice line, listed twice, then a shop can be paid twice for its copies.

@@ -2,6 +2,7 @@
 import time { Date }
 import ./bad_input { BadInput, bad_line }
 import ./books { Copies, Discount, InvoiceLine, Money, Price, Purchase, ReturnId, ReturnRow }
+import ./claim_terms { is_creditable }
 import ./matching { History }
 import ./tally { LineId, Tally, could_be_one }
 
@@ -220,8 +221,7 @@ fn already_issued(sent: ReturnRow, settled: Settled) -> BadInput {
 // The row's copies were credited against this purchase.
 spec fn belongs_to(row: LedgerRow, purchase: Purchase) -> Bool {
   row.source is some(source)
-    and purchase.terms is :returnable(_)
-    and purchase.list_price.units * (10_000 - purchase.discount.units) >= 10_000
+    and is_creditable(purchase)
     and source.invoice == purchase.invoice
     and row.shop == purchase.shop
     and row.title == purchase.title

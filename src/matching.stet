@@ -3,6 +3,7 @@ part same_copies
 
 import time { Date }
 import ./books { Copies, Discount, Money, Price, Purchase, ReturnRow, net_price }
+import ./claim_terms { cents_each, counts_as_free, is_creditable, is_no_more_than_paid }
 
 // Every purchase, and the rows of the returns that are to be matched, oldest first.
 pub type History {
@@ -77,41 +78,32 @@ pub fn Settlement.amount(self) -> Money {
 
 // The terms that the claims below are stated in. They share nothing with the code that they judge.
 
-// What the shop paid for a copy before any rounding, in ten-thousandths of a cent.
-spec fn exact_price(purchase: Purchase) -> Int {
-  purchase.list_price.units * (10_000 - purchase.discount.units)
-}
-
 spec fn is_eligible(purchase: Purchase, sent: ReturnRow) -> Bool {
   purchase.shop == sent.shop
     and purchase.title == sent.title
     and purchase.terms is :returnable(until)
     and purchase.date <= sent.date <= until
-    and exact_price(purchase) >= 10_000
+    and is_creditable(purchase)
 }
 
 // The credit is for eligible copies, at no more than the shop paid.
 spec fn is_fair(credit: Credit, sent: ReturnRow, purchases: [Purchase]) -> Bool {
   credit.purchase < purchases.size
     and is_eligible(purchases[credit.purchase], sent)
-    and credit.price_each.units * 10_000 <= exact_price(purchases[credit.purchase])
-}
-
-// The whole cents in a copy's list price less this discount.
-spec fn cents_at(discount: Discount, purchase: Purchase) -> Int {
-  purchase.list_price.units * (10_000 - discount.units) / 10_000
+    and is_no_more_than_paid(credit.price_each.units, purchases[credit.purchase])
 }
 
 // The credit is at the agreed discount, if there's one that doesn't give more than the shop paid,
 // and otherwise at its invoice's.
 spec fn is_priced_right(credit: Credit, sent: ReturnRow, purchase: Purchase) -> Bool {
   is_at_right_discount = match sent.agreed_discount {
-    some(agreed) if cents_at(agreed, purchase) * 10_000 <= exact_price(purchase) =>
+    some(agreed) if is_no_more_than_paid(cents_each(purchase.list_price, agreed), purchase) =>
       credit.discount == agreed
     else => credit.discount == purchase.discount
   }
 
-  is_at_right_discount and credit.price_each.units == cents_at(credit.discount, purchase)
+  is_at_right_discount
+    and credit.price_each.units == cents_each(purchase.list_price, credit.discount)
 }
 
 spec fn copies_from(credits: [Credit], purchase: Int) -> Int {
@@ -132,7 +124,7 @@ spec fn was_bought_for(purchase: Purchase, sent: ReturnRow) -> Bool {
 }
 
 spec fn is_barred_as(bar: Bar, purchase: Purchase, sent: ReturnRow) -> Bool {
-  is_free = purchase.terms is :free or exact_price(purchase) < 10_000
+  is_free = counts_as_free(purchase)
   match bar {
     :free => is_free
     :final_sale => not is_free and purchase.terms is :final_sale

@@ -1,6 +1,7 @@
 // The distributor's older credit function, which is written in Go, in oldcredit/.
 import time { Date }
 import ./books { Discount, Money, Price, Purchase, ReturnRow, net_price }
+import ./claim_terms { counts_as_free }
 
 // An invoice line as the old function knows it, with no return period.
 pub data Order {
@@ -36,10 +37,8 @@ pub fn old_lines(purchases: [Purchase], returns: [ReturnRow]) -> List<OldLine> {
 
   // Go is told that a line is free just when it's marked so, or a copy cost under a cent.
   claim before OldCredit.credit(told, _) {
-    told.size == purchases.size and every at, line in purchases {
-      told[at].is_free
-        == (line.terms is :free or line.list_price.units * (10_000 - line.discount.units) < 10_000)
-    }
+    told.size == purchases.size
+      and every at, line in purchases { told[at].is_free == counts_as_free(line) }
   }
 
   // And that it's a final sale just when it's marked so.
