@@ -1,6 +1,7 @@
 // Works out the figures on each shop's notes. report.stet only lays them out.
 import time { Date }
-import ./books { Money, Purchase, ReturnRow, net_price }
+import ./books { Money, Purchase, ReturnRow }
+import ./claim_terms { cents_each }
 import ./difference { Difference, explain }
 import ./ledger { NoteNumber }
 import ./matching { Credit, History, Settlement }
@@ -14,7 +15,8 @@ pub type Entry {
   pub readonly settlement: Settlement,
   pub readonly parts: Difference,
 }
-  claim @old_line.amount == net_price(@old_line.list_price, @old_line.discount) * @sent.copies
+  claim @old_line.amount.units
+    == cents_each(@old_line.list_price, @old_line.discount) * @sent.copies
   claim copies_in(@settlement.credits) + @settlement.refusals.sum(refusal => refusal.copies)
     == @sent.copies
   claim @parts.price.units + @parts.discount.units + @parts.ineligible.units
