@@ -1,15 +1,13 @@
 // These tests run the real main on returns that have an agreed discount.
 import server/scenarios { CommandResult, read_file, run_command, write_file }
 import ./main
+import ./samples { agreed_return_columns, ledger_columns, purchase_columns }
 
-const purchase_columns = "invoice,date,shop,title,copies,list_price,discount,terms,return_by\n"
-const return_columns = "return,date,shop,title,copies,agreed_discount\n"
 const five_salt = "I-1,2026-03-01,Owl,Salt,5,20.00,40,returnable,2026-12-31"
 const draft = "p.csv r.csv --ledger l.csv"
 
 const july_ledger = """
-  note,issued,return,date,shop,title,invoice,line,copies,list_price,discount,credit
-  1,2026-07-31,R-1,2026-07-01,Owl,Salt,I-1,,2,20.00,60.00,16.00
+  {ledger_columns}1,2026-07-31,R-1,2026-07-01,Owl,Salt,I-1,,2,20.00,60.00,16.00
   1,2026-07-31,R-2,2026-07-02,Owl,Salt,I-1,,1,20.00,100.00,0.00
   """
 
@@ -17,7 +15,7 @@ const july_ledger = """
 fn with_lines(purchases: Str, returns: Str, scene: fn()) {
   scenarios.run(main.main, autostart: false, () => {
     write_file("p.csv", "{purchase_columns}{purchases}")
-    write_file("r.csv", "{return_columns}{returns}")
+    write_file("r.csv", "{agreed_return_columns}{returns}")
     write_file("l.csv", "")
     scene()
   })
@@ -190,7 +188,7 @@ test "the ledger has what was credited, and a later change to it doesn't count" 
     expect_notes("{draft} --issue 2026-07-31", july_notes)
     expect read_file("l.csv") == "{july_ledger}\n"
 
-    write_file("r.csv", "{return_columns}{august_returns}")
+    write_file("r.csv", "{agreed_return_columns}{august_returns}")
     expect_notes("{draft} --issue 2026-08-31", august_notes)
     expect read_file("l.csv") == """
       {july_ledger}
@@ -475,7 +473,7 @@ test "a mixed carton is issued once, however its rows are then split or joined" 
       "1,2026-07-31,R-1,2026-07-01,Owl,Ferry,,,1,,,0.00",
     ]
 
-    write_file("r.csv", "{return_columns}{august_returns}")
+    write_file("r.csv", "{agreed_return_columns}{august_returns}")
     expect_notes("{draft} --issue 2026-08-31", august_notes)
   })
 }
@@ -500,7 +498,7 @@ test "an issued carton can't gain, lose or repeat a row" with scenarios {
   with_lines(five_salt, carton, () => {
     expect run_command("{draft} --issue 2026-07-31").exit_code == 0
     before = read_file("l.csv")
-    write_file("r.csv", "{return_columns}{returns}")
+    write_file("r.csv", "{agreed_return_columns}{returns}")
     expect run_command(each(draft, "{draft} --issue 2026-08-31"))
       == CommandResult { exit_code: 1, stderr: "bookcredit: {problem}\n" }
     expect read_file("l.csv") == before

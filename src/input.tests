@@ -1,10 +1,9 @@
 import random
 import unicode
-import ./samples { Bought, Few, bought, day, purchase_line, purchases_of, sent_back }
-
-const purchase_columns = "invoice,date,shop,title,copies,list_price,discount,terms,return_by\n"
-const return_columns = "return,date,shop,title,copies\n"
-const hint = "a `line` column tells real lines apart"
+import ./samples {
+  Bought, Few, bought, day, line_hint, purchase_columns, purchase_line, purchases_of,
+  return_columns, sent_back,
+}
 
 fn purchase_problem(lines: Str) -> Text {
   _ = read_purchases("{purchase_columns}{lines}") catch e { return e.message }
@@ -168,9 +167,9 @@ test "rows of one return need one date, and agreed discounts that all differ" {
 test "a line that's listed twice is refused" {
   line = "I-1,2026-01-01,Owl,Emma,3,10,40,returnable,2026-06-30\n"
   expect purchase_problem("{line}\n{line}")
-    == "line 2's invoice, shop and title are repeated, on line 4; {hint}"
+    == "line 2's invoice, shop and title are repeated, on line 4; {line_hint}"
   expect purchase_problem("I-1,2026-01-01,Owl,Emma,3,10,40,final,\n".repeat(2))
-    == "line 2's invoice, shop, title, price and terms are repeated, on line 3; {hint}"
+    == "line 2's invoice, shop, title, price and terms are repeated, on line 3; {line_hint}"
   expect return_problem("{return_columns}R,2026-01-03,Owl,Emma,1\nR,2026-01-04,Owl,Emma,2")
     == "line 2's return, shop and title are repeated, on line 3"
 }
@@ -211,7 +210,7 @@ test "a repeat isn't hidden by its dates, copies or spelling, or by the lines be
     """
 
   expect purchase_problem(lines)
-    == "line 2's invoice, shop and title are repeated, on line 4; {hint}"
+    == "line 2's invoice, shop and title are repeated, on line 4; {line_hint}"
 }
 
 test "numbered purchases are a repeat just when their invoice and line match" (

@@ -3,9 +3,7 @@ import ./books { ReturnRow }
 import ./matching { History }
 import ./notes { shop_notes }
 import ./old_credit { old_lines }
-import ./samples { bought, day, sent_back }
-
-const header = "note,issued,return,date,shop,title,invoice,line,copies,list_price,discount,credit\n"
+import ./samples { bought, day, ledger_columns, sent_back }
 
 fn issue_onto(text: Str, purchases: [Purchase], returns: [ReturnRow]) -> Issue {
   ledger = read_ledger(text)
@@ -16,7 +14,7 @@ fn issue_onto(text: Str, purchases: [Purchase], returns: [ReturnRow]) -> Issue {
 
 fn ledger_with(notes: [Int]) -> Text {
   rows = notes.map(note => "{note},2026-01-09,R-{note},2026-01-02,Elm,Kim,,,1,,,0.00\n")
-  "{header}{rows.join("")}"
+  "{ledger_columns}{rows.join("")}"
 }
 
 test "a return has a row for each line, and then one for all of its refused copies" {

@@ -1,5 +1,6 @@
-import ./samples { day }
+import ./samples { day, ledger_columns }
 
+const bare_header: Str = ledger_columns.trim()  // With no line break after it.
 const credited = "1,2026-01-31,R-1,2026-01-02,Owl,Salt,I-1,2,3,20.00,42.50,34.50"
 const refused = "1,2026-01-31,R-1,2026-01-02,Owl,Salt,,,1,,,0.00"
 
@@ -27,11 +28,11 @@ fn sample_rows() -> List<LedgerRow> {
 }
 
 expect read_ledger("").rows.is_empty()
-expect read_ledger("{header}\n").rows.is_empty()
+expect read_ledger("{ledger_columns}").rows.is_empty()
 
 test "both kinds of row are read, however an editor saved them" {
   ending = each("\n", "\r\n", "\n\n")
-  text = "{each("", "\u{feff}")}{header}{ending}{credited}{ending}{refused}{each("", ending)}"
+  text = "{each("", "\u{feff}")}{bare_header}{ending}{credited}{ending}{refused}{each("", ending)}"
   expect read_ledger(text).rows == sample_rows()
   expect read_ledger(text.replace("Owl", "O\u{200b}wl\u{a0}")).rows == sample_rows()
 }
@@ -40,14 +41,14 @@ test "the header has to be exact" {
   text = each(
     "\n",
     credited,
-    "{header},remark",
-    header.replace(",line", ""),
-    header.replace("shop,title", "title,shop"),
-    header.replace(",shop", ", shop"),
-    header.replace("note", "Note"),
+    "{bare_header},remark",
+    bare_header.replace(",line", ""),
+    bare_header.replace("shop,title", "title,shop"),
+    bare_header.replace(",shop", ", shop"),
+    bare_header.replace("note", "Note"),
   )
 
-  expect problem_in(text) == "the header must be {header}"
+  expect problem_in(text) == "the header must be {bare_header}"
 }
 
 test "a bad cell is refused, with its column and line" {
@@ -74,11 +75,11 @@ test "a bad cell is refused, with its column and line" {
     (credited.replace("Salt", "\"Salt"), "a quote isn't closed"),
   )
 
-  expect problem_in("{header}\n{credited}\n{row}\n") == "{problem}, on line 3"
+  expect problem_in("{ledger_columns}{credited}\n{row}\n") == "{problem}, on line 3"
 }
 
 test "a row that's cut off anywhere is refused" {
-  expect problem_in("{header}\n{credited[..each(1..credited.size)]}") != "none"
+  expect problem_in("{ledger_columns}{credited[..each(1..credited.size)]}") != "none"
 }
 
 test "a return is on one note, and a number stands for one note" {
@@ -91,15 +92,16 @@ test "a return is on one note, and a number stands for one note" {
   )
 
   another_title = on_note("2", refused).replace("Salt", "Kim")
-  expect problem_in("{header}\n{credited}\n{another_title}\n{row}\n") == "{problem}, on line 4"
+  expect problem_in("{ledger_columns}{credited}\n{another_title}\n{row}\n")
+    == "{problem}, on line 4"
 }
 
 test "rows are added after the old text, which is kept as it was" {
   added = "{credited}\n{refused}\n"
-  expect with_rows("", sample_rows()) == "{header}\n{added}"
-  expect with_rows(header, sample_rows()) == "{header}\n{added}"
+  expect with_rows("", sample_rows()) == "{ledger_columns}{added}"
+  expect with_rows(bare_header, sample_rows()) == "{ledger_columns}{added}"
 
-  old_text = "\u{feff}{header}\r\n\r\n\"6\",2026-01-09,R-0,2026-01-02,Elm ,Salt,,,1,,,0.00\r\n"
+  old_text = "\u{feff}{bare_header}\r\n\r\n\"6\",2026-01-09,R-0,2026-01-02,Elm ,Salt,,,1,,,0.00\r\n"
   expect with_rows(old_text, sample_rows()) == "{old_text}{added}"
 }
 

@@ -5,30 +5,27 @@ import server/scenarios {
 }
 import ./ledger_file
 import ./main
-import ./samples { purchase_columns, return_columns }
+import ./samples { ledger_columns, numbered_purchase_columns, purchase_columns, return_columns }
 
-const header = "note,issued,return,date,shop,title,invoice,line,copies,list_price,discount,credit\n"
 const draft = "p.csv r.csv --ledger ledger.csv"
 const issue_july = "{draft} --issue 2026-07-31"
 const issue_august = "{draft} --issue 2026-08-31"
 const r9_waits = "bookcredit: warning: return R-9: waits until 2026-08-02\n"
 
 const purchases = """
-  invoice,date,shop,title,copies,list_price,discount,terms,return_by
-  I-2,2026-06-01,Owl,Salt,3,20.00,40,returnable,2026-12-01
+  {purchase_columns}I-2,2026-06-01,Owl,Salt,3,20.00,40,returnable,2026-12-01
   I-3,2026-06-05,Fox,"Night, Ferry",200,12.99,42.5,returnable,2026-12-05
   I-4,2026-06-20,Fox,"Night, Ferry",5,4.00,0,final,
   """
 
 const july_returns = """
-  return,date,shop,title,copies
-  R-1,2026-07-01,Owl,Salt,3
+  {return_columns}R-1,2026-07-01,Owl,Salt,3
   R-2,2026-07-31,Fox,"Night, Ferry",202
   R-9,2026-08-02,Owl,Salt,1
   """
 
 const july_ledger = """
-  {header}1,2026-07-31,R-2,2026-07-31,Fox,"Night, Ferry",I-3,,200,12.99,42.50,1492.00
+  {ledger_columns}1,2026-07-31,R-2,2026-07-31,Fox,"Night, Ferry",I-3,,200,12.99,42.50,1492.00
   1,2026-07-31,R-2,2026-07-31,Fox,"Night, Ferry",,,2,,,0.00
   2,2026-07-31,R-1,2026-07-01,Owl,Salt,I-2,,3,20.00,40.00,36.00
 
@@ -112,7 +109,7 @@ test "a wrong option or a ledger that can't be read exits with 2" with scenarios
   )
 
   with_ledger("", () => {
-    write_file("latin.csv", concat([header, [0xe9]]))
+    write_file("latin.csv", concat([ledger_columns, [0xe9]]))
     expect run_command("p.csv r.csv {options}")
       == CommandResult { exit_code: 2, stderr: "bookcredit: {message}\n" }
     expect read_file("legder.csv") is none and read_file("ledger.csv") == ""
@@ -148,13 +145,13 @@ test "a ledger with a padded header, or that credits anything twice, is refused"
   one = "1,20.00,40.00,12.00\n"
   two = "2,20.00,40.00,24.00\n"
   (ledger, message) = each(
-    (header.replace("shop", " shop "), "the header must be {header.trim()}"),
+    (ledger_columns.replace("shop", " shop "), "the header must be {ledger_columns.trim()}"),
     (
-      "{header}{july},{one}2,2026-08-31,R-1,2026-07-01,Owl,Salt,I-1,,{one}",
+      "{ledger_columns}{july},{one}2,2026-08-31,R-1,2026-07-01,Owl,Salt,I-1,,{one}",
       "return R-1 has another note or date above, on line 3",
     ),
     (
-      "{header}{july},{two}2,2026-08-31,R-2,2026-08-01,Owl,Salt,I-1,,{two}",
+      "{ledger_columns}{july},{two}2,2026-08-31,R-2,2026-08-01,Owl,Salt,I-1,,{two}",
       "return R-2 no longer matches the purchases: I-1 has 3 copies of Salt, and 4 are credited, on line 3",
     ),
   )
@@ -170,7 +167,7 @@ test "a ledger with a padded header, or that credits anything twice, is refused"
 }
 
 test "a ledger that has lost a note doesn't pay it again" with scenarios {
-  ledger = "{header}2,2026-08-31,R-2,2026-08-01,Owl,Salt,I-1,,3,20.00,40.00,36.00\n"
+  ledger = "{ledger_columns}2,2026-08-31,R-2,2026-08-01,Owl,Salt,I-1,,3,20.00,40.00,36.00\n"
   with_ledger(ledger, () => {
     write_file(
       "p.csv",
@@ -230,7 +227,7 @@ test "notes are issued up to the date, and only once" with scenarios {
     Total          36.00   0.00      0.00        0.00  36.00        0.00
     """
 
-  with_ledger(each("", header), () => {
+  with_ledger(each("", ledger_columns), () => {
     expect run_command(issue_july) == CommandResult { stdout: "{notes}\n", stderr: r9_waits }
     expect read_file("ledger.csv") == july_ledger
     expect run_command(issue_july)
@@ -242,8 +239,7 @@ test "notes are issued up to the date, and only once" with scenarios {
 test "an invoice and a return that are keyed in late are matched to what's left" with scenarios {
   late_invoice = "I-1,2026-05-01,Owl,Salt,3,18.00,50,returnable,2026-11-01"
   returns = """
-    return,date,shop,title,copies
-    R-2,2026-07-31,Fox,"Night, Ferry",202
+    {return_columns}R-2,2026-07-31,Fox,"Night, Ferry",202
     R-9,2026-08-02,Owl,Salt,1
     R-5,2026-06-25,Owl,Salt,3
     """
@@ -283,14 +279,12 @@ test "an invoice and a return that are keyed in late are matched to what's left"
 test "a ledger goes on after the purchases gain line numbers and a corrected discount"
     with scenarios {
   ledger = """
-    note,issued,return,date,shop,title,invoice,line,copies,list_price,discount,credit
-    2,2026-07-31,R-1,2026-07-01,Owl,Salt,I-1,,3,20.00,40.00,36.00
+    {ledger_columns}2,2026-07-31,R-1,2026-07-01,Owl,Salt,I-1,,3,20.00,40.00,36.00
     1,2026-06-30,R-0,2026-06-15,Elm,Salt,,,2,,,0.00
     """
 
   numbered = """
-    invoice,line,date,shop,title,copies,list_price,discount,terms,return_by
-    I-1,1,2026-06-01,Owl,Salt,5,20.00,45,returnable,2026-12-01
+    {numbered_purchase_columns}I-1,1,2026-06-01,Owl,Salt,5,20.00,45,returnable,2026-12-01
     I-1,2,2026-06-01,Owl,Salt,1,20.00,0,free,
     I-7,1,2026-06-10,Elm,Salt,2,20.00,40,returnable,2026-12-10
     """

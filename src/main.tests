@@ -4,14 +4,13 @@ import server/scenarios { CommandResult, run_command, start_command, write_file 
 import ./books { Money, Percent, Purchase, ReturnRow }
 import ./model
 import ./samples {
-  Bought, Day, Sent, bought, day, purchase_columns, purchases_file, purchases_of, return_columns,
-  returns_file, returns_of, sent_back,
+  Bought, Day, Sent, bought, day, line_hint, numbered_purchase_columns, purchase_columns,
+  purchases_file, purchases_of, return_columns, returns_file, returns_of, sent_back,
 }
 
 const example_purchases: Str = embed "../example/purchases.csv"
 const example_returns: Str = embed "../example/returns.csv"
 const example_notes: Str = embed "../example/notes.txt"
-const hint = "a `line` column tells real lines apart"
 
 fn with_tool(scene: fn()) {
   files = [("bought", example_purchases.bytes), ("sent", example_returns.bytes)]
@@ -134,14 +133,9 @@ fn words_of(notes: Str) -> List<Text> {
 }
 
 // Runs the command on these lines, and compares all that it prints, apart from the spacing.
-fn expect_the_models_notes(
-  purchases: [Purchase],
-  returns: [ReturnRow],
-  from: Date?,
-  line_numbers: [Int]? = none,
-) {
+fn expect_the_models_notes(purchases: [Purchase], returns: [ReturnRow], from: Date?) {
   with_tool(() => {
-    write_file("bought", purchases_file(purchases, line_numbers))
+    write_file("bought", purchases_file(purchases))
     write_file("sent", returns_file(returns))
     option: Text = if from is some(first_day) { " --from {first_day}" } else { "" }
     output = run_command("bought sent{option}")
@@ -161,10 +155,12 @@ test "lines of one invoice are all credited, whatever their numbers" (
   seed: u64,
 ) with scenarios {
   // Each is listed twice, as a delivery in two equal parts.
-  purchases = purchases_of(lines + lines).map(line => Purchase { ..line, invoice: "I-1" })
-  var rng = random.new(seed), numbers = List.filled_by(purchases.size, at => at + 1)
+  parts = purchases_of(lines + lines)
+  var rng = random.new(seed), numbers = List.filled_by(parts.size, at => at + 1)
   rng.shuffle(edit numbers)
-  expect_the_models_notes(purchases, returns_of(sendings), none, numbers[..])
+  purchases =
+    List.filled_by(parts.size, at => Purchase { ..parts[at], invoice: "I-1", line: numbers[at] })
+  expect_the_models_notes(purchases, returns_of(sendings), none)
 }
 
 // Generated lists are short, and their lines have few copies. Here each return can meet many
@@ -252,12 +248,11 @@ test "run after run, the notes and the ledger are the model's" (seed: u64, has_l
     write_file("ledger", "")
     for count in [2, 20, 30, 40] {
       purchases = all_purchases[..count]
-      numbers = List.filled_by(count, at => at + 1)
       listed = all_returns.filter(_ => rng.below(2) == 0)
       worn = with_some_worn(edit rng, listed)
       returns = with_some_divided(edit rng, worn)
       issue: Date? = if rng.below(5) == 0 { none } else { day(1 + rng.below(6)) }
-      write_file("bought", purchases_file(purchases, if has_lines { numbers[..] } else { none }))
+      write_file("bought", purchases_file(purchases))
       write_file("sent", returns_file(returns))
       option: Text = if issue is some(today) { " --issue {today}" } else { "" }
       output = run_command("bought sent --ledger ledger{option}")
@@ -282,7 +277,7 @@ test "a doubled line isn't credited twice for having a character that nobody can
     write_file("sent", "{return_columns}R-1,2026-02-01,Owl,Emma,6\n")
     expect run_command("bought sent") == CommandResult {
       exit_code: 1,
-      stderr: "bookcredit: bought: line 2's invoice, shop and title are repeated, on line 3; {hint}\n",
+      stderr: "bookcredit: bought: line 2's invoice, shop and title are repeated, on line 3; {line_hint}\n",
     }
   })
 }
@@ -296,7 +291,7 @@ test "a line that's listed again with a corrected discount isn't credited twice"
   output = run_on("{purchase_columns}{lines}", "R-1,2026-02-01,Owl,Salt,6")
   expect output == CommandResult {
     exit_code: 1,
-    stderr: "bookcredit: bought: line 2's invoice, shop and title are repeated, on line 3; {hint}\n",
+    stderr: "bookcredit: bought: line 2's invoice, shop and title are repeated, on line 3; {line_hint}\n",
   }
 }
 
@@ -322,8 +317,7 @@ test "a free copy and a final sale may share an invoice with returnable copies" 
 
 test "a split delivery is credited, in the order that its lines are listed" with scenarios {
   purchases = """
-    invoice,line,date,shop,title,copies,list_price,discount,terms,return_by
-    I-1,2,2026-01-05,Owl,Salt,3,10.00,40,returnable,2026-12-01
+    {numbered_purchase_columns}I-1,2,2026-01-05,Owl,Salt,3,10.00,40,returnable,2026-12-01
     I-1,1,2026-01-05,Owl,Salt,2,10.00,40,returnable,2026-12-01
     I-1,3,2026-01-05,Owl,Salt,4,10.00,45,returnable,2026-12-01
     """
@@ -364,8 +358,7 @@ test "a repeated or missing line number prints no notes" with scenarios {
   )
 
   purchases = """
-    invoice,line,date,shop,title,copies,list_price,discount,terms,return_by
-    I-1,1,2026-01-05,Owl,Salt,3,10.00,40,returnable,2026-12-01
+    {numbered_purchase_columns}I-1,1,2026-01-05,Owl,Salt,3,10.00,40,returnable,2026-12-01
     {second}
     """
 
@@ -453,7 +446,7 @@ test "warnings are in order of date, skip earlier returns, and count any purchas
   ]
 
   with_tool(() => {
-    write_file("bought", purchases_file(purchases, none))
+    write_file("bought", purchases_file(purchases))
     write_file("sent", returns_file(returns))
     expect run_command("bought sent --from 2026-01-03").stderr.lines() == [
       "bookcredit: warning: return R-5: no purchase has the shop Yak",
@@ -511,6 +504,12 @@ test "files are read as a spreadsheet may save them" with scenarios {
     write_file("sent", "copies,title,shop,date,return,remark\r\n{sent}")
     expect run_command("bought sent") == CommandResult { stdout: "{notes}\n" }
   })
+}
+
+test "purchases with no rows may have a `line` column" with scenarios {
+  sent = "R-1,2026-02-01,Owl,Salt,3"
+  output = run_on("line,{purchase_columns}", sent)
+  expect output.exit_code == 0 and output == run_on(purchase_columns, sent)
 }
 
 test "a file with no returns" with scenarios {

@@ -2,6 +2,7 @@
 // mustn't call its functions.
 import time { Date }
 import ./books { Discount, Money, Price, Purchase, ReturnRow }
+import ./samples { ledger_columns }
 
 pub fn cents_each(list_price: Price, discount: Discount) -> Int {
   list_price.units * (10_000 - discount.units) / 10_000
@@ -161,9 +162,7 @@ pub fn Ledger.run(
 }
 
 fn Ledger.record(edit self, outcome: Outcome, today: Date) {
-  if @text.is_empty() {
-    @text = "note,issued,return,date,shop,title,invoice,line,copies,list_price,discount,credit\n"
-  }
+  if @text.is_empty() { @text = ledger_columns }
 
   sent = outcome.sent
   start = "{@last_note},{today},{sent.reference},{sent.date},{sent.shop},{sent.title}"

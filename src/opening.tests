@@ -82,7 +82,7 @@ test "whatever the last day credited, each return gets what one run on them all 
   returns = returns_of(sendings)
   var at_once = model.Ledger {}
   _ = at_once.run(purchases, returns, day(31))
-  with_files(purchases_file(purchases, none), returns_file(returns), () => {
+  with_files(purchases_file(purchases), returns_file(returns), () => {
     expect run_command(opening_run(day(last_day))).exit_code == 0
     expect run_command(next_run).exit_code == 0
     expect read_file("ledger.csv").map(text => credits_on(text)) == credits_on(at_once.text)

@@ -2,8 +2,19 @@
 import time { Date }
 import ./books { Copies, Discount, Price, Purchase, ReturnRow, Terms }
 
+// These are written out, and not taken from the program, so that a change to it fails a test.
 pub const purchase_columns = "invoice,date,shop,title,copies,list_price,discount,terms,return_by\n"
+
+pub const numbered_purchase_columns =
+  "invoice,line,date,shop,title,copies,list_price,discount,terms,return_by\n"
+
 pub const return_columns = "return,date,shop,title,copies\n"
+pub const agreed_return_columns = "return,date,shop,title,copies,agreed_discount\n"
+
+pub const ledger_columns =
+  "note,issued,return,date,shop,title,invoice,line,copies,list_price,discount,credit\n"
+
+pub const line_hint = "a `line` column tells real lines apart"
 
 // Day 1 is 1 January 2026.
 pub fn day(number: Int) -> Date {
@@ -61,10 +72,17 @@ pub fn returns_file(returns: [ReturnRow]) -> Text {
   "agreed_discount,{return_columns}{lines.join("")}"
 }
 
-pub fn purchases_file(purchases: [Purchase], line_numbers: [Int]?) -> Text {
-  lines = purchases.map(purchase_line)
-  numbers = line_numbers else return "{purchase_columns}{lines.join("")}"
-  "line,{purchase_columns}{List.filled_by(lines.size, at => "{numbers[at]},{lines[at]}").join("")}"
+// It only has the `line` column if some purchase has a number.
+pub fn purchases_file(purchases: [Purchase]) -> Text {
+  if purchases.all(purchase => purchase.line is none) {
+    return "{purchase_columns}{purchases.map(purchase_line).join("")}"
+  }
+
+  lines = purchases.map(purchase => {
+    "{purchase.line.map(number => "{number}") else ""},{purchase_line(purchase)}"
+  })
+
+  "line,{purchase_columns}{lines.join("")}"
 }
 
 // Generated lines have few shops, titles and days, so that they often meet and dates often tie.
