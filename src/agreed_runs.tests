@@ -1,25 +1,14 @@
 // These tests run the real main on returns that have an agreed discount.
 import server/scenarios { CommandResult, read_file, run_command, write_file }
-import ./main
+import ./runs { draft, plain, with_files }
 import ./samples { agreed_return_columns, ledger_columns, purchase_columns }
 
-const five_salt = "I-1,2026-03-01,Owl,Salt,5,20.00,40,returnable,2026-12-31"
-const draft = "p.csv r.csv --ledger l.csv"
+const five_salt = "{purchase_columns}I-1,2026-03-01,Owl,Salt,5,20.00,40,returnable,2026-12-31"
 
 const july_ledger = """
   {ledger_columns}1,2026-07-31,R-1,2026-07-01,Owl,Salt,I-1,,2,20.00,60.00,16.00
   1,2026-07-31,R-2,2026-07-02,Owl,Salt,I-1,,1,20.00,100.00,0.00
   """
-
-// Starts with these lines under their headers, and an empty ledger.
-fn with_lines(purchases: Str, returns: Str, scene: fn()) {
-  scenarios.run(main.main, autostart: false, () => {
-    write_file("p.csv", "{purchase_columns}{purchases}")
-    write_file("r.csv", "{agreed_return_columns}{returns}")
-    write_file("l.csv", "")
-    scene()
-  })
-}
 
 fn expect_notes(command: Str, notes: Str) {
   expect run_command(command) == CommandResult { stdout: "{notes}\n" }
@@ -32,7 +21,7 @@ fn gave_way(reference: Str) -> Text {
 
 test "two titles on one return each have their own discount" with scenarios {
   purchases = """
-    I-1,2026-03-01,Owl,Salt,5,20.00,40,returnable,2026-12-31
+    {purchase_columns}I-1,2026-03-01,Owl,Salt,5,20.00,40,returnable,2026-12-31
     I-1,2026-03-01,Owl,Ferry,4,12.99,42.5,returnable,2026-12-31
     """
 
@@ -60,13 +49,13 @@ test "two titles on one return each have their own discount" with scenarios {
     Total          50.92   0.00    -12.00        0.00  38.92      -12.00
     """
 
-  returns = "R-1,2026-07-01,Owl,Salt,3,60\nR-1,2026-07-01,Owl,Ferry,2,"
-  with_lines(purchases, returns, () => expect_notes("p.csv r.csv", notes))
+  returns = "{agreed_return_columns}R-1,2026-07-01,Owl,Salt,3,60\nR-1,2026-07-01,Owl,Ferry,2,"
+  with_files(purchases, returns, () => expect_notes(plain, notes))
 }
 
 test "it comes off each invoice's list price, and leaves refused copies alone" with scenarios {
   purchases = """
-    I-1,2026-03-01,Owl,Salt,2,12.99,50,returnable,2026-12-31
+    {purchase_columns}I-1,2026-03-01,Owl,Salt,2,12.99,50,returnable,2026-12-31
     I-2,2026-04-01,Owl,Salt,3,14.99,40,returnable,2026-12-31
     I-3,2026-05-01,Owl,Salt,1,14.99,55,final,
     """
@@ -95,8 +84,8 @@ test "it comes off each invoice's list price, and leaves refused copies alone" w
     Total          53.94  -2.40    -15.80       -8.99  26.75      -27.19
     """
 
-  returns = "R-1,2026-07-01,Owl,Salt,6,62.25"
-  with_lines(purchases, returns, () => expect_notes("p.csv r.csv", notes))
+  returns = "{agreed_return_columns}R-1,2026-07-01,Owl,Salt,6,62.25"
+  with_files(purchases, returns, () => expect_notes(plain, notes))
 }
 
 test "copies that are credited at 0.00 are used up" with scenarios {
@@ -126,8 +115,8 @@ test "copies that are credited at 0.00 are used up" with scenarios {
     Total          72.00   0.00    -48.00      -12.00  12.00      -60.00
     """
 
-  returns = "R-1,2026-07-01,Owl,Salt,4,100\nR-2,2026-07-02,Owl,Salt,2,"
-  with_lines(five_salt, returns, () => expect_notes("p.csv r.csv", notes))
+  returns = "{agreed_return_columns}R-1,2026-07-01,Owl,Salt,4,100\nR-2,2026-07-02,Owl,Salt,2,"
+  with_files(five_salt, returns, () => expect_notes(plain, notes))
 }
 
 test "the ledger has what was credited, and a later change to it doesn't count" with scenarios {
@@ -156,7 +145,7 @@ test "the ledger has what was credited, and a later change to it doesn't count" 
     """
 
   august_returns = """
-    R-1,2026-07-01,Owl,Salt,2,75
+    {agreed_return_columns}R-1,2026-07-01,Owl,Salt,2,75
     R-2,2026-07-02,Owl,Salt,1,
     R-3,2026-08-03,Owl,Salt,3,
     """
@@ -184,13 +173,14 @@ test "the ledger has what was credited, and a later change to it doesn't count" 
     Total          36.00   0.00      0.00      -12.00  24.00      -12.00
     """
 
-  with_lines(five_salt, "R-1,2026-07-01,Owl,Salt,2,60\nR-2,2026-07-02,Owl,Salt,1,100", () => {
+  returns = "{agreed_return_columns}R-1,2026-07-01,Owl,Salt,2,60\nR-2,2026-07-02,Owl,Salt,1,100"
+  with_files(five_salt, returns, () => {
     expect_notes("{draft} --issue 2026-07-31", july_notes)
-    expect read_file("l.csv") == "{july_ledger}\n"
+    expect read_file("ledger.csv") == "{july_ledger}\n"
 
-    write_file("r.csv", "{agreed_return_columns}{august_returns}")
+    write_file("returns.csv", august_returns)
     expect_notes("{draft} --issue 2026-08-31", august_notes)
-    expect read_file("l.csv") == """
+    expect read_file("ledger.csv") == """
       {july_ledger}
       2,2026-08-31,R-3,2026-08-03,Owl,Salt,I-1,,2,20.00,40.00,24.00
       2,2026-08-31,R-3,2026-08-03,Owl,Salt,,,1,,,0.00
@@ -223,15 +213,18 @@ test "a draft has its agreed discount, and a ledger's rows at 0.00 stay used up"
     Total          36.00   0.00     -3.00      -12.00  21.00      -15.00
     """
 
-  with_lines(five_salt, "R-3,2026-08-03,Owl,Salt,3,47.5", () => {
-    write_file("l.csv", "{july_ledger}\n")
-    expect_notes(draft, notes)
-  })
+  returns = "{agreed_return_columns}R-3,2026-08-03,Owl,Salt,3,47.5"
+  with_files(five_salt, returns, "{july_ledger}\n", () => expect_notes(draft, notes))
 }
 
 test "no invoice's copies get more than was paid, on the note or on the ledger" with scenarios {
-  purchases = "I-0,2026-02-01,Owl,Salt,2,20.00,50,returnable,2026-12-31\n{five_salt}"
-  with_lines(purchases, "R-1,2026-07-01,Owl,Salt,3,45", () => {
+  purchases = """
+    {purchase_columns}I-0,2026-02-01,Owl,Salt,2,20.00,50,returnable,2026-12-31
+    I-1,2026-03-01,Owl,Salt,5,20.00,40,returnable,2026-12-31
+    """
+
+  returns = "{agreed_return_columns}R-1,2026-07-01,Owl,Salt,3,45"
+  with_files(purchases, returns, () => {
     output = run_command("{draft} --issue 2026-07-31")
     expect output.exit_code == 0 and output.stderr == gave_way("R-1")
     expect output.stdout.lines().filter(line => line.starts_with("R-")) == [
@@ -241,7 +234,7 @@ test "no invoice's copies get more than was paid, on the note or on the ledger" 
       "R-1     Salt   36.00   0.00     -5.00        0.00  31.00       -5.00",
     ]
 
-    expect (read_file("l.csv") else panic("it's never removed")).lines()[1..] == [
+    expect (read_file("ledger.csv") else panic("it's never removed")).lines()[1..] == [
       "1,2026-07-31,R-1,2026-07-01,Owl,Salt,I-0,,2,20.00,50.00,20.00",
       "1,2026-07-31,R-1,2026-07-01,Owl,Salt,I-1,,1,20.00,45.00,11.00",
     ]
@@ -280,24 +273,21 @@ test "an agreed discount that gives way is warned of, and the credit stays" with
     Total          36.00   0.00      0.00        0.00  36.00        0.00
     """
 
-  with_lines("", "", () => {
-    write_file("p.csv", purchases)
-    write_file("r.csv", returns)
-    expect run_command("p.csv r.csv")
-      == CommandResult { stdout: "{notes}\n", stderr: gave_way("R-1") }
+  with_files(purchases, returns, () => {
+    expect run_command(plain) == CommandResult { stdout: "{notes}\n", stderr: gave_way("R-1") }
   })
 }
 
 test "those warnings come last, once for each row, in the order of matching" with scenarios {
   purchases = """
-    I-1,2026-03-01,Owl,Salt,1,20.00,40,returnable,2026-12-31
+    {purchase_columns}I-1,2026-03-01,Owl,Salt,1,20.00,40,returnable,2026-12-31
     I-2,2026-03-02,Owl,Salt,9,20.00,40,returnable,2026-12-31
     I-3,2026-03-01,Fox,Salt,2,20.00,40,returnable,2026-12-31
     """
 
   // 39.99 and 40 both give 12.00, so they're used. R-6 is all refused, and R-7 waits.
   returns = """
-    R-3,2026-07-02,Owl,Salt,1,0
+    {agreed_return_columns}R-3,2026-07-02,Owl,Salt,1,0
     R-2,2026-07-02,Fox,Salt,2,30
     R-3,2026-07-02,Owl,Salt,1,39.99
     R-1,2026-07-01,Owl,Salt,2,30
@@ -312,7 +302,7 @@ test "those warnings come last, once for each row, in the order of matching" wit
   unknown = "bookcredit: warning: return R-4: no purchase has the title Slat\n"
   waits = "bookcredit: warning: return R-7: waits until 2026-08-01\n".repeat(2)
   dropped = ["R-1", "R-3", "R-2", "R-3"].map(reference => gave_way(reference)).join("")
-  with_lines(purchases, returns, () => {
+  with_files(purchases, returns, () => {
     expect run_command("{draft} --issue 2026-07-31").stderr == "{unknown}{waits}{dropped}"
     expect run_command(draft).stderr == gave_way("R-7")
   })
@@ -320,12 +310,12 @@ test "those warnings come last, once for each row, in the order of matching" wit
 
 test "one issue can have every kind of warning" with scenarios {
   purchases = """
-    I-1,2026-03-01,Owl,Salt,5,20.00,40,returnable,2026-12-31
+    {purchase_columns}I-1,2026-03-01,Owl,Salt,5,20.00,40,returnable,2026-12-31
     I-2,2026-03-01,Fox,Salt,5,20.00,40,returnable,2026-12-31
     """
 
   returns = """
-    R-4,2026-08-01,Owl,Salt,1,
+    {agreed_return_columns}R-4,2026-08-01,Owl,Salt,1,
     R-2,2026-07-02,Fox,Salt,1,30
     R-1,2026-07-01,Owl,Salt,2,0.6
     R-3,2026-07-03,Owl,Slat,1,
@@ -382,7 +372,7 @@ test "one issue can have every kind of warning" with scenarios {
     bookcredit: warning: return R-2: the agreed discount on Salt would credit more than was paid
     """
 
-  with_lines(purchases, returns, () => {
+  with_files(purchases, returns, () => {
     expect run_command("{draft} --issue 2026-07-31")
       == CommandResult { stdout: "{notes}\n", stderr: "{warnings}\n" }
   })
@@ -390,12 +380,12 @@ test "one issue can have every kind of warning" with scenarios {
 
 test "a mixed carton is issued once, however its rows are then split or joined" with scenarios {
   purchases = """
-    I-1,2026-03-01,Owl,Salt,10,20.00,40,returnable,2026-12-31
+    {purchase_columns}I-1,2026-03-01,Owl,Salt,10,20.00,40,returnable,2026-12-31
     I-1,2026-03-01,Owl,Ferry,2,20.00,40,returnable,2026-12-31
     """
 
   july_returns = """
-    R-1,2026-07-01,Owl,Salt,3,
+    {agreed_return_columns}R-1,2026-07-01,Owl,Salt,3,
     R-1,2026-07-01,Owl,Ferry,3,60
     R-1,2026-07-01,Owl,Salt,2,60
     R-1,2026-07-01,Owl,Ferry,1,
@@ -434,7 +424,7 @@ test "a mixed carton is issued once, however its rows are then split or joined" 
     """
 
   august_returns = """
-    R-1,2026-07-01,Owl,Salt,1,
+    {agreed_return_columns}R-1,2026-07-01,Owl,Salt,1,
     R-1,2026-07-01,Owl,Salt,4,75
     R-1,2026-07-01,Owl,Ferry,4,
     R-2,2026-08-03,Owl,Salt,6,
@@ -463,9 +453,9 @@ test "a mixed carton is issued once, however its rows are then split or joined" 
     Total          72.00   0.00      0.00      -12.00  60.00      -12.00
     """
 
-  with_lines(purchases, july_returns, () => {
+  with_files(purchases, july_returns, () => {
     expect_notes("{draft} --issue 2026-07-31", july_notes)
-    expect (read_file("l.csv") else panic("it's never removed")).lines()[1..] == [
+    expect (read_file("ledger.csv") else panic("it's never removed")).lines()[1..] == [
       "1,2026-07-31,R-1,2026-07-01,Owl,Salt,I-1,,3,20.00,40.00,36.00",
       "1,2026-07-31,R-1,2026-07-01,Owl,Ferry,I-1,,2,20.00,60.00,16.00",
       "1,2026-07-31,R-1,2026-07-01,Owl,Ferry,,,1,,,0.00",
@@ -473,7 +463,7 @@ test "a mixed carton is issued once, however its rows are then split or joined" 
       "1,2026-07-31,R-1,2026-07-01,Owl,Ferry,,,1,,,0.00",
     ]
 
-    write_file("r.csv", "{agreed_return_columns}{august_returns}")
+    write_file("returns.csv", august_returns)
     expect_notes("{draft} --issue 2026-08-31", august_notes)
   })
 }
@@ -482,8 +472,8 @@ test "an issued carton can't gain, lose or repeat a row" with scenarios {
   clean = "R-1,2026-07-01,Owl,Salt,3,\n"
   carton = "{clean}R-1,2026-07-01,Owl,Salt,2,60\n"
   issued =
-    "l.csv: return R-1 was already issued on credit note 1, as 5 copies of Salt on 2026-07-01"
-  repeated = "r.csv: line 2's return, shop and title are repeated"
+    "ledger.csv: return R-1 was already issued on credit note 1, as 5 copies of Salt on 2026-07-01"
+  repeated = "returns.csv: line 2's return, shop and title are repeated"
   (returns, problem) = each(
     ("{carton}R-1,2026-07-01,Owl,Salt,5,70", issued),
     (clean, issued),
@@ -495,13 +485,13 @@ test "an issued carton can't gain, lose or repeat a row" with scenarios {
     ),
   )
 
-  with_lines(five_salt, carton, () => {
+  with_files(five_salt, "{agreed_return_columns}{carton}", () => {
     expect run_command("{draft} --issue 2026-07-31").exit_code == 0
-    before = read_file("l.csv")
-    write_file("r.csv", "{agreed_return_columns}{returns}")
+    before = read_file("ledger.csv")
+    write_file("returns.csv", "{agreed_return_columns}{returns}")
     expect run_command(each(draft, "{draft} --issue 2026-08-31"))
       == CommandResult { exit_code: 1, stderr: "bookcredit: {problem}\n" }
-    expect read_file("l.csv") == before
+    expect read_file("ledger.csv") == before
   })
 }
 
@@ -511,11 +501,11 @@ test "a bad agreed discount prints no notes, even if its return was issued" with
     ("worn", "must be a number with at most 2 decimal places"),
   )
 
-  with_lines(five_salt, "R-1,2026-07-01,Owl,Salt,{each(2, 3)},{cell}", () => {
-    write_file("l.csv", july_ledger)
-    expect run_command(each("p.csv r.csv", draft)) == CommandResult {
+  returns = "{agreed_return_columns}R-1,2026-07-01,Owl,Salt,{each(2, 3)},{cell}"
+  with_files(five_salt, returns, july_ledger, () => {
+    expect run_command(each(plain, draft)) == CommandResult {
       exit_code: 1,
-      stderr: "bookcredit: r.csv: agreed_discount: {problem}, on line 2\n",
+      stderr: "bookcredit: returns.csv: agreed_discount: {problem}, on line 2\n",
     }
   })
 }

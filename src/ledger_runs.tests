@@ -4,10 +4,9 @@ import server/scenarios {
   set_disk_fault, start_command, write_file,
 }
 import ./ledger_file
-import ./main
+import ./runs { draft, plain, with_files }
 import ./samples { ledger_columns, numbered_purchase_columns, purchase_columns, return_columns }
 
-const draft = "p.csv r.csv --ledger ledger.csv"
 const issue_july = "{draft} --issue 2026-07-31"
 const issue_august = "{draft} --issue 2026-08-31"
 const r9_waits = "bookcredit: warning: return R-9: waits until 2026-08-02\n"
@@ -30,11 +29,6 @@ const july_ledger = """
   2,2026-07-31,R-1,2026-07-01,Owl,Salt,I-2,,3,20.00,40.00,36.00
 
   """
-
-fn with_ledger(ledger: Str, scene: fn()) {
-  files = [("p.csv", purchases.bytes), ("r.csv", july_returns.bytes), ("ledger.csv", ledger.bytes)]
-  scenarios.run(main.main, autostart: false, files: files, scene)
-}
 
 test "drafts are printed for returns of any date, and nothing is written" with scenarios {
   notes = """
@@ -83,18 +77,18 @@ test "drafts are printed for returns of any date, and nothing is written" with s
     Total          48.00   0.00      0.00      -12.00  36.00      -12.00
     """
 
-  with_ledger("", () => {
+  with_files(purchases, july_returns, () => {
     expect run_command(draft) == CommandResult { stdout: "{notes}\n" }
     expect read_file("ledger.csv") == ""
   })
 }
 
 test "a draft leaves out what's on the ledger, and its copies stay used up" with scenarios {
-  with_ledger(july_ledger, () => {
-    write_file("r.csv", "{return_columns}R-2,2026-07-31,Fox,\"Night, Ferry\",202\n")
+  with_files(purchases, july_returns, july_ledger, () => {
+    write_file("returns.csv", "{return_columns}R-2,2026-07-31,Fox,\"Night, Ferry\",202\n")
     expect run_command(draft) == CommandResult { stdout: "Nothing new to credit.\n" }
 
-    write_file("r.csv", "{return_columns}R-5,2026-06-25,Owl,Salt,3\n")
+    write_file("returns.csv", "{return_columns}R-5,2026-06-25,Owl,Salt,3\n")
     expect run_command(draft).stdout.contains("R-5     Salt         3  no uncredited copies left")
   })
 }
@@ -108,9 +102,9 @@ test "a wrong option or a ledger that can't be read exits with 2" with scenarios
     ("--ledger ledger.csv --from 2026-07-01", "--from can't be used with --ledger (see --help)"),
   )
 
-  with_ledger("", () => {
+  with_files(purchases, july_returns, () => {
     write_file("latin.csv", concat([ledger_columns, [0xe9]]))
-    expect run_command("p.csv r.csv {options}")
+    expect run_command("{plain} {options}")
       == CommandResult { exit_code: 2, stderr: "bookcredit: {message}\n" }
     expect read_file("legder.csv") is none and read_file("ledger.csv") == ""
   })
@@ -119,19 +113,19 @@ test "a wrong option or a ledger that can't be read exits with 2" with scenarios
 test "a refused run prints and issues nothing" with scenarios {
   (file, text, message) = each(
     (
-      "r.csv",
+      "returns.csv",
       "{return_columns}R-1,2026-07-01,Owl,Salt,4\nR-10,2026-09-02,Owl,Salt,1\n",
       "return R-1 was already issued on credit note 2, as 3 copies of Salt on 2026-07-01",
     ),
     (
-      "p.csv",
+      "purchases.csv",
       purchases.replace("I-2", "I-02"),
       "return R-1 no longer matches the purchases: I-2 has no line of Salt that can be credited, on line 4",
     ),
     ("ledger.csv", july_ledger.replace(",3,", ",x,"), "copies: must be a whole number, on line 4"),
   )
 
-  with_ledger(july_ledger, () => {
+  with_files(purchases, july_returns, july_ledger, () => {
     write_file(file, text)
     before = read_file("ledger.csv")
     expect run_command(each(draft, issue_july, "{draft} --issue 2026-09-30"))
@@ -157,9 +151,8 @@ test "a ledger with a padded header, or that credits anything twice, is refused"
   )
 
   purchase = "I-1,2026-03-01,Owl,Salt,3,20.00,40,returnable,2026-12-31\n"
-  with_ledger(ledger, () => {
-    write_file("p.csv", "{purchase_columns}{purchase}")
-    write_file("r.csv", "{return_columns}R-3,2026-09-01,Owl,Salt,1\n")
+  sent = "R-3,2026-09-01,Owl,Salt,1\n"
+  with_files("{purchase_columns}{purchase}", "{return_columns}{sent}", ledger, () => {
     expect run_command(each(draft, "{draft} --issue 2026-09-30"))
       == CommandResult { exit_code: 1, stderr: "bookcredit: ledger.csv: {message}\n" }
     expect read_file("ledger.csv") == ledger
@@ -168,12 +161,9 @@ test "a ledger with a padded header, or that credits anything twice, is refused"
 
 test "a ledger that has lost a note doesn't pay it again" with scenarios {
   ledger = "{ledger_columns}2,2026-08-31,R-2,2026-08-01,Owl,Salt,I-1,,3,20.00,40.00,36.00\n"
-  with_ledger(ledger, () => {
-    write_file(
-      "p.csv",
-      "{purchase_columns}I-1,2026-03-01,Owl,Salt,10,20.00,40,returnable,2026-12-31",
-    )
-    write_file("r.csv", "{return_columns}R-1,2026-07-01,Owl,Salt,3\nR-2,2026-08-01,Owl,Salt,3\n")
+  purchase = "I-1,2026-03-01,Owl,Salt,10,20.00,40,returnable,2026-12-31"
+  returns = "R-1,2026-07-01,Owl,Salt,3\nR-2,2026-08-01,Owl,Salt,3\n"
+  with_files("{purchase_columns}{purchase}", "{return_columns}{returns}", ledger, () => {
     expect run_command(each("{draft} --issue 2026-09-30", "{draft} --issue 2026-06-30", draft))
       == CommandResult {
         exit_code: 1,
@@ -227,7 +217,7 @@ test "notes are issued up to the date, and only once" with scenarios {
     Total          36.00   0.00      0.00        0.00  36.00        0.00
     """
 
-  with_ledger(each("", ledger_columns), () => {
+  with_files(purchases, july_returns, each("", ledger_columns), () => {
     expect run_command(issue_july) == CommandResult { stdout: "{notes}\n", stderr: r9_waits }
     expect read_file("ledger.csv") == july_ledger
     expect run_command(issue_july)
@@ -269,9 +259,7 @@ test "an invoice and a return that are keyed in late are matched to what's left"
     Total          48.00  -3.60     -5.40      -12.00  27.00      -21.00
     """
 
-  with_ledger(july_ledger, () => {
-    write_file("p.csv", "{purchases}\n{late_invoice}\n")
-    write_file("r.csv", returns)
+  with_files("{purchases}\n{late_invoice}\n", returns, july_ledger, () => {
     expect run_command(issue_august) == CommandResult { stdout: "{notes}\n" }
   })
 }
@@ -312,14 +300,13 @@ test "a ledger goes on after the purchases gain line numbers and a corrected dis
     Total          33.00   0.00      0.00      -11.00  22.00      -11.00
     """
 
-  with_ledger(ledger, () => {
-    write_file("r.csv", "{return_columns}R-0,2026-06-15,Elm,Salt,2\nR-2,2026-08-10,Owl,Salt,3\n")
-    write_file("p.csv", numbered.replace("I-1", "I-01"))
+  returns = "{return_columns}R-0,2026-06-15,Elm,Salt,2\nR-2,2026-08-10,Owl,Salt,3\n"
+  with_files(numbered.replace("I-1", "I-01"), returns, ledger, () => {
     refused = run_command(issue_august)
     expect refused.exit_code == 1 and refused.stdout == ""
     expect refused.stderr.contains("no longer matches")
 
-    write_file("p.csv", numbered)
+    write_file("purchases.csv", numbered)
     expect run_command(issue_august) == CommandResult { stdout: "{notes}\n" }
     expect read_file("ledger.csv") == """
       {ledger}
@@ -332,8 +319,7 @@ test "a ledger goes on after the purchases gain line numbers and a corrected dis
 
 test "the returns that wait are named after the other warnings" with scenarios {
   returns = "R-7,2026-09-01,owl,Salt,1\nR-9,2026-08-02,Owl,Salt,1\nR-3,2026-07-02,Owl,Slat,1\n"
-  with_ledger("", () => {
-    write_file("r.csv", "{return_columns}{returns}")
+  with_files(purchases, "{return_columns}{returns}", () => {
     expect run_command(issue_july).stderr.lines() == [
       "bookcredit: warning: return R-3: no purchase has the title Slat",
       "bookcredit: warning: return R-9: waits until 2026-08-02",
@@ -344,7 +330,7 @@ test "the returns that wait are named after the other warnings" with scenarios {
 
 test "if the notes can't be printed, the message has their numbers" with scenarios {
   (ledger, numbers) = each(("", "credit notes 1 to 2"), (july_ledger, "credit note 3"))
-  with_ledger(ledger, () => {
+  with_files(purchases, july_returns, ledger, () => {
     process = start_command(issue_august)
     process.close_output()
     expect process.wait_for_exit(1m) == 3
@@ -355,15 +341,17 @@ test "if the notes can't be printed, the message has their numbers" with scenari
 }
 
 test "two runs at once issue what they would one after the other" with scenarios {
-  with_ledger("", () => check_concurrent(issue_july, each(issue_july, issue_august, draft)))
+  other = each(issue_july, issue_august, draft)
+  with_files(purchases, july_returns, () => check_concurrent(issue_july, other))
 }
 
 test "a run that's cut short issues all of its notes or none" with scenarios {
-  with_ledger(each("", july_ledger), () => check_all_or_nothing(issue_august))
+  ledger = each("", july_ledger)
+  with_files(purchases, july_returns, ledger, () => check_all_or_nothing(issue_august))
 }
 
 test "whatever fails, runs at once never print a note that the ledger doesn't keep" with scenarios {
-  with_ledger("", () => {
+  with_files(purchases, july_returns, () => {
     runs = simulate(() => {
       started = [issue_july, issue_august, issue_august].map(command => start_command(command))
       for process in started { _ = process.wait_for_exit(10m) }
@@ -385,7 +373,7 @@ test "whatever fails, runs at once never print a note that the ledger doesn't ke
 }
 
 test "if the ledger can't be saved, nothing is printed" with scenarios {
-  with_ledger(july_ledger, () => {
+  with_files(purchases, july_returns, july_ledger, () => {
     set_disk_fault(each(:full, :error))
     output = run_command(issue_august)
     expect output.exit_code == 3 and output.stdout == ""
@@ -395,7 +383,7 @@ test "if the ledger can't be saved, nothing is printed" with scenarios {
 }
 
 test "a save that fails at its last sync says which notes reached the ledger" with scenarios {
-  with_ledger("", () => {
+  with_files(purchases, july_returns, () => {
     set_disk_fault(:error_after(1))
     output = run_command(issue_july)
     expect output.exit_code == 3 and output.stdout == ""

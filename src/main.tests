@@ -3,6 +3,7 @@ import random
 import server/scenarios { CommandResult, run_command, start_command, write_file }
 import ./books { Money, Percent, Purchase, ReturnRow }
 import ./model
+import ./runs { draft, plain, with_files }
 import ./samples {
   Bought, Day, Sent, bought, day, line_hint, numbered_purchase_columns, purchase_columns,
   purchases_file, purchases_of, return_columns, returns_file, returns_of, sent_back,
@@ -12,36 +13,27 @@ const example_purchases: Str = embed "../example/purchases.csv"
 const example_returns: Str = embed "../example/returns.csv"
 const example_notes: Str = embed "../example/notes.txt"
 
-fn with_tool(scene: fn()) {
-  files = [("bought", example_purchases.bytes), ("sent", example_returns.bytes)]
-  scenarios.run(main, autostart: false, files: files, scene)
-}
-
 // Runs the command on a whole purchases file, and on returns that need their header.
 fn run_on(purchases: Str, return_lines: Str) -> CommandResult {
   var output = CommandResult {}
-  with_tool(() => {
-    write_file("bought", purchases)
-    write_file("sent", "{return_columns}{return_lines}")
-    output = run_command("bought sent")
-  })
+  with_files(purchases, "{return_columns}{return_lines}", () => { output = run_command(plain) })
 
   output
 }
 
 test "the example" with scenarios {
-  with_tool(() => {
-    expect run_command("bought sent") == CommandResult { stdout: example_notes }
+  with_files(example_purchases, example_returns, () => {
+    expect run_command(plain) == CommandResult { stdout: example_notes }
   })
 }
 
 test "--from leaves out an earlier return, whose copies aren't credited again" with scenarios {
-  with_tool(() => {
-    notes = run_command("bought sent --from 2026-12-10").stdout
+  with_files(example_purchases, example_returns, () => {
+    notes = run_command("{plain} --from 2026-12-10").stdout
     expect not notes.contains("R-7") and not notes.contains("Owl Books")
     expect notes.contains("Copies: 3 sent back, 1 accepted, 2 refused")
-    expect run_command("bought sent --from 2026-12-11").stdout == "No books were sent back.\n"
-    expect run_command("bought sent --from 2026-13-01").exit_code == 2
+    expect run_command("{plain} --from 2026-12-11").stdout == "No books were sent back.\n"
+    expect run_command("{plain} --from 2026-13-01").exit_code == 2
   })
 }
 
@@ -119,11 +111,10 @@ test "--from includes its own day, and the day before has had the oldest copies"
     Total          60.00  -1.20     -1.80      -12.00  45.00      -15.00
     """
 
-  with_tool(() => {
-    write_file("bought", "{purchase_columns}{purchases}")
-    write_file("sent", "{return_columns}R-1,2026-09-30,Owl,Salt,2\nR-2,2026-10-01,Owl,Salt,5\n")
-    expect run_command("bought sent --from 2026-10-01") == CommandResult { stdout: "{notes}\n" }
-    expect run_command("bought sent --from 2026-10-02")
+  returns = "{return_columns}R-1,2026-09-30,Owl,Salt,2\nR-2,2026-10-01,Owl,Salt,5\n"
+  with_files("{purchase_columns}{purchases}", returns, () => {
+    expect run_command("{plain} --from 2026-10-01") == CommandResult { stdout: "{notes}\n" }
+    expect run_command("{plain} --from 2026-10-02")
       == CommandResult { stdout: "No books were sent back.\n" }
   })
 }
@@ -134,11 +125,9 @@ fn words_of(notes: Str) -> List<Text> {
 
 // Runs the command on these lines, and compares all that it prints, apart from the spacing.
 fn expect_the_models_notes(purchases: [Purchase], returns: [ReturnRow], from: Date?) {
-  with_tool(() => {
-    write_file("bought", purchases_file(purchases))
-    write_file("sent", returns_file(returns))
+  with_files(purchases_file(purchases), returns_file(returns), () => {
     option: Text = if from is some(first_day) { " --from {first_day}" } else { "" }
-    output = run_command("bought sent{option}")
+    output = run_command("{plain}{option}")
     expect output.exit_code == 0 and output.stderr == model.warnings(purchases, returns, from)
     expect words_of(output.stdout) == model.notes(purchases, returns, from)
   })
@@ -244,21 +233,20 @@ test "run after run, the notes and the ledger are the model's" (seed: u64, has_l
     week[at]
   })
 
-  with_tool(() => {
-    write_file("ledger", "")
+  with_files("", "", () => {
     for count in [2, 20, 30, 40] {
       purchases = all_purchases[..count]
       listed = all_returns.filter(_ => rng.below(2) == 0)
       worn = with_some_worn(edit rng, listed)
       returns = with_some_divided(edit rng, worn)
       issue: Date? = if rng.below(5) == 0 { none } else { day(1 + rng.below(6)) }
-      write_file("bought", purchases_file(purchases))
-      write_file("sent", returns_file(returns))
+      write_file("purchases.csv", purchases_file(purchases))
+      write_file("returns.csv", returns_file(returns))
       option: Text = if issue is some(today) { " --issue {today}" } else { "" }
-      output = run_command("bought sent --ledger ledger{option}")
+      output = run_command("{draft}{option}")
       expect output.exit_code == 0
       expect (words_of(output.stdout), output.stderr) == ledger.run(purchases, returns, issue)
-      expect scenarios.read_file("ledger") == ledger.text
+      expect scenarios.read_file("ledger.csv") == ledger.text
     }
   })
 }
@@ -272,14 +260,11 @@ test "a doubled line isn't credited twice for having a character that nobody can
     with scenarios {
   line = "2026-01-01,Owl,Emma,3,10,40,returnable,2026-06-30\n"
   invoice = each("I-1\u{a0}", "\u{feff}I-1", "I-\u{200b}1")
-  with_tool(() => {
-    write_file("bought", "{purchase_columns}I-1,{line}{invoice},{line}")
-    write_file("sent", "{return_columns}R-1,2026-02-01,Owl,Emma,6\n")
-    expect run_command("bought sent") == CommandResult {
-      exit_code: 1,
-      stderr: "bookcredit: bought: line 2's invoice, shop and title are repeated, on line 3; {line_hint}\n",
-    }
-  })
+  output = run_on("{purchase_columns}I-1,{line}{invoice},{line}", "R-1,2026-02-01,Owl,Emma,6\n")
+  expect output == CommandResult {
+    exit_code: 1,
+    stderr: "bookcredit: purchases.csv: line 2's invoice, shop and title are repeated, on line 3; {line_hint}\n",
+  }
 }
 
 test "a line that's listed again with a corrected discount isn't credited twice" with scenarios {
@@ -291,7 +276,7 @@ test "a line that's listed again with a corrected discount isn't credited twice"
   output = run_on("{purchase_columns}{lines}", "R-1,2026-02-01,Owl,Salt,6")
   expect output == CommandResult {
     exit_code: 1,
-    stderr: "bookcredit: bought: line 2's invoice, shop and title are repeated, on line 3; {line_hint}\n",
+    stderr: "bookcredit: purchases.csv: line 2's invoice, shop and title are repeated, on line 3; {line_hint}\n",
   }
 }
 
@@ -363,7 +348,7 @@ test "a repeated or missing line number prints no notes" with scenarios {
     """
 
   expect run_on(purchases, "R-1,2026-02-01,Owl,Salt,3")
-    == CommandResult { exit_code: 1, stderr: "bookcredit: bought: {problem}, on line 3\n" }
+    == CommandResult { exit_code: 1, stderr: "bookcredit: purchases.csv: {problem}, on line 3\n" }
 }
 
 test "a misnamed optional column prints no notes" with scenarios {
@@ -371,19 +356,25 @@ test "a misnamed optional column prints no notes" with scenarios {
   sent = "R-1,2026-07-01,Owl,Salt,3\n"
   (file, text, problem) = each(
     (
-      "sent",
+      "returns.csv",
       "Agreed Discount,{return_columns}60,{sent}",
       `the column "Agreed Discount" must be named agreed_discount`,
     ),
-    ("bought", "Line,{purchase_columns}1,{purchase}", `the column "Line" must be named line`),
-    ("bought", "LINE #,{purchase_columns}1,{purchase}", `the column "LINE #" must be named line`),
+    (
+      "purchases.csv",
+      "Line,{purchase_columns}1,{purchase}",
+      `the column "Line" must be named line`,
+    ),
+    (
+      "purchases.csv",
+      "LINE #,{purchase_columns}1,{purchase}",
+      `the column "LINE #" must be named line`,
+    ),
   )
 
-  with_tool(() => {
-    write_file("bought", "{purchase_columns}{purchase}")
-    write_file("sent", "{return_columns}{sent}")
+  with_files("{purchase_columns}{purchase}", "{return_columns}{sent}", () => {
     write_file(file, text)
-    expect run_command("bought sent")
+    expect run_command(plain)
       == CommandResult { exit_code: 1, stderr: "bookcredit: {file}: {problem}, on line 1\n" }
   })
 }
@@ -445,10 +436,8 @@ test "warnings are in order of date, skip earlier returns, and count any purchas
     sent_back(2, 1, "owl"),
   ]
 
-  with_tool(() => {
-    write_file("bought", purchases_file(purchases))
-    write_file("sent", returns_file(returns))
-    expect run_command("bought sent --from 2026-01-03").stderr.lines() == [
+  with_files(purchases_file(purchases), returns_file(returns), () => {
+    expect run_command("{plain} --from 2026-01-03").stderr.lines() == [
       "bookcredit: warning: return R-5: no purchase has the shop Yak",
       "bookcredit: warning: return R-5: no purchase has the title Slat",
       "bookcredit: warning: return R-6: no purchase has the shop Ant",
@@ -460,17 +449,15 @@ test "a shop that's only a zero-width space is refused as blank" with scenarios 
   line = "I-1,2026-01-05,\u{200b},Salt,3,10.00,40,returnable,2026-12-01\n"
   expect run_on("{purchase_columns}{line}", "R-1,2026-02-01,Owl,Salt,3") == CommandResult {
     exit_code: 1,
-    stderr: "bookcredit: bought: shop: can't be blank, on line 2\n",
+    stderr: "bookcredit: purchases.csv: shop: can't be blank, on line 2\n",
   }
 }
 
 test "a shop is credited when its names look the same in both files" with scenarios {
   names = each("Owl\u{a0}Books,Caf\u{e9}", "Owl Books,Cafe\u{301}", "Owl Books,\"Caf\u{e9}\n\"")
   line = "I-1,2026-01-01,Owl Books,Caf\u{e9},3,10,40,returnable,2026-06-30\n"
-  with_tool(() => {
-    write_file("bought", "{purchase_columns}{line}")
-    write_file("sent", "{return_columns}R-1,2026-02-01,{names},3\n")
-    expect run_command("bought sent").stdout.contains("3 sent back, 3 accepted, 0 refused")
+  with_files("{purchase_columns}{line}", "{return_columns}R-1,2026-02-01,{names},3\n", () => {
+    expect run_command(plain).stdout.contains("3 sent back, 3 accepted, 0 refused")
   })
 }
 
@@ -499,10 +486,8 @@ test "files are read as a spreadsheet may save them" with scenarios {
     Total          36.00   0.00      0.00        0.00  36.00        0.00
     """
 
-  with_tool(() => {
-    write_file("bought", "{header}{purchase}")
-    write_file("sent", "copies,title,shop,date,return,remark\r\n{sent}")
-    expect run_command("bought sent") == CommandResult { stdout: "{notes}\n" }
+  with_files("{header}{purchase}", "copies,title,shop,date,return,remark\r\n{sent}", () => {
+    expect run_command(plain) == CommandResult { stdout: "{notes}\n" }
   })
 }
 
@@ -513,47 +498,43 @@ test "purchases with no rows may have a `line` column" with scenarios {
 }
 
 test "a file with no returns" with scenarios {
-  with_tool(() => {
-    write_file("sent", return_columns)
-    expect run_command("bought sent") == CommandResult { stdout: "No books were sent back.\n" }
+  with_files(example_purchases, return_columns, () => {
+    expect run_command(plain) == CommandResult { stdout: "No books were sent back.\n" }
   })
 }
 
 test "a bad or missing file prints no notes" with scenarios {
-  with_tool(() => {
-    expect run_command("sent bought") == CommandResult {
+  with_files(example_purchases, example_returns, () => {
+    expect run_command("returns.csv purchases.csv") == CommandResult {
       exit_code: 1,
-      stderr: "bookcredit: sent: there's no column named invoice\n",
+      stderr: "bookcredit: returns.csv: there's no column named invoice\n",
     }
 
-    expect run_command("bought x")
+    expect run_command("purchases.csv x")
       == CommandResult { exit_code: 2, stderr: "bookcredit: x: no such file or folder\n" }
-    expect run_command("bought").exit_code == 2
+    expect run_command("purchases.csv").exit_code == 2
 
-    write_file("sent", "{example_returns}R-10,2026-12-11,Owl Books,Salt Roads,0\n")
-    expect run_command("bought sent") == CommandResult {
+    write_file("returns.csv", "{example_returns}R-10,2026-12-11,Owl Books,Salt Roads,0\n")
+    expect run_command(plain) == CommandResult {
       exit_code: 1,
-      stderr: "bookcredit: sent: copies: must be from 1 to 1,000,000, on line 6\n",
+      stderr: "bookcredit: returns.csv: copies: must be from 1 to 1,000,000, on line 6\n",
     }
 
-    write_file("sent", concat([example_returns, [0xe9]]))
-    expect run_command("bought sent")
-      == CommandResult { exit_code: 2, stderr: "bookcredit: sent: it isn't UTF-8 text\n" }
+    write_file("returns.csv", concat([example_returns, [0xe9]]))
+    expect run_command(plain)
+      == CommandResult { exit_code: 2, stderr: "bookcredit: returns.csv: it isn't UTF-8 text\n" }
   })
 }
 
 test "a name can't add lines to a note, or control the terminal" with scenarios {
-  with_tool(() => {
-    write_file("sent", "{return_columns}R,2026-01-01,\"a\nb\u{1b}\",\"c\nd\u{1b}\",1\n")
-    notes = run_command("bought sent").stdout
-    expect notes.starts_with("== a b ==\n") and notes.contains("  c d  ")
-    expect not notes.contains("\u{1b}")
-  })
+  notes = run_on(example_purchases, "R,2026-01-01,\"a\nb\u{1b}\",\"c\nd\u{1b}\",1\n").stdout
+  expect notes.starts_with("== a b ==\n") and notes.contains("  c d  ")
+  expect not notes.contains("\u{1b}")
 }
 
 test "a reader that goes away ends the tool with 141" with scenarios {
-  with_tool(() => {
-    process = start_command("bought sent")
+  with_files(example_purchases, example_returns, () => {
+    process = start_command(plain)
     process.close_output()
     expect process.wait_for_exit(1m) == 141
   })

@@ -1,30 +1,21 @@
 // These tests follow README.md's steps for starting a ledger, by running the command that it gives.
 import time { Date }
-import server/scenarios { CommandResult, read_file, run_command, write_file }
-import ./main
+import server/scenarios { CommandResult, read_file, run_command }
 import ./model
+import ./runs { draft, plain, with_files }
 import ./samples {
   Bought, Day, Sent, day, purchase_columns, purchases_file, purchases_of, return_columns,
   returns_file, returns_of,
 }
 
 const readme: Str = embed "../README.md"
-const next_run = "purchases.csv returns.csv --ledger ledger.csv --issue 2026-11-30"
+const next_run = "{draft} --issue 2026-11-30"
 
 // The steps are written for returns that were credited up to 31 October.
 fn opening_run(last_day: Date) -> Text {
   (_, some(steps)) = readme.cut_text("### Starting a ledger") else panic("README.md has the steps")
   commands = steps.lines().filter_map(line => line.trim().strip_prefix("tmp/main "))
   commands[0].cut_text(" > ").0.replace("2026-10-31", "{last_day}")
-}
-
-fn with_files(purchases: Str, returns: Str, scene: fn()) {
-  scenarios.run(main.main, autostart: false, () => {
-    write_file("purchases.csv", purchases)
-    write_file("returns.csv", returns)
-    write_file("ledger.csv", "")
-    scene()
-  })
 }
 
 test "a return that was missed gets the copies that it would have had" with scenarios {
@@ -59,7 +50,7 @@ test "a return that was missed gets the copies that it would have had" with scen
 
   returns = "{return_columns}R-1,2026-09-20,Owl,Salt,3\nR-2,2026-10-10,Owl,Salt,3\n"
   with_files(purchases, returns, () => {
-    sent = run_command("purchases.csv returns.csv --from 2026-10-01").stdout
+    sent = run_command("{plain} --from 2026-10-01").stdout
     expect sent.contains("R-2     Salt   I-2           3  20.00       40%  12.00   36.00")
 
     opening = run_command(opening_run(Date { year: 2026, month: 10, day: 31 }))

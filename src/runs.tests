@@ -1,0 +1,18 @@
+// Helpers for tests that run the real main on a simulated machine. The files have the names that
+// README.md gives them.
+import server/scenarios
+import ./main
+
+// The arguments of a run without a ledger, and of one that prints drafts.
+pub const plain = "purchases.csv returns.csv"
+pub const draft = "{plain} --ledger ledger.csv"
+
+pub fn with_files(purchases: Str, returns: Str, ledger: Str = "", scene: fn()) {
+  files = [
+    ("purchases.csv", purchases.bytes),
+    ("returns.csv", returns.bytes),
+    ("ledger.csv", ledger.bytes),
+  ]
+
+  scenarios.run(main.main, autostart: false, files: files, scene)
+}
