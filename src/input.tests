@@ -1,8 +1,8 @@
 import random
 import unicode
+import ./generators { Bought, Few, purchases_of }
 import ./samples {
-  Bought, Few, bought, day, line_hint, purchase_columns, purchase_line, purchases_of,
-  return_columns, sent_back,
+  bought, day, line_hint, purchase_columns, purchase_line, return_columns, sent_back,
 }
 
 fn purchase_problem(lines: Str) -> Text {

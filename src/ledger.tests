@@ -1,4 +1,5 @@
-import ./samples { Few, bought, day, sent_back }
+import ./generators { Few }
+import ./samples { bought, day, sent_back }
 
 // A row of note 1, for copies that Owl sent back on that day.
 fn refused(on: Int, copies: Copies) -> LedgerRow {

@@ -1,11 +1,19 @@
 // These tests run the real main with a ledger, on a simulated machine.
+import random
+import time { Date }
 import server/scenarios {
   CommandResult, check_all_or_nothing, check_concurrent, power_loss, read_file, run_command,
   set_disk_fault, start_command, write_file,
 }
+import ./books { Purchase }
+import ./generators { busy_week, with_some_divided, with_some_worn }
 import ./ledger_file
-import ./runs { draft, plain, with_files }
-import ./samples { ledger_columns, numbered_purchase_columns, purchase_columns, return_columns }
+import ./model
+import ./runs { draft, plain, with_files, words_of }
+import ./samples {
+  day, ledger_columns, numbered_purchase_columns, purchase_columns, purchases_file, return_columns,
+  returns_file,
+}
 
 const issue_july = "{draft} --issue 2026-07-31"
 const issue_august = "{draft} --issue 2026-08-31"
@@ -314,6 +322,37 @@ test "a ledger goes on after the purchases gain line numbers and a corrected dis
       3,2026-08-31,R-2,2026-08-10,Owl,Salt,,,1,,,0.00
 
       """
+  })
+}
+
+// Each run has more invoices than the last, of any date, and any half of the returns. Their agreed
+// discounts and rows are drawn afresh, so those of issued returns come, change and go.
+test "run after run, the notes and the ledger are the model's" (seed: u64, has_lines: Bool)
+    with scenarios {
+  set_time_limit(120s)
+  var rng = random.new(seed), ledger = model.Ledger {}
+  (week, all_returns) = busy_week(edit rng)
+  all_purchases = List.filled_by(week.size, at => if has_lines {
+    Purchase { ..week[at], invoice: "I-1", line: at + 1 }
+  } else {
+    week[at]
+  })
+
+  with_files("", "", () => {
+    for count in [2, 20, 30, 40] {
+      invoiced = all_purchases[..count]
+      listed = all_returns.filter(_ => rng.below(2) == 0)
+      worn = with_some_worn(edit rng, listed)
+      returns = with_some_divided(edit rng, worn)
+      issue: Date? = if rng.below(5) == 0 { none } else { day(1 + rng.below(6)) }
+      write_file("purchases.csv", purchases_file(invoiced))
+      write_file("returns.csv", returns_file(returns))
+      option: Text = if issue is some(today) { " --issue {today}" } else { "" }
+      output = run_command("{draft}{option}")
+      expect output.exit_code == 0
+      expect (words_of(output.stdout), output.stderr) == ledger.run(invoiced, returns, issue)
+      expect read_file("ledger.csv") == ledger.text
+    }
   })
 }
 

@@ -1,12 +1,15 @@
 // These tests run the real main on a simulated machine.
 import random
 import server/scenarios { CommandResult, run_command, start_command, write_file }
-import ./books { Money, Percent, Purchase, ReturnRow }
+import ./books { Purchase, ReturnRow }
+import ./generators {
+  Bought, Day, Sent, busy_week, purchases_of, returns_of, with_some_divided, with_some_worn,
+}
 import ./model
-import ./runs { draft, plain, with_files }
+import ./runs { plain, with_files, words_of }
 import ./samples {
-  Bought, Day, Sent, bought, day, line_hint, numbered_purchase_columns, purchase_columns,
-  purchases_file, purchases_of, return_columns, returns_file, returns_of, sent_back,
+  bought, day, line_hint, numbered_purchase_columns, purchase_columns, purchases_file,
+  return_columns, returns_file, sent_back,
 }
 
 const example_purchases: Str = embed "../example/purchases.csv"
@@ -119,10 +122,6 @@ test "--from includes its own day, and the day before has had the oldest copies"
   })
 }
 
-fn words_of(notes: Str) -> List<Text> {
-  notes.lines().filter(line => not line.is_blank()).map(line => line.words().list().join(" "))
-}
-
 // Runs the command on these lines, and compares all that it prints, apart from the spacing.
 fn expect_the_models_notes(purchases: [Purchase], returns: [ReturnRow], from: Date?) {
   with_files(purchases_file(purchases), returns_file(returns), () => {
@@ -152,103 +151,11 @@ test "lines of one invoice are all credited, whatever their numbers" (
   expect_the_models_notes(purchases, returns_of(sendings), none)
 }
 
-// Generated lists are short, and their lines have few copies. Here each return can meet many
-// invoices, at ordinary prices.
-fn busy_week(edit rng: random.Rng) -> (List<Purchase>, List<ReturnRow>) {
-  lines = List.filled_by(40, _ => Bought {
-    on: 1 + rng.below(6),
-    copies: 1,
-    price: Money.units(rng.below(4000)),
-    discount: Percent.units(rng.below(41) * 250),
-    kind: match rng.below(6) {
-      0 => :free
-      1 => :final_sale
-      else => :returnable(1 + rng.below(4))
-    },
-    is_fox: rng.below(2) == 0,
-    is_kim: rng.below(2) == 0,
-  })
-
-  sendings = List.filled_by(16, _ => Sent {
-    on: 1 + rng.below(6),
-    copies: 1,
-    is_fox: rng.below(2) == 0,
-    is_kim: rng.below(2) == 0,
-  })
-
-  (
-    purchases_of(lines).map(line => Purchase { ..line, copies: 1 + rng.below(12) }),
-    returns_of(sendings).map(sent => ReturnRow { ..sent, copies: 1 + rng.below(30) }),
-  )
-}
-
-// Agrees a discount on about a third of the returns, which may be more or less than an invoice's.
-fn with_some_worn(edit rng: random.Rng, returns: [ReturnRow]) -> List<ReturnRow> {
-  returns.map(sent => if rng.below(3) == 0 {
-    ReturnRow { ..sent, agreed_discount: Percent.units(rng.below(41) * 250) }
-  } else {
-    sent
-  })
-}
-
-// Divides about a third of the returns into two or three rows, and lists the rows in any order.
-fn with_some_divided(edit rng: random.Rng, returns: [ReturnRow]) -> List<ReturnRow> {
-  var rows = List<ReturnRow>()
-  for sent in returns {
-    var left: Int = sent.copies
-    for extra in 0..[0, 0, 0, 0, 1, 2][rng.below(6)] {
-      if left == 1 { break }
-      copies = 1 + rng.below(left - 1)
-
-      // These differ from each other, and from any that `with_some_worn` agrees.
-      agreed = Percent.units(rng.below(40) * 250 + 1 + extra)
-      rows.push(ReturnRow { ..sent, copies, agreed_discount: agreed })
-      left -= copies
-    }
-
-    rows.push(ReturnRow { ..sent, copies: left })
-  }
-
-  rng.shuffle(edit rows)
-  rows
-}
-
 test "the printed notes of a busy week are the model's" (seed: u64) with scenarios {
   var rng = random.new(seed)
   (purchases, returns) = busy_week(edit rng)
   worn = with_some_worn(edit rng, returns)
   expect_the_models_notes(purchases, with_some_divided(edit rng, worn), day(rng.below(5)))
-}
-
-// Each run has more invoices than the last, of any date, and any half of the returns. Their agreed
-// discounts and rows are drawn afresh, so those of issued returns come, change and go.
-test "run after run, the notes and the ledger are the model's" (seed: u64, has_lines: Bool)
-    with scenarios {
-  set_time_limit(120s)
-  var rng = random.new(seed), ledger = model.Ledger {}
-  (week, all_returns) = busy_week(edit rng)
-  all_purchases = List.filled_by(week.size, at => if has_lines {
-    Purchase { ..week[at], invoice: "I-1", line: at + 1 }
-  } else {
-    week[at]
-  })
-
-  with_files("", "", () => {
-    for count in [2, 20, 30, 40] {
-      purchases = all_purchases[..count]
-      listed = all_returns.filter(_ => rng.below(2) == 0)
-      worn = with_some_worn(edit rng, listed)
-      returns = with_some_divided(edit rng, worn)
-      issue: Date? = if rng.below(5) == 0 { none } else { day(1 + rng.below(6)) }
-      write_file("purchases.csv", purchases_file(purchases))
-      write_file("returns.csv", returns_file(returns))
-      option: Text = if issue is some(today) { " --issue {today}" } else { "" }
-      output = run_command("{draft}{option}")
-      expect output.exit_code == 0
-      expect (words_of(output.stdout), output.stderr) == ledger.run(purchases, returns, issue)
-      expect scenarios.read_file("ledger.csv") == ledger.text
-    }
-  })
 }
 
 test "shops are matched exactly, and printed in byte order" with scenarios {

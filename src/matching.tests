@@ -1,4 +1,5 @@
-import ./samples { Bought, Sent, bought, day, purchases_of, returns_of, sent_back }
+import ./generators { Bought, Sent, purchases_of, returns_of }
+import ./samples { bought, day, sent_back }
 
 // For each return, its credits and the number refused.
 fn outcome(purchases: [Purchase], returns: [ReturnRow]) -> List<Text> {

@@ -1,7 +1,8 @@
 // These tests call the real Go code.
 import ./books { Percent, Terms }
+import ./generators { Bought, Sent, purchases_of, returns_of }
 import ./model
-import ./samples { Bought, Sent, bought, day, purchases_of, returns_of, sent_back }
+import ./samples { bought, day, sent_back }
 
 const never_ordered = OldLine { was_ordered: false, list_price: 0, discount: 0, amount: 0 }
 

@@ -1,12 +1,10 @@
 // These tests follow README.md's steps for starting a ledger, by running the command that it gives.
 import time { Date }
 import server/scenarios { CommandResult, read_file, run_command }
+import ./generators { Bought, Day, Sent, purchases_of, returns_of }
 import ./model
 import ./runs { draft, plain, with_files }
-import ./samples {
-  Bought, Day, Sent, day, purchase_columns, purchases_file, purchases_of, return_columns,
-  returns_file, returns_of,
-}
+import ./samples { day, purchase_columns, purchases_file, return_columns, returns_file }
 
 const readme: Str = embed "../README.md"
 const next_run = "{draft} --issue 2026-11-30"

@@ -16,3 +16,8 @@ pub fn with_files(purchases: Str, returns: Str, ledger: Str = "", scene: fn()) {
 
   scenarios.run(main.main, autostart: false, files: files, scene)
 }
+
+// Each line that isn't blank, with one space between its words, as the model gives them.
+pub fn words_of(notes: Str) -> List<Text> {
+  notes.lines().filter(line => not line.is_blank()).map(line => line.words().list().join(" "))
+}

@@ -84,64 +84,3 @@ pub fn purchases_file(purchases: [Purchase]) -> Text {
 
   "line,{purchase_columns}{lines.join("")}"
 }
-
-// Generated lines have few shops, titles and days, so that they often meet and dates often tie.
-pub type Day = Int where 1 <= it <= 6
-pub type Few = Int where 1 <= it <= 4
-pub type Kind = returnable(days: Few) | final_sale | free
-
-pub data Bought {
-  on: Day,
-  copies: Few,
-  price: Price,
-  discount: Discount,
-  kind: Kind,
-  is_fox: Bool,
-  is_kim: Bool,
-}
-
-pub data Sent { on: Day, copies: Few, is_fox: Bool, is_kim: Bool, agreed: Discount? = none }
-
-fn shop_name(is_fox: Bool) -> Text {
-  if is_fox { "Fox" } else { "Owl" }
-}
-
-fn title_name(is_kim: Bool) -> Text {
-  if is_kim { "Kim" } else { "Emma" }
-}
-
-// Each invoice is numbered by its position.
-pub fn purchases_of(lines: [Bought]) -> List<Purchase> {
-  List.filled_by(lines.size, at => {
-    line = lines[at]
-    Purchase {
-      invoice: "I-{at}",
-      date: day(line.on),
-      shop: shop_name(line.is_fox),
-      title: title_name(line.is_kim),
-      copies: line.copies,
-      list_price: line.price,
-      discount: line.discount,
-      terms: match line.kind {
-        :returnable(days) => :returnable(day(line.on + days))
-        :final_sale => :final_sale
-        :free => :free
-      },
-    }
-  })
-}
-
-// Each return is numbered by its position.
-pub fn returns_of(sendings: [Sent]) -> List<ReturnRow> {
-  List.filled_by(sendings.size, at => {
-    sent = sendings[at]
-    ReturnRow {
-      reference: "R-{at}",
-      date: day(sent.on),
-      shop: shop_name(sent.is_fox),
-      title: title_name(sent.is_kim),
-      copies: sent.copies,
-      agreed_discount: sent.agreed,
-    }
-  })
-}
