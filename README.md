@@ -50,7 +50,7 @@ Each is printed, warned of and recorded like any other row, with its own refused
 - **The rows' order decides which invoices each uses,** since they're matched as they're listed. So where the invoices' prices or discounts differ, it can change the credit.
 - **A row that's listed again with another agreed discount counts as more copies.** To correct a discount, change its row.
 
-## A month's run
+## Running a month
 A ledger numbers the notes and remembers them, so that nothing is credited twice, and a return that's keyed in late is still credited. A new ledger is an empty file. A missing one exits with 2, and so does `--from` with a ledger, or `--issue` without one.
 
     touch ledger.csv
@@ -59,9 +59,9 @@ First look over the drafts, for all the returns that aren't on the ledger. That 
 
     tmp/main example/purchases.csv example/returns.csv --ledger ledger.csv
 
-Then issue those that are dated up to the month's end. Keep what's printed, since a note is only printed once.
+Then issue those that are dated up to the month's end. A note is only printed once, so add it to a file with `>>`, which a second run cannot wipe out.
 
-    tmp/main example/purchases.csv example/returns.csv --ledger ledger.csv --issue 2026-11-30 > november.txt
+    tmp/main example/purchases.csv example/returns.csv --ledger ledger.csv --issue 2026-11-30 >> november.txt
 
 Each shop in turn takes the next number, even if it gets 0.00, as in `== Owl Books: credit note 2, 2026-11-30 ==`. Each later return gets a warning, such as `return R-9: waits until 2026-12-10`. If there's no return to print, either command prints `Nothing new to credit.` The ledger now has a row for each line of the new notes, and one for the refused copies of each row of the returns:
 
@@ -94,7 +94,7 @@ Those returns have to be on the ledger, or their copies can be credited again. T
 2. Issue them onto an empty ledger. Don't send these notes, or give their rows to accounts, but leave the rows on the ledger.
 
        touch ledger.csv
-       tmp/main purchases.csv returns.csv --ledger ledger.csv --issue 2026-10-31 > opening.txt
+       tmp/main purchases.csv returns.csv --ledger ledger.csv --issue 2026-10-31 >> opening.txt
 
 3. For each shop, compare the total of its new credit note in opening.txt with the total of the notes that it was sent. **Settle any difference once, by hand,** whichever way it goes. No later run credits those returns, even the missed ones.
 

@@ -13,7 +13,7 @@ const next_run = "{draft} --issue 2026-11-30"
 fn opening_run(last_day: Date) -> Text {
   (_, some(steps)) = readme.cut_text("### Starting a ledger") else panic("README.md has the steps")
   commands = steps.lines().filter_map(line => line.trim().strip_prefix("tmp/main "))
-  commands[0].cut_text(" > ").0.replace("2026-10-31", "{last_day}")
+  commands[0].cut_text(" >> ").0.replace("2026-10-31", "{last_day}")
 }
 
 test "a return that was missed gets the copies that it would have had" with scenarios {
