@@ -84,7 +84,7 @@ The purchases and the returns are CSV in UTF-8, with a header row. Columns and l
 | `return_by` | purchases | the last day of the return period, which may be empty unless the copies are returnable |
 | `agreed_discount` | returns | optional: empty, or the percentage that was agreed for shop-worn copies |
 
-Prices and percentages have up to two decimal places. A repeated line refuses the run, since its copies could be credited twice. So an invoice that lists a title twice, as in a split delivery, needs the `line` column. To correct a line, change it, since one that's listed again with other terms or another agreed discount can count as more copies.
+Prices and percentages have up to two decimal places. A repeated line refuses the run, since its copies could be credited twice. So an invoice that has returnable copies of one title on two lines, as in a split delivery, needs the `line` column. To correct a line, change it where it is. If you list a purchase again as free or final, or a return again with another agreed discount, the first listing may still be credited.
 
 ### Shop-worn copies
 An agreed discount comes off the invoice's list price, in place of the invoice's own discount. Give clean and worn copies a row each, under one return number and date. If these were bought at 20.00 less 40%, the clean copies get 12.00 each and the worn ones get 8.00:
@@ -102,7 +102,7 @@ The old note uses the title's latest list price up to the day of the return, les
 - **Discount** then moves it from today's discount to its invoice's, or to the agreed one.
 
 ## What is proved
-Stet proves these for every input, of each step within one run. The proofs start once the files have been parsed, and end before the figures become text. They take the files as they're given, so the limits above still apply, and they say nothing of a run that crashes.
+Stet proves these rules for every input. Each proof is about one step of a run, and none covers parsing the files, turning the figures into text or the Go code. They take the files as they're given, so the limits above still apply, and they say nothing of a run that crashes.
 
 - **No purchased copy is credited twice,** counting those that the ledger has used up. A repeated line is refused, and purchases with different line numbers are never taken for repeats.
 - **Only eligible copies are credited.** They're on that shop's invoice for that title, are within its return period, and weren't free or a final sale.
@@ -127,7 +127,7 @@ Two things are checked on every run instead. Each of the Go function's amounts h
 For generated files, every word that the command prints, and the ledger after each run, is compared with a slow model. The scripts in test/ run the built program on files of up to 1,000,000 lines. To check all of this, run `stet prove --thorough` and then `stet test --thorough --scripts`.
 
 ## Size
-A year of 300,000 purchases and 100,000 returns takes about 2 seconds and 200 to 300 MB, or about 3 seconds and 400 MB to issue. Each return looks through its shop's invoices for that title, so 50,000 of each for a single shop and title can take half a minute. Each run reads the whole ledger, and issuing onto one of 1,000,000 rows takes about 9 seconds and 1.4 GB.
+A year of 300,000 purchases and 100,000 returns takes about 2 seconds and 200 to 300 MB, or about 3 seconds and 350 to 400 MB to issue. Each return looks through its shop's invoices for that title, so 50,000 of each for a single shop and title can take half a minute. Each run reads the whole ledger, and issuing onto one of 1,000,000 rows takes about 9 seconds and 1.4 GB.
 
 ## Where things are
 [NOTES.md](NOTES.md) has the rules that must always hold, and the finer ones that this page leaves out. To read the code, start with src/main.stet. The matching rules are in src/matching.stet, the ledger's are in src/ledger.stet, and the old function is oldcredit/credit.go.
